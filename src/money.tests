@@ -1,0 +1,15 @@
+test "reads amounts with or without commas and cents" {
+  expect parse(each("1234.50", "1234.5", "1,234.50", "01234.50")) == Money.units(123_450)
+  expect parse("1,000,000") == Money.units(100_000_000)
+  expect parse("0.05") == Money.units(5)
+}
+
+test "refuses whatever would need a guess" {
+  expect parse(each("", ".", "1.", ".5", "1.005", "1.500", "12,50", "1,23.00", "0,100")) is none
+  expect parse(each("-1", "+1", "1.-5", "1e3", "$5", "1 000", "1.234,50", "1.2.3")) is none
+  expect parse(each("99999999999999999", "9999999999999999999", "99999999999999999999999")) is none
+}
+
+test "what is shown reads back" (amount: Amount) { expect parse(format(amount)) == amount }
+
+expect format(1234567.8) == "1,234,567.80"
