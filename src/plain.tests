@@ -1,4 +1,5 @@
 // The plain search that the fast one is compared with. It shares no code with it.
+import ./money { Amount, Money }
 
 // Every set of one to four positions below `size`.
 pub fn every_set(size: Size) -> List<List<Size>> {
@@ -15,4 +16,33 @@ pub fn every_set(size: Size) -> List<List<Size>> {
   }
 
   sets
+}
+
+// Swaps digits in the written number.
+fn swapped(amount: Money) -> List<Money> {
+  written = amount.units.zero_pad(3)
+  var amounts = List<Money>()
+  for at in 1..written.size {
+    var digits = copy written.bytes
+    digits.swap(at - 1, at)
+    cents = digits.to_int() else panic("those are all digits")
+    if cents != amount.units and cents.zero_pad(3).bytes == digits {
+      amounts.push(Money.units(cents))
+    }
+  }
+
+  amounts
+}
+
+// Each total that a payment could be for, with the fee, and whether it takes a typing error.
+pub fn totals(received: Amount, fees: [Amount]) -> Set<(Money, Money, Bool)> {
+  var found = Set<(Money, Money, Bool)>()
+  for at in 0..=fees.size {
+    fee: Money = if at < fees.size { fees[at] } else { 0 }
+    found.add((received + fee, fee, false))
+    for meant in swapped(received) { found.add((meant + fee, fee, true)) }
+    for meant in swapped(received + fee) { found.add((meant, fee, true)) }
+  }
+
+  found
 }
