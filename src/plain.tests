@@ -1,4 +1,5 @@
 // The plain search that the fast one is compared with. It shares no code with it.
+import ./ledger { Ledger, Payment }
 import ./money { Amount, Money }
 
 // Every set of one to four positions below `size`.
@@ -42,6 +43,23 @@ pub fn totals(received: Amount, fees: [Amount]) -> Set<(Money, Money, Bool)> {
     found.add((received + fee, fee, false))
     for meant in swapped(received) { found.add((meant + fee, fee, true)) }
     for meant in swapped(received + fee) { found.add((meant, fee, true)) }
+  }
+
+  found
+}
+
+// Each explanation of a payment: its invoices, its fee, and whether it takes a typing error.
+pub fn explanations(books: Ledger, payment: Payment) -> List<(List<Size>, Money, Bool)> {
+  possible = totals(payment.amount, books.fees)
+  var found = List<(List<Size>, Money, Bool)>()
+  for set in every_set(books.invoices.size) {
+    buyer = payment.buyer else books.invoices[set[0]].buyer
+    if set.any(at => books.invoices[at].buyer.key != buyer.key) { continue }
+
+    cents = set.sum(at => books.invoices[at].amount.units)
+    for (total, fee, is_mistyped) in possible {
+      if total.units == cents { found.push((set, fee, is_mistyped)) }
+    }
   }
 
   found
