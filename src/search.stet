@@ -32,7 +32,8 @@ pub fn find_candidates(books: Ledger, limit: ListLimit) -> List<Candidates> {
 
   // A list of pairs is large, so there's one at a time, and the cores share it.
   for buyer, invoices in owed {
-    payments = named.get_or_insert(buyer, []) + unnamed
+    var payments = named.swap_remove(buyer) else []
+    payments.extend(unnamed)
     if payments.is_empty() { continue }
 
     index = Index.new(invoices.map(at => books.invoices[at].amount))
