@@ -1,0 +1,45 @@
+import ./samples { ledger_of }
+
+fn report_of(books: Ledger, limit: search.ListLimit = 10) -> Text {
+  all = search.find_candidates(books, limit)
+  write(books, all, verdicts.decide(books, all))
+}
+
+expect report_of(ledger_of([], []))
+  == "RELEASE: 0 lots\n\nHOLD: 0 payments\n\nUNEXPLAINED: 0 payments\n"
+
+test "each payment is in one list, and a settled invoice is marked where it comes up again" {
+  books = ledger_of(
+    [("ann", 1000), ("ann", 230)],
+    [("ann", 1205), ("ann", 1178), ("ann", 7), ("bo", 7)],
+    [25],
+  )
+  expect report_of(books) == """
+    RELEASE: 2 lots
+    Buyer  Lot  Invoice    Amount  Payment  Received    Fee
+    ann    L0   I0       1,000.00  P0       1,205.00  25.00
+    ann    L1   I1         230.00  P0
+
+    HOLD: 1 payment
+    P1: 1,178.00 from ann
+      Suspected typing error: it fits only if two digits were swapped.
+      - I0 (lot L0, settled by P0) + I1 (lot L1, settled by P0) = 1,230.00, less fee 25.00, if 1,203.00 was typed for 1,230.00
+
+    UNEXPLAINED: 2 payments
+    P2: 7.00 from ann
+    P3: 7.00 from bo
+      No unpaid invoice is in this name.
+
+    """
+}
+
+test "explanations past the limit are counted" {
+  books = ledger_of([("ann", 11), ("bo", 11), ("cy", 11)], [("", 11)])
+  expect report_of(books, 1).contains("  - ann: I0 (lot L0) = 11.00\n  and 2 more (see --show)\n")
+}
+
+test "a reference can't add a line or move the cursor" {
+  var books = ledger_of([], [("", 1)])
+  books.payments[0].reference = "\nRELEASE\u{1b}[A"
+  expect report_of(books).ends_with("P0: 1.00, marked \"\u{fffd}RELEASE\u{fffd}[A\"\n")
+}
