@@ -76,8 +76,8 @@ pub fn Index.new(amounts: [Amount]) -> Index {
 pub data Found { count: Int = 0, listed: List<List<Size>> = [] }
 
 // Counts every set of `lots` invoices that makes `total`, and lists the first `limit` of them.
-pub fn Index.find(self, total: Money, lots: LotCount, limit: Size) -> Found {
-  require total >= 0
+pub fn Index.find(self, total: Money, lots: LotCount, limit: Int) -> Found {
+  require total >= 0, limit >= 0
 
   cents = total.units
   match lots {
@@ -88,13 +88,13 @@ pub fn Index.find(self, total: Money, lots: LotCount, limit: Size) -> Found {
   }
 }
 
-fn Index.look_up(self, list: SumList, total: Int, limit: Size) -> Found {
+fn Index.look_up(self, list: SumList, total: Int, limit: Int) -> Found {
   parts = list.parts_making(total)
   Found { count: parts.size, listed: parts.first_items(limit).map(part => @set_of(part.ranks())) }
 }
 
 // Finds the sets that are a part from `cheaper`, worth at most `most`, and then a dearer pair.
-fn Index.join_with_pairs(self, cheaper: SumList, most: Int, total: Int, limit: Size) -> Found {
+fn Index.join_with_pairs(self, cheaper: SumList, most: Int, total: Int, limit: Int) -> Found {
   var found = Found {}
   dearest = @pairs.sums.last() else return found
   (low, low_start) = cheaper.between(total - dearest, most)

@@ -14,7 +14,7 @@ pub data Candidates {
   listed: List<Explanation> = [],  // the simplest: those that balance, and then by fewest lots
 }
 
-pub type ListLimit = Size where it >= 1
+pub type ListLimit = Int where it >= 1
 
 // Returns each payment's candidates, and lists up to `limit` of them. A payment with no buyer is
 // tried against every buyer in turn.
