@@ -31,10 +31,10 @@ pub fn decide(books: Ledger, all: [Candidates]) -> List<Verdict> {
     if verdict is :released(_) { all[at].balanced == 1 and all[at].mistyped == 0 }
   }
 
-  // Tea that's been paid for beyond doubt isn't kept back.
+  // A named buyer's only explanation, if it balances, is held only when it's contested.
   claim every at, verdict in result {
-    if is_clear(all[at]) and books.payments[at].buyer is not none and is_uncontested(all, at) {
-      verdict is :released(_)
+    if all[at].balanced == 1 and all[at].mistyped == 0 and books.payments[at].buyer is not none {
+      (verdict is :released(_)) == is_uncontested(all, at)
     }
   }
 
@@ -104,14 +104,18 @@ fn adds_up(books: Ledger, payment: Payment, explanation: Explanation) -> Bool {
     and paid.sum(at => books.invoices[at].amount.units) == payment.amount.units + fee.units
 }
 
-// Whether there's just one explanation, and it balances.
-fn is_clear(candidates: Candidates) -> Bool {
-  candidates.balanced == 1 and candidates.mistyped == 0
-}
-
 // A payment that's in doubt claims nothing, or its chance fits would hold up all the others.
 fn claimed_invoices(candidates: Candidates) -> [Size] {
-  if is_clear(candidates) and candidates.listed.first() is some(only) { only.invoices } else { [] }
+  claim result.is_empty()
+    or (candidates.balanced == 1
+      and candidates.mistyped == 0
+      and result == candidates.listed[0].invoices)
+
+  if candidates is Candidates { balanced: 1, mistyped: 0, listed: [only, ..] } {
+    only.invoices
+  } else {
+    []
+  }
 }
 
 fn claimants_by_invoice(all: [Candidates], invoice_count: Size) -> List<List<Size>> {
