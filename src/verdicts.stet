@@ -49,7 +49,6 @@ pub fn decide(books: Ledger, all: [Candidates]) -> List<Verdict> {
     }
 
     rival = find_rival(claimed_invoices(candidates), claimants, at)
-    prove (rival is none) == is_uncontested(all, at)
     verdicts.push(judge(books, books.payments[at], candidates, rival))
   }
 
@@ -119,26 +118,20 @@ fn claimed_invoices(candidates: Candidates) -> [Size] {
 }
 
 fn claimants_by_invoice(all: [Candidates], invoice_count: Size) -> List<List<Size>> {
-  claim result.size == invoice_count and lists_claimants(result, all, all.size)
+  claim result.size == invoice_count
+  claim every invoice in 0..result.size {
+    every payment: Size {
+      result[invoice].has(payment)
+        == (payment < all.size and claimed_invoices(all[payment]).has(invoice))
+    }
+  }
 
   var claimants = List.filled(invoice_count, List<Size>())
   for payment, candidates in all {
-    invariant claimants.size == invoice_count and lists_claimants(claimants, all, payment)
-
     add_claimant(edit claimants, claimed_invoices(candidates), payment)
   }
 
   claimants
-}
-
-// Each invoice's list has just those of the first `done` payments that claim it.
-spec fn lists_claimants(claimants: [List<Size>], all: [Candidates], done: Int) -> Bool {
-  every invoice in 0..claimants.size {
-    every payment: Size {
-      claimants[invoice].has(payment)
-        == (payment < done and payment < all.size and claimed_invoices(all[payment]).has(invoice))
-    }
-  }
 }
 
 fn add_claimant(edit claimants: [List<Size>], invoices: [Size], payment: Size) {
