@@ -56,3 +56,10 @@ test "a damaged file is read or refused, with no panic" (position: u8, byte: u8)
   bytes[Int(position) % bytes.size] = byte
   _ = read_invoices(bytes.utf8_lossy()) catch e { expect 1 <= e.line <= 4 }
 }
+
+test "two amount columns are refused" {
+  expect read_fees(each("amount,amount\n1,2\n", "amount,Amount\n1,2\n")) fails BadLine {
+    line: 1,
+    ..,
+  }
+}

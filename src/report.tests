@@ -43,3 +43,15 @@ test "a reference can't add a line or move the cursor" {
   books.payments[0].reference = "\nRELEASE\u{1b}[A"
   expect report_of(books).ends_with("P0: 1.00, marked \"\u{fffd}RELEASE\u{fffd}[A\"\n")
 }
+
+test "a payment that fits one set of lots is told why it's held" {
+  expect report_of(ledger_of([("ann", 11)], [("ann", 11), ("", 11)])).contains("""
+    HOLD: 2 payments
+    P0: 11.00 from ann
+      Contested: P1 also pays for a lot here.
+      - I0 (lot L0) = 11.00
+    P1: 11.00
+      It fits one set of lots, but nothing says who paid.
+      - ann: I0 (lot L0) = 11.00
+    """)
+}
