@@ -4,9 +4,14 @@
 Where the spec is silent, the program takes the answer that holds tea back.
 
 - **Is a payment released if it balances in one way, and swapped digits would explain it in
-  another?** No. That counts as several explanations.
+  another?** No. That counts as several explanations. The more a buyer owes, the more fits arise by
+  chance, exact or swapped. Of generated, correct payments, with three fees listed, 0.5% were held at
+  10 unpaid lots for each buyer, 5% at 20, 23% at 30 and 64% at 60.
+- **Should a reference that names invoices choose among explanations?** It doesn't. It's only shown
+  to the clerk.
 - **Is a payment with no buyer's name released if just one set of lots fits it?** No. The fit may be
-  chance, and the tea would go to someone who hasn't paid. The clerk fills in the name and runs again.
+  chance, and the tea would go to someone who hasn't paid. The clerk fills in the name and runs
+  again.
 - **Which of two payments wins if each one's only explanation balances and needs the same invoice?**
   Neither. Both are held.
 
@@ -20,3 +25,23 @@ Where the spec is silent, the program takes the answer that holds tea back.
    up to four at a time, would find.
 6. A named buyer's payment with one explanation, which balances and which no other payment contests,
    does release its tea.
+
+## Other rules
+- A fee comes off a payment: the warehouse receives less than the invoices, never more. Any listed
+  fee may apply to any payment, and so may none.
+- A swap is of one pair of neighboring digits, even across the decimal point, and never puts a 0 in
+  front of the whole number. It may be in the amount received or in the amount sent, before the fee.
+  Invoices' amounts are trusted.
+- The same lots count as two explanations if the fee differs, as when a shortfall of 9.00 could be a
+  listed fee or a swap.
+- A payment with several explanations or a suspected typing error contests nothing. Nor is it released
+  because other payments rule out all its explanations but one. Their invoices are marked as settled.
+- An explanation never mixes buyers. A payment with no name is tried against each buyer.
+- Explanations are listed with the exact ones first, and then by fewest lots. Payments keep their
+  file's order.
+- Names, ids and lots are compared without regard to case or surrounding spaces.
+- An invoice covers one lot. A repeated invoice, lot or payment id is a mistake, so lots from different
+  sales need different names, such as 02/4012.
+- A mistake in any file stops the run with no report, since the bad line might hold a rival explanation.
+- An amount is from 0.01 to 999,999,999,999,999.99, and is never rounded. A fee may also be 0. Credit
+  notes and refunds are refused.
