@@ -1,0 +1,46 @@
+import random
+import sim
+
+fn expect_plain_products(low: [i8], biased: [u8], bias: u8, totals: [Int; batch], start: Int) {
+  end = min(low.size, (totals.min() else 0) + 1)
+  expected = arrays.map(totals, total => {
+    var sum = 0
+    for at in start..end { sum += Int(low[at]) * (Int(biased[total - at]) - bias) }
+    sum
+  })
+
+  (rising, falling) = (Low.new(low), High.new(biased, bias))
+  expect for_totals(rising, falling, totals, start, end) == expected
+  expect arrays.map(totals, total => for_total(rising, falling, total, start, end)) == expected
+}
+
+test "adds up what a plain loop does" (size: u8, bias: u8, is_sparse: Bool) {
+  var rng = random.new(Sim.below(1 << 30))
+  sums = 1 + 3 * Int(size)
+  low = List.filled_by(sums, _ => {
+    if not is_sparse {
+      i8(rng.below(256) - 128)
+    } else {
+      i8((rng.below(5) - 2) * Int(rng.below(80) == 0))
+    }
+  })
+
+  biased = List.filled_by(sums, _ => u8(rng.below(256)))
+  start = rng.below(sums)
+  expect_plain_products(low, biased, bias, arrays.filled_by(_ => start + rng.below(sums)), start)
+}
+
+test "stops at every place in a row" {
+  low = List.filled_by(200, sum => i8(sum % 7 - 1))
+  biased = List.filled_by(200, sum => u8(sum))
+  for last in 0..200 { expect_plain_products(low, biased, 1, [last; batch], 0) }
+}
+
+test "the largest products don't overflow in a long table" {
+  set_time_limit(120s)
+  size = 2 * max_run + 100
+  low = Low.new(List.filled(size, i8(-128)))
+  high = High.new(List.filled(size, u8(255)), 0)
+  expect for_total(low, high, size - 1, 0, size) == size * -128 * 255
+  expect for_totals(low, high, [size - 1; batch], 0, size) == [size * -128 * 255; batch]
+}
