@@ -5,7 +5,7 @@ import arrays
 import hint
 import masks
 
-const row = 64
+pub const row = 64
 
 // How many totals share each load from the low table.
 pub const batch = 8
