@@ -8,45 +8,54 @@ pub data Swap { typed: Money, meant: Money }
 // be 0.
 pub data Reading { total: Money, fee: Money, swap: Swap? = none }
 
-// Returns each reading of a payment once, with those that need no typing error first.
-pub fn of(received: Amount, listed_fees: [Amount]) -> List<Reading> {
+// Returns 0, and each of the listed fees once. The other functions take these.
+pub fn fees_to_try(listed: [Amount]) -> List<Money> {
   var fees: List<Money> = [0]
-  for fee in listed_fees { fees.push_unique(fee) }
+  for fee in listed { fees.push_unique(fee) }
+  fees
+}
 
-  var readings = fees.map(fee => Reading { total: received + fee, fee })
-  for fee in fees { readings.append(mistyped_readings(received, fee)) }
-
-  readings
+// Returns the readings that need no typing error.
+pub fn exact(received: Amount, fees: [Money]) -> List<Reading> {
+  fees.map(fee => Reading { total: received + fee, fee })
 }
 
 // The digits may be swapped in the amount that was received, or in the one that was sent, before
 // the fee came off. Where both give the same total, that's one reading.
-fn mistyped_readings(received: Amount, fee: Money) -> List<Reading> {
-  var readings = swaps(received).map(swap => Reading { total: swap.meant + fee, fee, swap })
-  for swap in swaps(received + fee) {
-    if readings.all(reading => reading.total != swap.meant) {
-      readings.push(Reading { total: swap.meant, fee, swap })
+pub fn mistyped(received: Amount, fees: [Money]) -> List<Reading> {
+  changes = swap_changes(received)
+  var readings = List<Reading>()
+  for fee in fees {
+    for change in changes {
+      swap = Swap { typed: received, meant: received + change }
+      readings.push(Reading { total: swap.meant + fee, fee, swap })
     }
+
+    each_other_swap(received + fee, changes, meant => {
+      readings.push(Reading { total: meant, fee, swap: Swap { typed: received + fee, meant } })
+    })
   }
 
   readings
 }
 
-// Returns what `typed` becomes when two neighboring digits change places, even across the point.
-fn swaps(typed: Money) -> List<Swap> {
-  cents = typed.units
-  var found = List<Swap>(), place = 1
-  while place * 10 <= max(cents, 100) {  // An amount has at least three digits, as 0.05 does.
-    right = cents / place % 10
-    left = cents / (place * 10) % 10
-    meant = cents + 9 * place * (right - left)
-    has_leading_zero = place >= 100 and meant < place * 10
-    if left != right and not has_leading_zero {
-      found.push(Swap { typed, meant: Money.units(meant) })
-    }
+// Returns what each swap of digits would add to `typed`.
+pub fn swap_changes(typed: Money) -> List<Money> {
+  var changes = List<Money>()
+  each_other_swap(typed, [], meant => changes.push(meant - typed))
+  changes
+}
 
+// Visits what `typed` becomes when two neighboring digits change places, even across the point,
+// unless that changes it by one of `known`.
+pub inline fn each_other_swap(typed: Money, known: [Money], visit: fn(Money)) {
+  var digits = u64(typed.units), place = 1
+  while digits >= 10 or place < 100 {  // An amount has at least three digits, as 0.05 does.
+    right = Int(digits % 10)
+    digits /= 10
+    change = Money.units(9 * place * (right - Int(digits % 10)))
+    has_leading_zero = place >= 100 and digits < 10 and right == 0
+    if change != 0 and not has_leading_zero and not known.has(change) { visit(typed + change) }
     place *= 10
   }
-
-  found
 }

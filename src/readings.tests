@@ -1,6 +1,10 @@
 import ./plain
 
-fn meant(typed: Money) -> List<Money> { swaps(typed).map(swap => swap.meant) }
+fn meant(typed: Money) -> List<Money> { swap_changes(typed).map(change => typed + change) }
+
+fn of(received: Amount, listed: [Amount]) -> List<Reading> {
+  exact(received, fees_to_try(listed)) + mistyped(received, fees_to_try(listed))
+}
 
 test "neighboring digits are swapped, unless they're equal or a 0 would lead" {
   expect meant(123.45) == [123.54, 124.35, 132.45, 213.45]

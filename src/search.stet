@@ -1,7 +1,8 @@
 // Finds every explanation of every payment.
 import parallel
-import ./combinations { Index, max_lots }
+import ./account { Account, Request }
 import ./ledger { Ledger }
+import ./money { Money }
 import ./readings { Reading }
 
 // Invoices of one buyer that add up to a reading's total, as rising positions in the ledger.
@@ -16,66 +17,125 @@ pub data Candidates {
 
 pub type ListLimit = Int where it >= 1
 
+// A buyer's invoices and the payments in that name, as positions in the ledger.
+data Debtor { invoices: List<Size> = [], payments: List<Size> = [] }
+
+// One debtor's search. It's for the debtor's own payments, and then all those with no name.
+data Job { debtor: Size, unnamed_kinds: List<Int> }
+
+// `waiting` has the debtors that are yet to be searched, with the largest last. `pairs` is how many
+// the ones that are being searched have.
+data Agenda { waiting: List<Size>, pairs: Int = 0, all: List<Candidates> }
+
+const max_jobs = 8
+
+// Lists of this many pairs take some 200 MB, so no other search starts beside them.
+const many_pairs = 1 << 23
+
 // Returns each payment's candidates, and lists up to `limit` of them. A payment with no buyer is
-// tried against every buyer in turn.
+// tried against every buyer.
 pub fn find_candidates(books: Ledger, limit: ListLimit) -> List<Candidates> {
-  var all = List.filled(books.payments.size, Candidates {})
-  var named = Map<Text, List<Size>>(), unnamed = List<Size>(), owed = Map<Text, List<Size>>()
-  for at, invoice in books.invoices { owed.get_or_insert(invoice.buyer.key, []).push(at) }
+  search = Search.new(books, limit)
+  waiting = List
+    .filled_by(search.debtors.size, at => Size(at))
+    .filter(at => search.debtors[at].payments.size + search.unnamed.size > 0)
+    .sorted_by(at => search.debtors[at].invoices.size)
+
+  parallel.work_through(
+    Agenda { waiting, all: List.filled(books.payments.size, Candidates {}) },
+    at_once: max_jobs,
+    next: (edit agenda) => search.next_job(edit agenda),
+    run: (take job) => (job.debtor, search.run(job)),
+    finish: (edit agenda, take done) => {
+      (debtor, found) = take done
+      search.finish(edit agenda, debtor, found)
+    },
+  ).all
+}
+
+// The debtors are in the order of their first invoices, and `debtor_of` has each invoice's.
+type Search {
+  books: read Ledger,
+  limit: ListLimit,
+  fees: List<Money>,
+  debtors: List<Debtor>,
+  debtor_of: List<u32>,
+  unnamed: List<Size>,
+}
+
+fn Search.new(books: Ledger, limit: ListLimit) -> Search {
+  var numbers = Map<Str, Size>(), debtors = List<Debtor>(), debtor_of = List<u32>()
+  for at, invoice in books.invoices {
+    number = numbers.get_or_insert(invoice.buyer.key, debtors.size)
+    if number == debtors.size { debtors.push(Debtor {}) }
+    debtors[number].invoices.push(at)
+    debtor_of.push(u32(number))
+  }
+
+  var unnamed = List<Size>()
   for at, payment in books.payments {
-    if payment.buyer is some(buyer) {
-      named.get_or_insert(buyer.key, []).push(at)
-    } else {
+    if payment.buyer is not some(buyer) {
       unnamed.push(at)
+    } else if numbers.get(buyer.key) is some(number) {
+      debtors[number].payments.push(at)
     }
   }
 
-  // A list of pairs is large, so there's one at a time, and the cores share it.
-  for buyer, invoices in owed {
-    var payments = named.swap_remove(buyer) else []
-    payments.extend(unnamed)
-    if payments.is_empty() { continue }
-
-    index = Index.new(invoices.map(at => books.invoices[at].amount))
-    found = parallel.map(payments, at => {
-      explain(index, invoices, readings.of(books.payments[at].amount, books.fees), limit)
-    })
-
-    for i, candidates in take found { all[payments[i]].merge(candidates, limit) }
-  }
-
-  all
+  Search { books, limit, fees: readings.fees_to_try(books.fees), debtors, debtor_of, unnamed }
 }
 
-// Searches one buyer's invoices for one payment. `invoices` has their positions in the ledger.
-fn explain(index: Index, invoices: [Size], possible: [Reading], limit: ListLimit) -> Candidates {
-  var candidates = Candidates {}
-  for is_mistyped in [false, true] {
-    for lots in 1..=max_lots {
-      for reading in possible {
-        if (reading.swap is not none) != is_mistyped { continue }
+fn Search.pairs(self, debtor: Size) -> Int { account.pair_count(@debtors[debtor].invoices.size) }
 
-        found = index.find(reading.total, lots, limit - candidates.listed.size)
-        if is_mistyped {
-          candidates.mistyped += found.count
-        } else {
-          candidates.balanced += found.count
-        }
+fn Search.next_job(self, edit agenda: Agenda) -> Job? {
+  if agenda.pairs >= many_pairs { return none }
+  debtor = try agenda.waiting.pop()
+  agenda.pairs += @pairs(debtor)
 
-        for set in found.listed {
-          candidates.listed.push(Explanation { invoices: set.map(at => invoices[at]), reading })
-        }
-      }
+  // Once a payment's list is full, only what would come before its last item is worth listing.
+  unnamed_kinds = @unnamed.map(payment => {
+    last = agenda.all[payment].listed.get(@limit - 1) else return account.kinds
+    (kind, last_debtor) = @place_in_list(last)
+    kind + Int(debtor < last_debtor)
+  })
+
+  Job { debtor, unnamed_kinds }
+}
+
+fn Search.run(self, job: Job) -> List<Candidates> {
+  debtor = @debtors[job.debtor]
+  var requests = debtor.payments.map(at => {
+    Request { received: @books.payments[at].amount, kinds: account.kinds }
+  })
+
+  for i, at in @unnamed {
+    requests.push(Request { received: @books.payments[at].amount, kinds: job.unnamed_kinds[i] })
+  }
+
+  amounts = debtor.invoices.map(at => @books.invoices[at].amount)
+  Account { invoices: debtor.invoices, amounts, fees: @fees, limit: @limit }.explain(requests)
+}
+
+// Jobs finish in any order, and that mustn't affect the result.
+fn Search.finish(self, edit agenda: Agenda, debtor: Size, take found: List<Candidates>) {
+  agenda.pairs -= @pairs(debtor)
+  named = @debtors[debtor].payments[..]
+  for i, candidates in take found {
+    if i < named.size {
+      agenda.all[named[i]] = candidates
+      continue
     }
-  }
 
-  candidates
+    edit merged = agenda.all[@unnamed[i - named.size]]
+    merged.balanced += candidates.balanced
+    merged.mistyped += candidates.mistyped
+    if candidates.listed.is_empty() { continue }
+    merged.listed.append(candidates.listed)
+    merged.listed.sort_by(explanation => @place_in_list(explanation))
+    merged.listed.truncate(@limit)
+  }
 }
 
-fn Candidates.merge(edit self, take other: Candidates, limit: ListLimit) {
-  @balanced += other.balanced
-  @mistyped += other.mistyped
-  @listed.append(other.listed)
-  @listed.sort_by(found => (found.reading.swap is not none, found.invoices.size))
-  @listed.truncate(limit)
+fn Search.place_in_list(self, explanation: Explanation) -> (Int, Int) {
+  kind = account.kind_of(explanation.reading.swap is not none, explanation.invoices.size)
+  (kind, @debtor_of[explanation.invoices[0]])
 }

@@ -1,3 +1,4 @@
+import sim
 import ./plain
 import ./samples { Prices, any_ledger, ledger_of }
 
@@ -23,6 +24,33 @@ test "a limit keeps the simplest explanations, and changes no count" (prices: Pr
   expect all.all(c => c.listed.map(e => (e.reading.swap is not none, e.invoices.size)).is_sorted())
   expect find_candidates(books, limit)
     == all.map(c => Candidates { ..c, listed: c.listed.first_items(limit) })
+}
+
+test "searches can overlap, and start and finish in any order" (prices: Prices, n: u16) {
+  books = any_ledger(prices)
+  limit = 1 + Int(n) % 5
+  search = Search.new(books, limit)
+  var waiting: List<Size> = List.filled_by(search.debtors.size, at => at)
+  if n % 2 == 0 { waiting.reverse() }
+  var agenda = Agenda { waiting, all: List.filled(books.payments.size, Candidates {}) }
+  var running = List<Job>()
+  while agenda.waiting.size + running.size > 0 {
+    if Sim.below(2) == 0 and search.next_job(edit agenda) is some(job) {
+      running.push(job)
+    } else if not running.is_empty() {
+      job = running.remove(Sim.below(running.size))
+      search.finish(edit agenda, job.debtor, search.run(job))
+    } else {
+      running.push(search.next_job(edit agenda) else panic("one is waiting"))
+    }
+  }
+
+  expect agenda.all == find_candidates(books, limit)
+}
+
+test "a payment with no name lists equal explanations by buyer, whoever is searched first" {
+  books = ledger_of([("ann", 11), ("bo", 11), ("bo", 7), ("cy", 11)], [("", 11)])
+  expect find_candidates(books, 2)[0].listed.map(e => e.invoices) == [[0], [1]]
 }
 
 fn sets_found(books: Ledger) -> List<List<Size>> {

@@ -1,0 +1,34 @@
+import sim
+
+type FewInvoices = Int where 1 <= it <= 24
+
+table Spread | values: Int | unit: Int {
+  many_equal | 5           | 5
+  close      | 60          | 1
+  in_twenty  | 150         | 20
+  far_apart  | 3000        | 1
+}
+
+fn cents(units: Int) -> Amount { Amount(Money.units(units)) }
+
+test "the table gives what the lists do, in the same order" (size: FewInvoices, spread: Spread) {
+  amounts = List.filled_by(size, _ => cents((1 + Sim.below(spread.values)) * spread.unit))
+  fees = readings.fees_to_try(List.filled_by(Sim.below(4), _ => cents(5 + 5 * Sim.below(12))))
+  requests = List.filled_by(6, n => {
+    owed = List.filled_by(1 + n, _ => sim.one_of(amounts).units).sum()
+    received = cents(max(owed - sim.one_of(fees).units + sim.one_of([0, 0, 9, -180]), 1))
+    Request { received, kinds: sim.one_of([kinds, Sim.below(kinds)]) }
+  })
+
+  invoices: List<Size> = List.filled_by(size, at => 3 * at)
+  account = Account { invoices, amounts, fees, limit: sim.one_of([1, 10, 200]) }
+  table = PairTable.of(amounts, 1 << 20) else panic("it fits")
+  expect account.explain_by_table(table, requests) == account.explain_by_lists(requests)
+}
+
+test "amounts that no table could hold are still searched" {
+  amounts: List<Amount> = [0.01, 999_999_999_999_999.98]
+  account = Account { invoices: [0, 1], amounts, fees: [0], limit: 10 }
+  found = account.explain([Request { received: 999_999_999_999_999.99, kinds }])
+  expect found[0].balanced == 1
+}
