@@ -44,7 +44,7 @@ fn run(options: Options) {
 
   candidates = search.find_candidates(books, options.show)
   decided = verdicts.decide(books, candidates)
-  io.with_stdout(add => add(report.write(books, candidates, decided))) catch e {
+  io.with_stdout(add => report.write(books, candidates, decided, add)) catch e {
     fail Failure { trouble: :lost_output, message: "the report is incomplete: {e.text()}" }
   }
 }

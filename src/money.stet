@@ -17,4 +17,36 @@ pub fn parse(text: Str) -> Money? {
   Money.read("{whole}.{cents}")
 }
 
-pub fn format(amount: Money) -> Text { amount.text().with_commas() }
+// Writes a number such as 1,234.50.
+pub fn format(amount: Money) -> Text {
+  var text = ""
+  add(edit text, amount)
+  text
+}
+
+pub fn add(edit text: Text, amount: Money) {
+  require amount >= 0
+
+  // It's written from the right, with a comma in front of every three digits, and then trimmed.
+  var written: [Ascii; 32] = ['.'; 32], start = 29, rest = u64(amount.units) / 100
+  written[30] = digit(u64(amount.units) / 10)
+  written[31] = digit(u64(amount.units))
+  loop {
+    group = rest % 1000
+    rest /= 1000
+    written[start - 1] = digit(group)
+    written[start - 2] = digit(group / 10)
+    written[start - 3] = digit(group / 100)
+    if rest == 0 {
+      start -= 1 + Int(group >= 10) + Int(group >= 100)
+      break
+    }
+
+    start -= 4
+    written[start] = ','
+  }
+
+  text.add(written[start..].as_str())
+}
+
+fn digit(number: u64) -> Ascii { Ascii('0' + u8(number % 10)) }

@@ -13,3 +13,13 @@ test "refuses whatever would need a guess" {
 test "what is shown reads back" (amount: Amount) { expect parse(format(amount)) == amount }
 
 expect format(1234567.8) == "1,234,567.80"
+
+test "shows what the library does" (units: u64) {
+  amount = Money.units(Int(units >> each(1, 20, 40, 54, 63)))
+  expect format(amount) == amount.text().with_commas()
+}
+
+test "shows each number of digits" {
+  amount = Money.units(Int(10).pow(each(0..=18)) - each(0, 1))
+  expect format(amount) == amount.text().with_commas()
+}

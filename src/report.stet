@@ -2,17 +2,16 @@
 import printf
 import unicode
 import ./ledger { Ledger, Payment }
-import ./money
+import ./money { Money }
 import ./search { Candidates, Explanation }
 import ./verdicts { Doubt, Verdict }
 
-// `all` and `decided` have an item for each of the ledger's payments.
-pub fn write(books: Ledger, all: [Candidates], decided: [Verdict]) -> Text {
-  [
-    release_list(books, decided),
-    held_list(books, all, decided),
-    unexplained_list(books, decided),
-  ].join("\n")
+// Passes the report to `add`, a piece at a time. `all` and `decided` have an item for each of the
+// ledger's payments.
+pub fn write<E>(books: Ledger, all: [Candidates], decided: [Verdict], add: fn([u8]) fails E) {
+  add(release_list(books, decided) + "\n")
+  write_held_list(books, all, decided, add)
+  add("\n" + unexplained_list(books, decided))
 }
 
 fn release_list(books: Ledger, decided: [Verdict]) -> Text {
@@ -39,106 +38,146 @@ fn release_list(books: Ledger, decided: [Verdict]) -> Text {
     }
   }
 
-  title = line("RELEASE: {rows.size.with_noun("lot", "lots")}")
+  title = "RELEASE: {rows.size.with_noun("lot", "lots")}\n"
   if rows.is_empty() { return title }
 
   rows.insert(0, ["Buyer", "Lot", "Invoice", "Amount", "Payment", "Received", "Fee"])
   title + unicode.format_table(rows, [:left, :left, :left, :right, :left, :right, :right])
 }
 
-fn held_list(books: Ledger, all: [Candidates], decided: [Verdict]) -> Text {
-  settled_by = settling_payments(decided)
-  count = decided.count(verdict => verdict is :held(_))
-  var out = line("HOLD: {count.with_noun("payment", "payments")}")
-  for at, verdict in decided {
-    :held(doubt) = verdict else continue
-    candidates = all[at]
-    out.add(line(describe_payment(books.payments[at])))
-    out.add(line("  {describe_doubt(books, doubt, candidates)}"))
-    for explanation in candidates.listed {
-      owner = books.invoices[explanation.invoices[0]].buyer.name
-      prefix = if books.payments[at].buyer is none { "{owner}: " } else { "" }
-      out.add(line("  - {prefix}{describe_explanation(books, explanation, settled_by)}"))
-    }
+// The held payments are nearly all of a large report. The cores fill a few pieces at a time, so
+// it's never all in memory.
+const payments_per_piece = 32
+const pieces_at_once = 16
 
-    unlisted = candidates.balanced + candidates.mistyped - candidates.listed.size
-    if unlisted > 0 {
-      out.add(line("  and {unlisted.with_commas()} more (see --show)"))
-    }
+fn write_held_list<E>(books: Ledger, all: [Candidates], decided: [Verdict], add: fn([u8]) fails E) {
+  settled_by = settling_payments(books, decided)
+  count = decided.count(verdict => verdict is :held(_))
+  add("HOLD: {count.with_noun("payment", "payments")}\n")
+
+  var pieces = List<Text>.filled(pieces_at_once, "")
+  for start in 0..decided.size by pieces_at_once * payments_per_piece {
+    edit used = pieces.first_items((decided.size - start).ceil_div(payments_per_piece))
+    used.parallel_each((i, edit piece) => {
+      piece.clear()
+      first = start + i * payments_per_piece
+      for at in first..min(first + payments_per_piece, decided.size) {
+        :held(doubt) = decided[at] else continue
+        add_held(edit piece, books, books.payments[at], doubt, all[at], settled_by)
+      }
+    })
+
+    for piece in used { add(piece) }
+  }
+}
+
+fn add_held(
+  edit out: Text,
+  books: Ledger,
+  payment: Payment,
+  doubt: Doubt,
+  candidates: Candidates,
+  settled_by: [u32?],
+) {
+  add_line(edit out, (edit text) => add_payment(edit text, payment))
+  add_line(edit out, (edit text) => add_doubt(edit text, books, doubt, candidates))
+  for explanation in candidates.listed {
+    add_line(edit out, (edit text) => {
+      text.add("  - ")
+      if payment.buyer is none {
+        text.add("{books.invoices[explanation.invoices[0]].buyer.name}: ")
+      }
+
+      add_explanation(edit text, books, explanation, settled_by)
+    })
   }
 
-  out
+  unlisted = candidates.balanced + candidates.mistyped - candidates.listed.size
+  if unlisted > 0 {
+    out.add("  and {unlisted.with_commas()} more (see --show)\n")
+  }
 }
 
 fn unexplained_list(books: Ledger, decided: [Verdict]) -> Text {
-  owing = Set.of(books.invoices.map(invoice => invoice.buyer.key))
+  var owing = Set<Str>()
+  for invoice in books.invoices { owing.add(invoice.buyer.key) }
   count = decided.count(verdict => verdict is :unexplained)
-  var out = line("UNEXPLAINED: {count.with_noun("payment", "payments")}")
+  var out = "UNEXPLAINED: {count.with_noun("payment", "payments")}\n"
   for at, payment in books.payments {
     if decided[at] is not :unexplained { continue }
-    out.add(line(describe_payment(payment)))
+    add_line(edit out, (edit text) => add_payment(edit text, payment))
     if payment.buyer is some(buyer) and not owing.has(buyer.key) {
-      out.add(line("  No unpaid invoice is in this name."))
+      out.add("  No unpaid invoice is in this name.\n")
     }
   }
 
   out
 }
 
-// Maps each settled invoice to its payment.
-fn settling_payments(decided: [Verdict]) -> Map<Size, Size> {
-  var settled_by = Map<Size, Size>()
+// Returns the payment that settles each invoice, if any.
+fn settling_payments(books: Ledger, decided: [Verdict]) -> List<u32?> {
+  var settled_by = List<u32?>.filled(books.invoices.size, none)
   for payment, verdict in decided {
     :released(accepted) = verdict else continue
-    for invoice in accepted.invoices { settled_by[invoice] = payment }
+    for invoice in accepted.invoices { settled_by[invoice] = u32(payment) }
   }
 
   settled_by
 }
 
-fn describe_payment(payment: Payment) -> Text {
-  var text = "{payment.id}: {money.format(payment.amount)}"
+fn add_payment(edit text: Text, payment: Payment) {
+  text.add("{payment.id}: ")
+  money.add(edit text, payment.amount)
   if payment.buyer is some(buyer) { text.add(" from {buyer.name}") }
   if not payment.reference.is_empty() { text.add(", marked \"{payment.reference}\"") }
-  text
 }
 
-fn describe_doubt(books: Ledger, doubt: Doubt, candidates: Candidates) -> Text {
+fn add_doubt(edit text: Text, books: Ledger, doubt: Doubt, candidates: Candidates) {
   match doubt {
-    :several => "Competing explanations: {candidates.balanced.with_commas()} exact, "
-      + "{candidates.mistyped.with_commas()} with swapped digits."
-    :mistyped => "Suspected typing error: it fits only if two digits were swapped."
-    :no_buyer => "It fits one set of lots, but nothing says who paid."
-    :contested(rival) => "Contested: {books.payments[rival].id} also pays for a lot here."
+    :several => {
+      text.add("  Competing explanations: {candidates.balanced.with_commas()} exact, ")
+      text.add("{candidates.mistyped.with_commas()} with swapped digits.")
+    }
+    :mistyped => text.add("  Suspected typing error: it fits only if two digits were swapped.")
+    :no_buyer => text.add("  It fits one set of lots, but nothing says who paid.")
+    :contested(rival) =>
+      text.add("  Contested: {books.payments[rival].id} also pays for a lot here.")
   }
 }
 
 // Marks the invoices that this run settles, so that the clerk doesn't settle them again by hand.
-fn describe_explanation(
-  books: Ledger,
-  explanation: Explanation,
-  settled_by: Map<Size, Size>,
-) -> Text {
-  terms = explanation.invoices.map(at => {
-    invoice = books.invoices[at]
-    note = if settled_by.get(at) is some(payment) {
-      ", settled by {books.payments[payment].id}"
-    } else {
-      ""
-    }
-
-    "{invoice.id} (lot {invoice.lot}{note})"
-  })
-
-  reading = explanation.reading
-  var text = "{terms.join(" + ")} = {money.format(reading.total)}"
-  if reading.fee > 0 { text.add(", less fee {money.format(reading.fee)}") }
-  if reading.swap is some(swap) {
-    text.add(", if {money.format(swap.typed)} was typed for {money.format(swap.meant)}")
+fn add_explanation(edit text: Text, books: Ledger, explanation: Explanation, settled_by: [u32?]) {
+  for i, at in explanation.invoices {
+    if i > 0 { text.add(" + ") }
+    text.add("{books.invoices[at].id} (lot {books.invoices[at].lot}")
+    if settled_by[at] is some(payment) { text.add(", settled by {books.payments[payment].id}") }
+    text.push(')')
   }
 
-  text
+  reading = explanation.reading
+  add_amount(edit text, " = ", reading.total)
+  if reading.fee > 0 { add_amount(edit text, ", less fee ", reading.fee) }
+  if reading.swap is some(swap) {
+    add_amount(edit text, ", if ", swap.typed)
+    add_amount(edit text, " was typed for ", swap.meant)
+  }
 }
 
-// A buyer writes the reference, and mustn't be able to forge a line of the report with it.
-fn line(text: Str) -> Text { printf.replace_control_chars(text) + "\n" }
+inline fn add_amount(edit text: Text, words: Str, amount: Money) {
+  text.add(words)
+  money.add(edit text, amount)
+}
+
+const printable = ascii_set_where(c => c is ' '..='~')
+
+// Adds what `fill` does as one line. A buyer writes the reference, and mustn't be able to forge a
+// line of the report with it.
+inline fn add_line(edit out: Text, fill: fn(edit Text)) {
+  start = out.size
+  fill(edit out)
+  if out.bytes.skip(start, printable) < out.size {
+    out.replace_range(start, out.size, printf.replace_control_chars(out[start..]))
+  }
+
+  out.push('\n')
+}

@@ -1,8 +1,11 @@
+import ./money { Amount }
 import ./samples { ledger_of }
 
 fn report_of(books: Ledger, limit: search.ListLimit = 10) -> Text {
   all = search.find_candidates(books, limit)
-  write(books, all, verdicts.decide(books, all))
+  var report = List<u8>()
+  write(books, all, verdicts.decide(books, all), piece => report.extend(piece))
+  report.into_text() else panic("a report is text")
 }
 
 expect report_of(ledger_of([], []))
@@ -54,4 +57,17 @@ test "a payment that fits one set of lots is told why it's held" {
       It fits one set of lots, but nothing says who paid.
       - ann: I0 (lot L0) = 11.00
     """)
+}
+
+test "every held payment is listed once and in order, however the pieces fall" {
+  count = each(1, payments_per_piece, pieces_at_once * payments_per_piece + 1)
+  report = report_of(ledger_of([("ann", 11)], List<(Str, Amount)>.filled(count, ("", 11))))
+  expect report.lines().filter(line => line.starts_with("P")).join(" ")
+    == List.filled_by(count, at => "P{at}: 11.00").join(" ")
+}
+
+test "a lot's name keeps its accents, but not its control characters" {
+  var books = ledger_of([("ann", 11)], [("", 11)])
+  books.invoices[0].lot = "th\u{e9}\u{7f}\u{202e}"
+  expect report_of(books).contains("  - ann: I0 (lot th\u{e9}\u{fffd}\u{fffd}) = 11.00\n")
 }
