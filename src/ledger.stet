@@ -2,31 +2,39 @@
 // read from CSV.
 import csv
 import unicode
+import ./label { Label }
 import ./money { Amount }
 
 // `key` is the same for names that differ only in case.
 pub data Buyer { name: Text, key: Text }
 
-pub fn Buyer.new(name: Str) -> Buyer { Buyer { name, key: unicode.name_key(name) } }
+pub fn Buyer.named(name: Str) -> Frozen<Buyer> {
+  Frozen.of(Buyer { name, key: unicode.name_key(name) })
+}
 
-pub data Invoice { id: Text, buyer: Buyer, lot: Text, amount: Amount }
+pub data Invoice { id: Label, buyer: Frozen<Buyer>, lot: Label, amount: Amount }
 
 // `amount` is what arrived, after any fee. `buyer` is none if nobody knows who paid.
-pub data Payment { id: Text, buyer: Buyer?, amount: Amount, reference: Text = "" }
+pub data Payment { id: Label, buyer: Frozen<Buyer>?, amount: Amount, reference: Label = Label("") }
 
 pub data Ledger { invoices: List<Invoice>, payments: List<Payment>, fees: List<Amount> }
 
 pub data BadLine { line: Size, problem: Text }
 
 pub fn read_invoices(text: Str) -> List<Invoice> {
-  var invoices = List<Invoice>(), ids = Map<Text, Size>(), lots = Map<Text, Size>()
-  var sheet = Sheet.new(text, ["invoice", "buyer", "lot", "amount"])
+  var sheet = Sheet.new(text)
+  id = sheet.required("invoice")
+  buyer = sheet.required("buyer")
+  lot = sheet.required("lot")
+  amount = sheet.required("amount")
+
+  var invoices = List<Invoice>(), buyers = Buyers(), ids = Seen(), lots = Seen()
   while sheet.next_row() {
     invoices.push(Invoice {
-      id: sheet.unique("invoice", edit ids),
-      buyer: Buyer.new(sheet.filled("buyer")),
-      lot: sheet.unique("lot", edit lots),  // Or paying one of its invoices would release a lot.
-      amount: sheet.amount(),
+      id: sheet.unique(id, edit ids),
+      buyer: shared_buyer(sheet.filled(buyer), edit buyers),
+      lot: sheet.unique(lot, edit lots),  // Or paying one of its invoices would release a lot.
+      amount: sheet.amount(amount),
     })
   }
 
@@ -34,15 +42,20 @@ pub fn read_invoices(text: Str) -> List<Invoice> {
 }
 
 pub fn read_payments(text: Str) -> List<Payment> {
-  var payments = List<Payment>(), ids = Map<Text, Size>()
-  var sheet = Sheet.new(text, ["payment", "buyer", "amount"])
+  var sheet = Sheet.new(text)
+  id = sheet.required("payment")
+  buyer = sheet.required("buyer")
+  amount = sheet.required("amount")
+  reference = sheet.column("reference")
+
+  var payments = List<Payment>(), buyers = Buyers(), ids = Seen()
   while sheet.next_row() {
-    name = sheet.cell("buyer")
+    name = sheet.cell(buyer)
     payments.push(Payment {
-      id: sheet.unique("payment", edit ids),
-      buyer: if name.is_empty() { none } else { Buyer.new(name) },
-      amount: sheet.amount(),
-      reference: sheet.cell("reference"),
+      id: sheet.unique(id, edit ids),
+      buyer: if name.is_empty() { none } else { shared_buyer(name, edit buyers) },
+      amount: sheet.amount(amount),
+      reference: Label(if reference is some(column) { sheet.cell(column) } else { "" }),
     })
   }
 
@@ -51,13 +64,26 @@ pub fn read_payments(text: Str) -> List<Payment> {
 
 // A fee of 0 is left out, since every payment is tried with no fee anyway.
 pub fn read_fees(text: Str) -> List<Amount> {
-  var fees = List<Amount>(), sheet = Sheet.new(text, ["amount"])
+  var fees = List<Amount>(), sheet = Sheet.new(text)
+  amount = sheet.required("amount")
   while sheet.next_row() {
-    if money.parse(sheet.cell("amount")) != 0 { fees.push(sheet.amount()) }
+    if money.parse(sheet.cell(amount)) != 0 { fees.push(sheet.amount(amount)) }
   }
 
   fees
 }
+
+// The buyers so far, by their names as written.
+type Buyers = Map<Text, Frozen<Buyer>>
+
+fn shared_buyer(name: Str, edit buyers: Buyers) -> Frozen<Buyer> {
+  buyers.get_or_insert_by(name, () => Buyer.named(name))
+}
+
+// The line of each earlier value in a column, by its key.
+type Seen = Map<Label, Size>
+
+data Column { name: Text, at: Int }
 
 // A CSV file with a header, read a row at a time.
 type Sheet { reader: csv.Reader }
@@ -66,16 +92,16 @@ fn bad_csv(error: csv.ParseError) -> BadLine {
   BadLine { line: error.line, problem: "{error.kind.message()}" }
 }
 
-fn Sheet.new(text: Str, columns: [Str]) -> Sheet {
+fn Sheet.new(text: Str) -> Sheet {
   var reader = csv.named_reader(text, ',') catch e { fail bad_csv(e) }
   reader.rename_columns(name => unicode.name_key(name)) catch e { fail bad_csv(e) }
-  for column in columns {
-    if not reader.names.has(column) {
-      fail BadLine { line: reader.line, problem: "there is no {column} column" }
-    }
-  }
-
   Sheet { reader }
+}
+
+fn Sheet.column(self, name: Str) -> Column? { Column { name, at: try @reader.names.find(name) } }
+
+fn Sheet.required(self, name: Str) -> Column {
+  @column(name) else fail @bad_line("there is no {name} column")
 }
 
 // Passes over the rows of empty cells that a spreadsheet leaves behind.
@@ -89,26 +115,26 @@ fn Sheet.next_row(edit self) -> Bool {
 
 fn Sheet.bad_line(self, take problem: Text) -> BadLine { BadLine { line: @reader.line, problem } }
 
-// An optional column that isn't there reads as empty.
-fn Sheet.cell(self, column: Str) -> Str { unicode.trim(@reader.get(column) else "") }
+fn Sheet.cell(self, column: Column) -> Str { unicode.trim(@reader.row[column.at]) }
 
-fn Sheet.filled(self, column: Str) -> Str {
+fn Sheet.filled(self, column: Column) -> Str {
   cell = @cell(column)
-  if cell.is_empty() { fail @bad_line("the {column} is blank") }
+  if cell.is_empty() { fail @bad_line("the {column.name} is blank") }
   cell
 }
 
-// `seen` has the line of each earlier value in this column.
-fn Sheet.unique(self, column: Str, edit seen: Map<Text, Size>) -> Text {
+fn Sheet.unique(self, column: Column, edit seen: Seen) -> Label {
+  label = Label(@filled(column))
+  line = seen.get_or_insert(label.key(), @reader.line)
+  if line != @reader.line {
+    fail @bad_line("{column.name} {label.str()} is already on line {line}")
+  }
+
+  label
+}
+
+fn Sheet.amount(self, column: Column) -> Amount {
   cell = @filled(column)
-  key = unicode.name_key(cell)
-  if seen.get(key) is some(line) { fail @bad_line("{column} {cell} is already on line {line}") }
-  seen[key] = @reader.line
-  cell
-}
-
-fn Sheet.amount(self) -> Amount {
-  cell = @filled("amount")
   number = money.parse(cell) else fail @bad_line("{cell} isn't an amount such as 1234.50")
   Amount.of(number) else fail @bad_line("an amount has to be from 0.01 to 999,999,999,999,999.99")
 }

@@ -2,8 +2,9 @@ const header = "invoice,buyer,lot,amount\n"
 
 test "reads a spreadsheet's export, with its columns in any order" {
   text = "\u{feff}Lot, Amount ,Grade,BUYER,Invoice\r\n7,\"1,200.50\",BP1, Pwani Tea ,A\r\n,,,,\r\n"
-  expect read_invoices(text)
-    == [Invoice { id: "A", buyer: Buyer.new("Pwani Tea"), lot: "7", amount: 1200.50 }]
+  expect read_invoices(text) == [
+    Invoice { id: Label("A"), buyer: Buyer.named("Pwani Tea"), lot: Label("7"), amount: 1200.50 },
+  ]
 }
 
 test "an invoice, a lot or a payment can be listed only once" {
@@ -43,13 +44,13 @@ test "an amount that an unquoted comma splits isn't read as its first part" {
 
 test "a payment needs neither a buyer nor a reference" {
   expect read_payments("payment,buyer,amount\nP,,5\n")
-    == [Payment { id: "P", buyer: none, amount: 5 }]
+    == [Payment { id: Label("P"), buyer: none, amount: 5 }]
   expect read_payments("payment,buyer,amount,reference\nP,x,5,TEA\n")
-    == [Payment { id: "P", buyer: Buyer.new("x"), amount: 5, reference: "TEA" }]
+    == [Payment { id: Label("P"), buyer: Buyer.named("x"), amount: 5, reference: Label("TEA") }]
 }
 
 expect read_fees("name,amount\nSWIFT,25\nSame bank,0.00\nRTGS,7.50\n") == [25, 7.50]
-expect Buyer.new("PWANI Tea").key == Buyer.new("Pwani tea").key
+expect Buyer.named("PWANI Tea").key == Buyer.named("Pwani tea").key
 
 test "a damaged file is read or refused, with no panic" (position: u8, byte: u8) {
   var bytes = concat([header, "A,x,1,\"1,200.50\"\nB,y,2,3\n"])

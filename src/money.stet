@@ -8,13 +8,18 @@ pub type Amount = Money where 0 < it < 1_000_000_000_000_000
 // Reads a number such as 1234.5 or 1,234.50. Nothing is rounded or guessed: 12,50 is refused.
 pub fn parse(text: Str) -> Money? {
   (written, fraction) = text.cut('.')
-  digits = written.replace(",", "")
-  whole = try Int.of(try digits.parse_digits(10))
-  if written.has(',') and written != whole.with_commas() { return none }
+  whole = if written.has(',') {
+    number = try written.replace(",", "").parse_digits(10)
+    if written != number.with_commas() { return none }
+    number
+  } else {
+    try written.parse_digits(10)
+  }
 
-  cents = fraction else "00"
-  if cents.size > 2 or cents.parse_digits(10) is none { return none }
-  Money.read("{whole}.{cents}")
+  places = fraction else "00"
+  if places.size > 2 { return none }
+  cents = (try places.parse_digits(10)) * if places.size == 1 { 10 } else { 1 }
+  Money.units(try (try whole.checked_mul(100)).checked_add(cents))
 }
 
 // Writes a number such as 1,234.50.

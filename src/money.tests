@@ -23,3 +23,23 @@ test "shows each number of digits" {
   amount = Money.units(Int(10).pow(each(0..=18)) - each(0, 1))
   expect format(amount) == amount.text().with_commas()
 }
+
+fn plain_parse(text: Str) -> Money? {
+  (written, fraction) = text.cut('.')
+  whole = try written.replace(",", "").parse_digits(10)
+  if written.has(',') and written != whole.with_commas() { return none }
+
+  cents = fraction else "00"
+  if cents.size > 2 or cents.parse_digits(10) is none { return none }
+  Money.read("{whole}.{cents}")
+}
+
+test "reads what the library does" (keys: List<u8>) {
+  text = keys.first_items(9).map(key => "0012999,.- "[key % 11..][..1]).join("")
+  expect parse(text) == plain_parse(text)
+}
+
+test "reads what the library does at the largest numbers" {
+  text = "{each("92233720368547758", "92233720368547759")}{each("", ".0", ".07", ".08", ".1")}"
+  expect parse(text) == plain_parse(text)
+}

@@ -23,10 +23,10 @@ fn release_list(books: Ledger, decided: [Verdict]) -> Text {
       invoice = books.invoices[position]
       var row: List<Text> = [
         invoice.buyer.name,
-        invoice.lot,
-        invoice.id,
+        invoice.lot.str(),
+        invoice.id.str(),
         money.format(invoice.amount),
-        payment.id,
+        payment.id.str(),
       ]
 
       // A payment's money is on its first row alone, so that the columns add up.
@@ -126,10 +126,10 @@ fn settling_payments(books: Ledger, decided: [Verdict]) -> List<u32?> {
 }
 
 fn add_payment(edit text: Text, payment: Payment) {
-  text.add("{payment.id}: ")
+  text.add("{payment.id.str()}: ")
   money.add(edit text, payment.amount)
   if payment.buyer is some(buyer) { text.add(" from {buyer.name}") }
-  if not payment.reference.is_empty() { text.add(", marked \"{payment.reference}\"") }
+  if not payment.reference.str().is_empty() { text.add(", marked \"{payment.reference.str()}\"") }
 }
 
 fn add_doubt(edit text: Text, books: Ledger, doubt: Doubt, candidates: Candidates) {
@@ -141,7 +141,7 @@ fn add_doubt(edit text: Text, books: Ledger, doubt: Doubt, candidates: Candidate
     :mistyped => text.add("  Suspected typing error: it fits only if two digits were swapped.")
     :no_buyer => text.add("  It fits one set of lots, but nothing says who paid.")
     :contested(rival) =>
-      text.add("  Contested: {books.payments[rival].id} also pays for a lot here.")
+      text.add("  Contested: {books.payments[rival].id.str()} also pays for a lot here.")
   }
 }
 
@@ -149,8 +149,11 @@ fn add_doubt(edit text: Text, books: Ledger, doubt: Doubt, candidates: Candidate
 fn add_explanation(edit text: Text, books: Ledger, explanation: Explanation, settled_by: [u32?]) {
   for i, at in explanation.invoices {
     if i > 0 { text.add(" + ") }
-    text.add("{books.invoices[at].id} (lot {books.invoices[at].lot}")
-    if settled_by[at] is some(payment) { text.add(", settled by {books.payments[payment].id}") }
+    text.add("{books.invoices[at].id.str()} (lot {books.invoices[at].lot.str()}")
+    if settled_by[at] is some(payment) {
+      text.add(", settled by {books.payments[payment].id.str()}")
+    }
+
     text.push(')')
   }
 

@@ -1,3 +1,4 @@
+import ./label { Label }
 import ./money { Amount }
 import ./samples { ledger_of }
 
@@ -43,7 +44,7 @@ test "explanations past the limit are counted" {
 
 test "a reference can't add a line or move the cursor" {
   var books = ledger_of([], [("", 1)])
-  books.payments[0].reference = "\nRELEASE\u{1b}[A"
+  books.payments[0].reference = Label("\nRELEASE\u{1b}[A")
   expect report_of(books).ends_with("P0: 1.00, marked \"\u{fffd}RELEASE\u{fffd}[A\"\n")
 }
 
@@ -68,6 +69,6 @@ test "every held payment is listed once and in order, however the pieces fall" {
 
 test "a lot's name keeps its accents, but not its control characters" {
   var books = ledger_of([("ann", 11)], [("", 11)])
-  books.invoices[0].lot = "th\u{e9}\u{7f}\u{202e}"
+  books.invoices[0].lot = Label("th\u{e9}\u{7f}\u{202e}")
   expect report_of(books).contains("  - ann: I0 (lot th\u{e9}\u{fffd}\u{fffd}) = 11.00\n")
 }

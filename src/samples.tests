@@ -1,5 +1,6 @@
 // Ledgers for tests.
 import sim
+import ./label { Label }
 import ./ledger { Buyer, Invoice, Ledger, Payment }
 import ./money { Amount, Money }
 
@@ -11,12 +12,17 @@ pub fn ledger_of(
 ) -> Ledger {
   var books = Ledger { invoices: [], payments: [], fees }
   for at, (name, amount) in invoices {
-    books.invoices.push(Invoice { id: "I{at}", buyer: Buyer.new(name), lot: "L{at}", amount })
+    books.invoices.push(Invoice {
+      id: Label("I{at}"),
+      buyer: Buyer.named(name),
+      lot: Label("L{at}"),
+      amount,
+    })
   }
 
   for at, (name, amount) in payments {
-    buyer: Buyer? = if name.is_empty() { none } else { Buyer.new(name) }
-    books.payments.push(Payment { id: "P{at}", buyer, amount })
+    buyer: Frozen<Buyer>? = if name.is_empty() { none } else { Buyer.named(name) }
+    books.payments.push(Payment { id: Label("P{at}"), buyer, amount })
   }
 
   books
