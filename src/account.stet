@@ -63,8 +63,9 @@ fn Account.explain_by_table(self, take table: PairTable, requests: [Request]) ->
       mistyped: Size(counts[2 * at + 1]),
     }
 
-    @list(lister, requests[at], false, min(candidates.balanced, @limit), edit candidates.listed)
     wanted = min(candidates.balanced + candidates.mistyped, @limit)
+    if requests[at].kinds == kinds { candidates.listed.reserve_exact(wanted) }
+    @list(lister, requests[at], false, min(candidates.balanced, @limit), edit candidates.listed)
     @list(lister, requests[at], true, wanted, edit candidates.listed)
     candidates
   })
@@ -126,5 +127,5 @@ fn Account.readings_of(self, request: Request, is_mistyped: Bool) -> List<Readin
 }
 
 fn Account.explanation(self, set: [Size], reading: Reading) -> Explanation {
-  Explanation { invoices: set.map(at => @invoices[at]).sorted(), reading }
+  Explanation(set.size, at => @invoices[set[at]], reading)
 }

@@ -4,9 +4,19 @@ import ./money { Amount, Money }
 // A suspected typing error.
 pub data Swap { typed: Money, meant: Money }
 
+// Which amount had two digits swapped.
+pub type Slip = in_received | in_sent
+
 // One account of a payment: it was for invoices worth `total`, and a bank kept `fee`, which may
 // be 0.
-pub data Reading { total: Money, fee: Money, swap: Swap? = none }
+pub data Reading { total: Money, fee: Money, slip: Slip? = none }
+
+pub fn Reading.swap(self, received: Amount) -> Swap? {
+  match try @slip {
+    :in_received => Swap { typed: received, meant: @total - @fee }
+    :in_sent => Swap { typed: received + @fee, meant: @total }
+  }
+}
 
 // Returns 0, and each of the listed fees once. The other functions take these.
 pub fn fees_to_try(listed: [Amount]) -> List<Money> {
@@ -27,12 +37,11 @@ pub fn mistyped(received: Amount, fees: [Money]) -> List<Reading> {
   var readings = List<Reading>()
   for fee in fees {
     for change in changes {
-      swap = Swap { typed: received, meant: received + change }
-      readings.push(Reading { total: swap.meant + fee, fee, swap })
+      readings.push(Reading { total: received + change + fee, fee, slip: :in_received })
     }
 
     each_other_swap(received + fee, changes, meant => {
-      readings.push(Reading { total: meant, fee, swap: Swap { typed: received + fee, meant } })
+      readings.push(Reading { total: meant, fee, slip: :in_sent })
     })
   }
 

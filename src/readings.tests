@@ -15,14 +15,15 @@ test "neighboring digits are swapped, unless they're equal or a 0 would lead" {
 
 test "a swap in the amount that was sent is found behind its fee" {
   // The buyer owed 1,230.00 and sent 1,203.00, of which 1,178.00 arrived.
-  expect of(1178, [25])
-    .has(Reading { total: 1230, fee: 25, swap: Swap { typed: 1203, meant: 1230 } })
+  reading = Reading { total: 1230, fee: 25, slip: :in_sent }
+  expect of(1178, [25]).has(reading)
+  expect reading.swap(1178) == Swap { typed: 1203, meant: 1230 }
 }
 
 test "a fee that's listed twice counts once" { expect of(100, [25, 25]) == of(100, [25]) }
 
 fn expect_plain_readings(received: Amount, fees: [Amount]) {
-  found = of(received, fees).map(reading => (reading.total, reading.fee, reading.swap is not none))
+  found = of(received, fees).map(reading => (reading.total, reading.fee, reading.slip is not none))
   expect found.sorted() == plain.totals(received, fees).keys().sorted()
 }
 

@@ -2,7 +2,7 @@
 import printf
 import unicode
 import ./ledger { Ledger, Payment }
-import ./money { Money }
+import ./money { Amount, Money }
 import ./search { Candidates, Explanation }
 import ./verdicts { Doubt, Verdict }
 
@@ -19,7 +19,7 @@ fn release_list(books: Ledger, decided: [Verdict]) -> Text {
   for at, verdict in decided {
     :released(accepted) = verdict else continue
     payment = books.payments[at]
-    for i, position in accepted.invoices {
+    for i, position in accepted.invoices() {
       invoice = books.invoices[position]
       var row: List<Text> = [
         invoice.buyer.name,
@@ -85,10 +85,10 @@ fn add_held(
     add_line(edit out, (edit text) => {
       text.add("  - ")
       if payment.buyer is none {
-        text.add("{books.invoices[explanation.invoices[0]].buyer.name}: ")
+        text.add("{books.invoices[explanation.invoices()[0]].buyer.name}: ")
       }
 
-      add_explanation(edit text, books, explanation, settled_by)
+      add_explanation(edit text, books, payment.amount, explanation, settled_by)
     })
   }
 
@@ -119,7 +119,7 @@ fn settling_payments(books: Ledger, decided: [Verdict]) -> List<u32?> {
   var settled_by = List<u32?>.filled(books.invoices.size, none)
   for payment, verdict in decided {
     :released(accepted) = verdict else continue
-    for invoice in accepted.invoices { settled_by[invoice] = u32(payment) }
+    for invoice in accepted.invoices() { settled_by[invoice] = u32(payment) }
   }
 
   settled_by
@@ -146,8 +146,14 @@ fn add_doubt(edit text: Text, books: Ledger, doubt: Doubt, candidates: Candidate
 }
 
 // Marks the invoices that this run settles, so that the clerk doesn't settle them again by hand.
-fn add_explanation(edit text: Text, books: Ledger, explanation: Explanation, settled_by: [u32?]) {
-  for i, at in explanation.invoices {
+fn add_explanation(
+  edit text: Text,
+  books: Ledger,
+  received: Amount,
+  explanation: Explanation,
+  settled_by: [u32?],
+) {
+  for i, at in explanation.invoices() {
     if i > 0 { text.add(" + ") }
     text.add("{books.invoices[at].id.str()} (lot {books.invoices[at].lot.str()}")
     if settled_by[at] is some(payment) {
@@ -160,7 +166,7 @@ fn add_explanation(edit text: Text, books: Ledger, explanation: Explanation, set
   reading = explanation.reading
   add_amount(edit text, " = ", reading.total)
   if reading.fee > 0 { add_amount(edit text, ", less fee ", reading.fee) }
-  if reading.swap is some(swap) {
+  if reading.swap(received) is some(swap) {
     add_amount(edit text, ", if ", swap.typed)
     add_amount(edit text, " was typed for ", swap.meant)
   }

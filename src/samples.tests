@@ -3,6 +3,8 @@ import sim
 import ./label { Label }
 import ./ledger { Buyer, Invoice, Ledger, Payment }
 import ./money { Amount, Money }
+import ./readings { Reading }
+import ./search { Explanation }
 
 // Each invoice and payment is a buyer and an amount. A payment's buyer may be "".
 pub fn ledger_of(
@@ -26,6 +28,14 @@ pub fn ledger_of(
   }
 
   books
+}
+
+pub fn explanation_of(invoices: [Size], reading: Reading) -> Explanation {
+  Explanation(invoices.size, at => invoices[at], reading)
+}
+
+pub fn positions(explanation: Explanation) -> List<Size> {
+  explanation.invoices().map(at => Size(at))
 }
 
 // The narrower the range of prices, the more explanations compete.

@@ -2,11 +2,33 @@
 import parallel
 import ./account { Account, Request }
 import ./ledger { Ledger }
+import ./combinations { LotCount, max_lots }
 import ./money { Money }
 import ./readings { Reading }
 
-// Invoices of one buyer that add up to a reading's total, as rising positions in the ledger.
-pub data Explanation { invoices: List<Size>, reading: Reading }
+// Invoices of one buyer that add up to a reading's total. There are tens of thousands of these, so
+// they own no memory. The slots from `lots` on hold `unused`.
+pub type Explanation { slots: [u32; max_lots], lots: u8 where it <= max_lots, pub reading: Reading }
+
+const unused = u32.max_value()
+
+// `position_of` gives each invoice's position in the ledger, in any order.
+pub inline fn Explanation.new(
+  lots: LotCount,
+  position_of: fn(Int) -> Int,
+  reading: Reading,
+) -> Explanation {
+  var slots = [unused; max_lots]
+  for at in 0..lots { slots[at] = u32(position_of(at)) }
+  for (a, b) in [(0, 1), (2, 3), (0, 2), (1, 3), (1, 2)] {  // These swaps sort any four numbers.
+    (slots[a], slots[b]) = (min(slots[a], slots[b]), max(slots[a], slots[b]))
+  }
+
+  Explanation { slots, lots: u8(lots), reading }
+}
+
+// Returns rising positions in the ledger.
+pub fn Explanation.invoices(self) -> [u32] { @slots[..@lots] }
 
 // All of a payment's explanations are counted, though there may be too many to list.
 pub data Candidates {
@@ -136,6 +158,6 @@ fn Search.finish(self, edit agenda: Agenda, debtor: Size, take found: List<Candi
 }
 
 fn Search.place_in_list(self, explanation: Explanation) -> (Int, Int) {
-  kind = account.kind_of(explanation.reading.swap is not none, explanation.invoices.size)
-  (kind, @debtor_of[explanation.invoices[0]])
+  kind = account.kind_of(explanation.reading.slip is not none, explanation.lots)
+  (kind, @debtor_of[explanation.invoices()[0]])
 }

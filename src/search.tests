@@ -1,6 +1,6 @@
 import sim
 import ./plain
-import ./samples { Prices, any_ledger, ledger_of }
+import ./samples { Prices, any_ledger, ledger_of, positions }
 
 const no_limit = 1 << 40
 
@@ -10,7 +10,7 @@ test "the candidates equal those from a plain search" (prices: Prices, _round: u
   expect all.size == books.payments.size
   for at, candidates in all {
     expected = plain.explanations(books, books.payments[at])
-    found = candidates.listed.map(e => (e.invoices, e.reading.fee, e.reading.swap is not none))
+    found = candidates.listed.map(e => (positions(e), e.reading.fee, e.reading.slip is not none))
     expect found.sorted() == expected.sorted()
     expect candidates.mistyped == expected.count(((_, _, is_mistyped)) => is_mistyped)
     expect candidates.balanced + candidates.mistyped == expected.size
@@ -21,7 +21,9 @@ test "a limit keeps the simplest explanations, and changes no count" (prices: Pr
   books = any_ledger(prices)
   limit = 1 + Int(n) % 5
   all = find_candidates(books, no_limit)
-  expect all.all(c => c.listed.map(e => (e.reading.swap is not none, e.invoices.size)).is_sorted())
+  expect all.all(
+    c => c.listed.map(e => (e.reading.slip is not none, e.invoices().size)).is_sorted()
+  )
   expect find_candidates(books, limit)
     == all.map(c => Candidates { ..c, listed: c.listed.first_items(limit) })
 }
@@ -50,11 +52,11 @@ test "searches can overlap, and start and finish in any order" (prices: Prices, 
 
 test "a payment with no name lists equal explanations by buyer, whoever is searched first" {
   books = ledger_of([("ann", 11), ("bo", 11), ("bo", 7), ("cy", 11)], [("", 11)])
-  expect find_candidates(books, 2)[0].listed.map(e => e.invoices) == [[0], [1]]
+  expect find_candidates(books, 2)[0].listed.map(positions) == [[0], [1]]
 }
 
 fn sets_found(books: Ledger) -> List<List<Size>> {
-  find_candidates(books, no_limit)[0].listed.map(explanation => explanation.invoices)
+  find_candidates(books, no_limit)[0].listed.map(positions)
 }
 
 test "an explanation never mixes buyers" {

@@ -21,7 +21,7 @@ pub fn decide(books: Ledger, all: [Candidates]) -> List<Verdict> {
   claim every a in 0..result.size {
     every b in 0..result.size {
       if a != b and result[a] is :released(first) and result[b] is :released(second) {
-        every invoice in first.invoices { not second.invoices.has(invoice) }
+        every invoice in first.invoices() { not second.invoices().has(invoice) }
       }
     }
   }
@@ -44,7 +44,7 @@ pub fn decide(books: Ledger, all: [Candidates]) -> List<Verdict> {
     invariant verdicts.size == at
     invariant every done, verdict in verdicts {
       if verdict is :released(accepted) {
-        accepted.invoices == claimed_invoices(all[done]) and is_uncontested(all, done)
+        accepted.invoices() == claimed_invoices(all[done]) and is_uncontested(all, done)
       }
     }
 
@@ -59,7 +59,7 @@ pub fn decide(books: Ledger, all: [Candidates]) -> List<Verdict> {
 // or 0.
 spec fn pays_exactly(books: Ledger, payment: Payment, accepted: Explanation) -> Bool {
   payer = payment.buyer else return false
-  paid = accepted.invoices
+  paid = accepted.invoices()
   fee = accepted.reading.fee
   (every at in paid {
     at < books.invoices.size and books.invoices[at].buyer.key == payer.key
@@ -95,7 +95,7 @@ fn adds_up(books: Ledger, payment: Payment, explanation: Explanation) -> Bool {
   claim result == pays_exactly(books, payment, explanation)
 
   payer = payment.buyer else return false
-  paid = explanation.invoices
+  paid = explanation.invoices()
   fee = explanation.reading.fee
   paid.all(at => books.invoices[at].buyer.key == payer.key)
     and paid.all(at => paid.count(other => other == at) == 1)
@@ -104,14 +104,14 @@ fn adds_up(books: Ledger, payment: Payment, explanation: Explanation) -> Bool {
 }
 
 // A payment that's in doubt claims nothing, or its chance fits would hold up all the others.
-fn claimed_invoices(candidates: Candidates) -> [Size] {
+fn claimed_invoices(candidates: Candidates) -> [u32] {
   claim result.is_empty()
     or (candidates.balanced == 1
       and candidates.mistyped == 0
-      and result == candidates.listed[0].invoices)
+      and result == candidates.listed[0].invoices())
 
   if candidates is Candidates { balanced: 1, mistyped: 0, listed: [only, ..] } {
-    only.invoices
+    only.invoices()
   } else {
     []
   }
@@ -134,7 +134,7 @@ fn claimants_by_invoice(all: [Candidates], invoice_count: Size) -> List<List<Siz
   claimants
 }
 
-fn add_claimant(edit claimants: [List<Size>], invoices: [Size], payment: Size) {
+fn add_claimant(edit claimants: [List<Size>], invoices: [u32], payment: Size) {
   claim every invoice in 0..claimants.size {
     every other: Size {
       claimants[invoice].has(other)
@@ -146,7 +146,7 @@ fn add_claimant(edit claimants: [List<Size>], invoices: [Size], payment: Size) {
 }
 
 // Returns another payment that claims one of these invoices.
-fn find_rival(invoices: [Size], claimants: [List<Size>], payment: Size) -> Size? {
+fn find_rival(invoices: [u32], claimants: [List<Size>], payment: Size) -> Size? {
   claim if result is some(rival) {
     rival != payment
       and any invoice in invoices { invoice < claimants.size and claimants[invoice].has(rival) }

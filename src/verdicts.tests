@@ -2,14 +2,13 @@ import sim
 import tasks
 import ./plain
 import ./readings { Reading }
-import ./samples { Prices, any_ledger, ledger_of }
+import ./samples { Prices, any_ledger, explanation_of, ledger_of, positions }
 
 fn verdicts_of(books: Ledger) -> List<Verdict> { decide(books, search.find_candidates(books, 1)) }
 
 test "a payment that only one set of lots explains releases them" {
   books = ledger_of([("ann", 1000), ("ann", 50), ("ann", 7000)], [("Ann", 7975)], [25])
-  expect verdicts_of(books)
-    == [:released(Explanation { invoices: [0, 2], reading: Reading { total: 8000, fee: 25 } })]
+  expect verdicts_of(books) == [:released(explanation_of([0, 2], Reading { total: 8000, fee: 25 }))]
 }
 
 test "a payment that's a cent out, over by a fee, or short by two fees is unexplained" {
@@ -45,13 +44,13 @@ test "a wrong answer from the search stops the run" {
   sim.allow_panics(1)
   books = ledger_of([("ann", 500), ("bo", 1000)], [("ann", 1000)])
   wrong_sets: List<List<Size>> = [[0], [0, 0], [1]]
-  wrong = Explanation { invoices: each(wrong_sets), reading: Reading { total: 1000, fee: 0 } }
+  wrong = explanation_of(each(wrong_sets), Reading { total: 1000, fee: 0 })
   expect tasks.isolated(() => decide(books, [Candidates { balanced: 1, listed: [wrong] }])) fails _
 }
 
 fn released_sets(books: Ledger) -> List<List<Size>> {
   verdicts_of(books).map(verdict => {
-    if verdict is :released(accepted) { accepted.invoices } else { List<Size>() }
+    if verdict is :released(accepted) { positions(accepted) } else { List<Size>() }
   })
 }
 
