@@ -13,7 +13,7 @@
 // where t / 2 only counts if t is even. Nearly all the work is in `parts * parts`.
 import arrays
 import ./pair_table { Count, PairTable, Single }
-import ./products { High, Low, batch }
+import ./products { High, Low, batch, row }
 
 // A total in units, whose count belongs to the answer with this number. `ways` is how often it's
 // made by two parts, of which the first is the cheaper.
@@ -25,9 +25,10 @@ data Probe { total: u32, answer: u32, ways: Int = 0 }
 // `fee` is what the first offset stands for, in cents.
 data Family { fee: Int, offsets: List<Size>, probes: List<Probe> = [] }
 
-// `table.pairs` holds the parts, and `most` is the largest of their counts. The first family is for
-// totals that are tried alone.
-pub type Counter { table: PairTable, most: Int, families: List<Family> }
+const max_offsets = 255
+
+// `table.pairs` holds the parts. The first family is for totals that are tried alone.
+pub type Counter { table: PairTable, families: List<Family> }
 
 // `fees` are in cents, and all differ.
 pub fn Counter.new(take table: PairTable, fees: [Int]) -> Counter {
@@ -36,8 +37,6 @@ pub fn Counter.new(take table: PairTable, fees: [Int]) -> Counter {
     table.pairs[2 * single.sum] -= i16(single.size)
   }
 
-  most = largest(table.pairs)
-  max_offsets = min(255, i16.max_value() / (most + 1))
   var families: List<Family> = [Family { fee: 0, offsets: [0] }]
 
   // A total can only be a whole number of units with two fees if they differ by a whole number.
@@ -48,13 +47,7 @@ pub fn Counter.new(take table: PairTable, fees: [Int]) -> Counter {
     }
   }
 
-  Counter { table, most, families }
-}
-
-simd fn largest(counts: [Count]) -> Int {
-  var most: i16 = 0
-  for count in counts { most = max(most, count) }
-  most
+  Counter { table, families }
 }
 
 // Has the sets that make `cents` counted in an answer.
@@ -79,7 +72,7 @@ pub fn Counter.answers(take self, count: Size) -> List<Int> {
 
   var sixfold = List.filled(count, 0)
   add_corrections(@table, @families, edit sixfold)
-  multiply(@table, @most, edit @families)
+  multiply(take @table, edit @families)
   for family in @families {
     for probe in family.probes { sixfold[probe.answer] += 2 * probe.ways }
   }
@@ -137,34 +130,26 @@ fn list_repeats(singles: [Single], start: Int, edit repeats: [i32]) {
   }
 }
 
-// Finds each probe's `ways`. The kernel multiplies bytes, so larger counts go a digit at a time.
-fn multiply(table: PairTable, most: Int, edit families: [Family]) {
-  parts = table.pairs[..]
-  sums = Sums { least: table.singles[0].sum, top: parts.size - 1 }
-  var lows = [(1, low_digits(parts, count => i8(count % 128)))].list()
-  if most >= 128 {
-    lows.push((128, low_digits(parts, count => i8(count / 128))))
-  }
-
-  for at in 0..families.size {
-    for shift in [0, 8] {
-      (high, has_more) = high_digits(parts, families[at].offsets, shift)
-      for (low_scale, low) in lows {
-        scale = low_scale << shift
-        families[at].probes.parallel_chunks(chunk, (_, edit probes) => {
-          add_halves(low, high, sums, scale, edit probes)
-        })
-
-        if at > 0 { continue }
-        for edit family in families[1..] {
-          offsets = copy family.offsets
-          family.probes.parallel_chunks(4 * chunk, (_, edit probes) => {
-            add_middles(low, high, sums, scale, offsets, edit probes)
-          })
-        }
+// Finds each probe's `ways`.
+fn multiply(take table: PairTable, edit families: [Family]) {
+  sums = Sums { least: table.singles[0].sum.round_down(row), top: table.pairs.size - 1 }
+  reach = families.map(family => family.offsets.max() else 0).max() else 0
+  (lows, highs) = digits_of(take table.pairs, reach)
+  for (high_scale, high) in highs {
+    add_family(lows, high, high_scale, sums, edit families[0].probes)
+    for edit family in families[1..] {
+      (low_bytes, carries) = high.folded(family.offsets)
+      add_family(lows, low_bytes, high_scale, sums, edit family.probes)
+      if carries is some(high_bytes) {
+        add_family(lows, high_bytes, 256 * high_scale, sums, edit family.probes)
       }
 
-      if not has_more { break }
+      offsets = copy family.offsets
+      family.probes.parallel_chunks(4 * chunk, (_, edit probes) => {
+        for (scale, low) in lows {
+          add_middles(low, high, sums, scale * high_scale, offsets, edit probes)
+        }
+      })
     }
   }
 }
@@ -172,29 +157,31 @@ fn multiply(table: PairTable, most: Int, edit families: [Family]) {
 // How many probes a core takes at a time.
 const chunk = 32 * batch
 
-simd fn low_digits(parts: [Count], digit: fn(Count) -> i8) -> Low { Low.new(parts.map(digit)) }
+fn add_family(lows: [(Int, Low)], high: High, high_scale: Int, sums: Sums, edit all: [Probe]) {
+  all.parallel_chunks(chunk, (_, edit probes) => {
+    for (scale, low) in lows { add_halves(low, high, sums, scale * high_scale, edit probes) }
+  })
+}
 
-// Adds up the parts at each of `offsets` above each sum, with 1 more for each so that none is
-// negative. Returns the bytes of those from bit `shift` on, and whether any has higher bits.
-simd fn high_digits(parts: [Count], offsets: [Size], shift: Size) -> (High, Bool) {
-  require shift <= 8
+// The kernel multiplies bytes, so larger counts are cut into two digits, each with what it's worth.
+// The high tables have `reach` more sums, for the offsets.
+simd fn digits_of(take parts: List<Count>, reach: Size) -> (List<(Int, Low)>, List<(Int, High)>) {
+  var most: i16 = 0
+  for count in parts { most = max(most, count) }
 
-  var digits = List<u8>(), tile = [i16(0); 2048], most: i16 = 0
-  digits.reserve_exact(parts.size + products.row)
-  for start in 0..parts.size by tile.size {
-    edit sums = tile.first_items(parts.size - start)
-    sums.fill(i16(offsets.size))
-    for offset in offsets {
-      for at, count in parts[min(start + offset, parts.size)..].first_items(sums.size) {
-        sums[at] += count
-      }
-    }
-
-    for sum in sums { most = max(most, sum) }
-    for sum in sums { digits.push(u8((sum >> shift) & 255)) }
+  var lows = List<(Int, Low)>(), highs = List<(Int, High)>()
+  lows.push((1, Low.new(parts, count => i8(min(count, count & 127)))))
+  if most > 127 {
+    lows.push((128, Low.new(parts, count => i8(max(count, 0) >> 7))))
   }
 
-  (High.new(digits, if shift == 0 { u8(offsets.size) } else { 0 }), most >> shift > 255)
+  top = parts.size - 1 + reach
+  highs.push((1, High.new(parts, top, 1, count => u8((count + 1) & 255))))
+  if most + 1 > 255 {
+    highs.push((256, High.new(parts, top, 0, count => u8((count + 1) >> 8))))
+  }
+
+  (lows, highs)
 }
 
 // The least and the greatest sum that a part can have.
@@ -211,8 +198,8 @@ simd fn add_halves(low: Low, high: High, sums: Sums, scale: Int, edit probes: [P
     totals: [Int; batch] = arrays.filled_by(j => some_probes[min(j, some_probes.size - 1)].total)
 
     // The totals rise, so they all need the sums from the last one's first to the first one's half.
-    start = sums.first(totals[batch - 1])
-    end = max(start, half(totals[0]))
+    start = sums.first(totals[batch - 1]).round_up(row)
+    end = max(start, half(totals[0]).round_down(row))
     shared = if start < end {
       products.for_totals(low, high, totals, start, end)
     } else {

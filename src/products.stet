@@ -22,9 +22,10 @@ data Listed { added: List<u32> = [], removed: List<u32> = [] }
 // `counts` ends with a row of padding. `listed` has the same counts again, if there are few.
 pub type Low { counts: List<i8>, listed: Listed? }
 
-pub fn Low.new(take counts: List<i8>) -> Low {
-  counts.reserve_exact(row)
-  counts.grow_by(row, 0)
+pub inline fn Low.new<T: Plain>(items: [T], count_of: fn(T) -> i8) -> Low {
+  var counts = List.filled(items.size + row, i8(0))
+  edit known = counts[..items.size]
+  for at, item in items { known[at] = count_of(item) }
   Low { listed: list_sums(counts), counts }
 }
 
@@ -50,12 +51,60 @@ simd fn list_sums(counts: [i8]) -> Listed? {
 // added. They're in falling order of sum, from `top`, and end with a row of padding.
 pub type High { biased: List<u8>, bias: u8, top: Int }
 
-pub fn High.new(take biased: List<u8>, bias: u8) -> High {
-  top = biased.size - 1
-  biased.reverse()
-  biased.reserve_exact(row)
-  biased.grow_by(row, 0)
+// Has the sums up to `top`, which may be past the end of `counts`.
+pub inline fn High.new<T: Plain>(counts: [T], top: Size, bias: u8, biased_of: fn(T) -> u8) -> High {
+  require counts.size <= top + 1
+
+  var biased = List.filled(top + 1 + row, bias)
+  edit known = biased[top + 1 - counts.size..][..counts.size]
+  for at in 0..counts.size { known[at] = biased_of(counts[counts.size - 1 - at]) }
   High { biased, bias, top }
+}
+
+// Adds the table to itself: each sum gets the counts that are each of `offsets` above it, and the
+// table gets shorter by the largest offset. Returns the low bytes of the new counts, and their high
+// bytes unless those are all 0.
+pub fn High.folded(self, offsets: [Size]) -> (High, High?) {
+  bias = u8(@bias * offsets.size)
+  reach = offsets.max() else 0
+  top = @top - reach
+  starts: List<Size> = offsets.map(offset => reach - offset)
+  (low_bytes, has_carried) = add_rows(@biased, starts, top + 1, false)
+  carries: High? = if has_carried {
+    High { biased: add_rows(@biased, starts, top + 1, true).0, bias: 0, top }
+  } else {
+    none
+  }
+
+  (High { biased: low_bytes, bias, top }, carries)
+}
+
+// Adds up the `size` bytes from each of `starts`. Returns the sums' low or high bytes with a row of
+// padding, and whether any sum has a high byte.
+simd fn add_rows(bytes: [u8], starts: [Size], size: Size, is_high: Bool) -> (List<u8>, Bool) {
+  require starts.size <= 255
+
+  var sums = List.filled(size.round_up(row) + row, u8(0)), all_carries = [u8(0); row]
+  for at in 0..size by row {
+    var low = [u8(0); row], high = [u8(0); row]
+    for i, start in starts {
+      invariant every k in 0..row { high[k] <= i }
+
+      more = row_at(bytes, start + at)
+      for k in 0..row {
+        low[k] = low[k] +% more[k]
+        high[k] += u8(low[k] < more[k])
+      }
+    }
+
+    edit out = sums[at..at + row]
+    for k in 0..row {
+      all_carries[k] |= high[k]
+      out[k] = if is_high { high[k] } else { low[k] }
+    }
+  }
+
+  (sums, masks.bitmask_x64(k => all_carries[k] != 0) != 0)
 }
 
 // Returns the counts that face the low table's, from its sum `start` on.
@@ -71,7 +120,8 @@ pub inline fn for_total(low: Low, high: High, total: Int, start: Int, end: Int) 
   sum
 }
 
-// The same for several totals at once. It's quickest if they're close, and so share the cache.
+// The same for several totals at once, over whole rows. It's quickest if they're close, and so
+// share the cache.
 pub simd fn for_totals(
   low: Low,
   high: High,
@@ -79,6 +129,8 @@ pub simd fn for_totals(
   start: Int,
   end: Int,
 ) -> [Int; batch] {
+  require (end - start) % row == 0
+
   if low.listed is some(listed) {
     added = look_up_each(listed.added, high, totals, start, end)
     removed = look_up_each(listed.removed, high, totals, start, end)
@@ -86,14 +138,13 @@ pub simd fn for_totals(
   }
 
   var sums = [0; batch], at = start
-  while at + row <= end {
-    size = min(end - at, max_run) / row * row
+  while at < end {
+    size = min(end - at, max_run)
     found = run_of_batch(low.counts[at..at + size], high, totals, at)
     for j in 0..batch { sums[j] += found[j] }
     at += size
   }
 
-  for j in 0..batch { sums[j] += for_total(low, high, totals[j], at, end) }
   sums
 }
 

@@ -1,17 +1,20 @@
 import random
 import sim
 
+fn plain_products(low: [i8], biased: [u8], bias: u8, total: Int, start: Int, end: Int) -> Int {
+  var sum = 0
+  for at in start..end { sum += Int(low[at]) * (Int(biased[total - at]) - bias) }
+  sum
+}
+
 fn expect_plain_products(low: [i8], biased: [u8], bias: u8, totals: [Int; batch], start: Int) {
   end = min(low.size, (totals.min() else 0) + 1)
-  expected = arrays.map(totals, total => {
-    var sum = 0
-    for at in start..end { sum += Int(low[at]) * (Int(biased[total - at]) - bias) }
-    sum
-  })
-
-  (rising, falling) = (Low.new(low), High.new(biased, bias))
-  expect for_totals(rising, falling, totals, start, end) == expected
-  expect arrays.map(totals, total => for_total(rising, falling, total, start, end)) == expected
+  rows_end = end - (end - start) % row
+  (rising, falling) = (Low.new(low, n => n), High.new(biased, biased.size - 1, bias, n => n))
+  expect for_totals(rising, falling, totals, start, rows_end)
+    == arrays.map(totals, total => plain_products(low, biased, bias, total, start, rows_end))
+  expect arrays.map(totals, total => for_total(rising, falling, total, start, end))
+    == arrays.map(totals, total => plain_products(low, biased, bias, total, start, end))
 }
 
 test "adds up what a plain loop does" (size: u8, bias: u8, is_sparse: Bool) {
@@ -38,9 +41,21 @@ test "stops at every place in a row" {
 
 test "the largest products don't overflow in a long table" {
   set_time_limit(120s)
-  size = 2 * max_run + 100
-  low = Low.new(List.filled(size, i8(-128)))
-  high = High.new(List.filled(size, u8(255)), 0)
+  size = 2 * max_run + row
+  low = Low.new(List.filled(size, i8(-128)), n => n)
+  high = High.new(List.filled(size, u8(255)), size - 1, 0, n => n)
   expect for_total(low, high, size - 1, 0, size) == size * -128 * 255
   expect for_totals(low, high, [size - 1; batch], 0, size) == [size * -128 * 255; batch]
+}
+
+fn High.count(self, sum: Size) -> Int { Int(@facing(sum, 0)[0]) - @bias }
+
+test "a folded table has the counts at each offset added up" (size: u8, is_small: Bool) {
+  biased = List.filled_by(1 + Int(size), _ => u8(Sim.below(if is_small { 9 } else { 256 })))
+  offsets: List<Size> = List.filled_by(1 + Sim.below(7), _ => Sim.below(100))
+  (low_bytes, carries) = High.new(biased, size + 100, 1, n => n).folded(offsets)
+  for sum in 0..=size {
+    expect low_bytes.count(sum) + 256 * (carries?.count(sum) else 0)
+      == offsets.sum(offset => Int(biased.get(sum + offset) else 1) - 1)
+  }
 }
