@@ -12,7 +12,8 @@
 //
 // where t / 2 only counts if t is even. Nearly all the work is in `parts * parts`.
 import arrays
-import ./pair_table { Count, PairTable, Single }
+import hint
+import ./pair_table { Count, PairTable }
 import ./products { High, Low, batch, row }
 
 // A total in units, whose count belongs to the answer with this number. `ways` is how often it's
@@ -90,7 +91,7 @@ fn add_corrections(table: PairTable, families: [Family], edit sixfold: [Int]) {
   var repeats = List.filled(min(window, end), i32(0))
   for start in 0..end by window {
     edit listed = repeats.first_items(end - start)
-    list_repeats(table.singles, start, edit listed)
+    list_repeats(table, start, edit listed)
     for family in families {
       for offset in family.offsets {
         for probe in within(family.probes, start, listed.size, probe => probe.total + offset) {
@@ -111,23 +112,30 @@ inline fn within<T: Plain>(items: [T], start: Int, size: Size, key: fn(T) -> Int
 }
 
 // Sets `repeats` to those of the sums from `start` on.
-fn list_repeats(singles: [Single], start: Int, edit repeats: [i32]) {
+fn list_repeats(table: PairTable, start: Int, edit repeats: [i32]) {
   repeats.fill(0)
   for (times, weight) in [(1, 1), (2, 3), (3, 1), (4, -3)] {
-    for single in within(singles, start, repeats.size, single => times * single.sum) {
-      repeats[times * single.sum - start] += i32(weight * single.size)
+    for single in within(table.singles, start, repeats.size, single => times * single.sum) {
+      repeats[times * single.sum - start] += i32(weight * Int(single.size))
     }
   }
 
-  var first = singles.size, end = singles.size
-  for tripled in singles {
+  sums = table.sums[..]
+  var first = sums.size, end = sums.size
+  for tripled in table.singles {
     least = start - 3 * Int(tripled.sum)
-    while first > 0 and singles[first - 1].sum >= least { first -= 1 }
-    while end > 0 and singles[end - 1].sum >= least + repeats.size { end -= 1 }
-    for other in singles[first..end] {
-      repeats[other.sum - least] += i32(tripled.size * other.size)
+    while first > 0 and sums[first - 1] >= least { first -= 1 }
+    while end > 0 and sums[end - 1] >= least + repeats.size { end -= 1 }
+    if first < end {
+      add_to_each(edit repeats, sums[first..end], least, tripled.size)
     }
   }
+}
+
+// Kept apart, this loop has the registers to itself.
+fn add_to_each(edit repeats: [i32], sums: [u32], least: Int, more: u8) {
+  hint.no_inline()
+  for sum in sums { repeats[sum - least] += more }
 }
 
 // Finds each probe's `ways`.

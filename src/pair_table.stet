@@ -2,6 +2,7 @@
 //
 // Amounts are measured in the largest unit that divides them all, which keeps the table short. If
 // lots come in twenties of bags, that's 20 cents.
+import hint
 import ./money { Amount }
 
 // How many pairs make a sum. The room below 0 and above `max_pairs` is for src/counting.stet.
@@ -9,11 +10,17 @@ pub type Count = i16 where -1 <= it < 1 << 14
 const max_pairs = 16_000
 
 // The invoices that have one amount. They're ranked from `first` on.
-pub data Single { sum: u32, first: u32, size: u32 }
+pub data Single { sum: u32, first: u32, size: u8 }
 
-// The invoices are ranked by amount, and `positions` says which has each rank. `singles` rises, and
-// `pairs` runs from 0 to twice the dearest.
-pub data PairTable { unit: Int, positions: List<Size>, singles: List<Single>, pairs: List<Count> }
+// The invoices are ranked by amount, and `positions` and `sums` say which has each rank, and its
+// amount. `singles` has each amount once, and `pairs` runs from 0 to twice the dearest.
+pub data PairTable {
+  unit: Int,
+  positions: List<Size>,
+  sums: List<u32>,
+  singles: List<Single>,
+  pairs: List<Count>,
+}
 
 // Returns none if the table would be longer than `max_size`, or too many pairs make the same sum.
 pub fn PairTable.of(amounts: [Amount], max_size: u32) -> PairTable? {
@@ -24,28 +31,30 @@ pub fn PairTable.of(amounts: [Amount], max_size: u32) -> PairTable? {
 
   var positions: List<Size> = List.filled_by(amounts.size, position => position)
   positions.sort_by_int(position => amounts[position].units)
+  sums = positions.map(position => u32(amounts[position].units / unit))
   var singles = List<Single>()
-  for rank, position in positions {
-    sum = u32(amounts[position].units / unit)
+  for rank, sum in sums {
     if singles.last()?.sum != sum { singles.push(Single { sum, first: u32(rank), size: 0 }) }
-    singles[singles.size - 1].size += 1
+    edit single = singles[singles.size - 1]
+    single.size = try single.size.checked_add(1)
   }
 
-  PairTable { unit, positions, pairs: try count_pairs(singles, size), singles }
+  var pairs = List<Count>.filled(size, 0)
+  for single in singles {
+    edit above = pairs[single.sum..]
+    equal = Int(single.size) * (Int(single.size) - 1) / 2
+    above[single.sum] = try plus(above[single.sum], equal)
+    if not add_to_each(edit above, sums[single.first + single.size..], single.size) { return none }
+  }
+
+  PairTable { unit, positions, sums, singles, pairs }
 }
 
-fn count_pairs(singles: [Single], size: Size) -> List<Count>? {
-  var pairs = List<Count>.filled(size, 0)
-  for at, cheaper in singles {
-    edit sums = pairs[cheaper.sum..]
-    equal = Int(cheaper.size) * (Int(cheaper.size) - 1) / 2
-    sums[cheaper.sum] = try plus(sums[cheaper.sum], equal)
-    for dearer in singles[at + 1..] {
-      sums[dearer.sum] = try plus(sums[dearer.sum], Int(cheaper.size) * dearer.size)
-    }
-  }
-
-  pairs
+// Returns false if a count gets too large. Kept apart, this loop has the registers to itself.
+fn add_to_each(edit counts: [Count], places: [u32], more: u8) -> Bool {
+  hint.no_inline()
+  for at in places { counts[at] = plus(counts[at], more) else return false }
+  true
 }
 
 fn plus(count: Count, more: Size) -> Count? {

@@ -10,5 +10,6 @@ test "there's no table if it would be too long, or a count too large" {
   expect PairTable.of([0.60, 0.20], 6) is none
   expect PairTable.of([0.01, 999_999_999_999_999.99], u32.max_value()) is none
   expect PairTable.of(List.filled(179, Amount(5)), 3) is not none
-  expect PairTable.of(List.filled(180, Amount(5)), 3) is none
+  expect PairTable.of(List.filled(each(180, 256), Amount(5)), 3) is none
+  expect PairTable.of(List.filled(127, Amount(5)) + List.filled(127, Amount(10)), 5) is none
 }
