@@ -2,7 +2,7 @@
 // read from CSV.
 import csv
 import unicode
-import ./label { Label }
+import ./label { Label, Seen }
 import ./money { Amount }
 
 // `key` is the same for names that differ only in case.
@@ -28,7 +28,9 @@ pub fn read_invoices(text: Str) -> List<Invoice> {
   lot = sheet.required("lot")
   amount = sheet.required("amount")
 
-  var invoices = List<Invoice>(), buyers = Buyers(), ids = Seen(), lots = Seen()
+  rows = max_rows(text)
+  var invoices = List<Invoice>(), buyers = Buyers(), ids = Seen(rows), lots = Seen(rows)
+  invoices.reserve_exact(rows)
   while sheet.next_row() {
     invoices.push(Invoice {
       id: sheet.unique(id, edit ids),
@@ -48,7 +50,9 @@ pub fn read_payments(text: Str) -> List<Payment> {
   amount = sheet.required("amount")
   reference = sheet.column("reference")
 
-  var payments = List<Payment>(), buyers = Buyers(), ids = Seen()
+  rows = max_rows(text)
+  var payments = List<Payment>(), buyers = Buyers(), ids = Seen(rows)
+  payments.reserve_exact(rows)
   while sheet.next_row() {
     name = sheet.cell(buyer)
     payments.push(Payment {
@@ -73,6 +77,9 @@ pub fn read_fees(text: Str) -> List<Amount> {
   fees
 }
 
+// Every row but the header comes after an LF.
+fn max_rows(text: Str) -> Size { text.count("\n") }
+
 // The buyers so far, by their names as written.
 type Buyers = Map<Text, Frozen<Buyer>>
 
@@ -80,13 +87,10 @@ fn shared_buyer(name: Str, edit buyers: Buyers) -> Frozen<Buyer> {
   buyers.get_or_insert_by(name, () => Buyer.named(name))
 }
 
-// The line of each earlier value in a column, by its key.
-type Seen = Map<Label, Size>
-
 data Column { name: Text, at: Int }
 
 // A CSV file with a header, read a row at a time.
-type Sheet { reader: csv.Reader }
+type Sheet { text: Str, reader: csv.Reader }
 
 fn bad_csv(error: csv.ParseError) -> BadLine {
   BadLine { line: error.line, problem: "{error.kind.message()}" }
@@ -95,7 +99,7 @@ fn bad_csv(error: csv.ParseError) -> BadLine {
 fn Sheet.new(text: Str) -> Sheet {
   var reader = csv.named_reader(text, ',') catch e { fail bad_csv(e) }
   reader.rename_columns(name => unicode.name_key(name)) catch e { fail bad_csv(e) }
-  Sheet { reader }
+  Sheet { text, reader }
 }
 
 fn Sheet.column(self, name: Str) -> Column? { Column { name, at: try @reader.names.find(name) } }
@@ -125,12 +129,22 @@ fn Sheet.filled(self, column: Column) -> Str {
 
 fn Sheet.unique(self, column: Column, edit seen: Seen) -> Label {
   label = Label(@filled(column))
-  line = seen.get_or_insert(label.key(), @reader.line)
-  if line != @reader.line {
+  if not seen.add(label) and @earlier_line(column) is some(line) {
     fail @bad_line("{column.name} {label.str()} is already on line {line}")
   }
 
   label
+}
+
+// Reads the file again, to find an earlier row that has the same in this column.
+fn Sheet.earlier_line(self, column: Column) -> Size? {
+  key = unicode.name_key(@cell(column))
+  var again = Sheet.new(@text)
+  while again.next_row() and again.reader.line < @reader.line {
+    if unicode.name_key(again.cell(column)) == key { return again.reader.line }
+  }
+
+  none
 }
 
 fn Sheet.amount(self, column: Column) -> Amount {

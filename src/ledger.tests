@@ -64,3 +64,13 @@ test "two amount columns are refused" {
     ..,
   }
 }
+
+test "a repeat is found after many rows, however they end" {
+  ending = each("\n", "\r\n")
+  rows = List.filled_by(300, n => "{ending}Payment number {n},x,5").join("")
+  expect read_payments("payment,buyer,amount{rows}").size == 300
+  expect read_payments("payment,buyer,amount{rows}{ending}PAYMENT NUMBER 7,x,5") fails BadLine {
+    line: 302,
+    problem: "payment PAYMENT NUMBER 7 is already on line 9",
+  }
+}

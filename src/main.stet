@@ -1,6 +1,7 @@
 // paidlots INVOICES PAYMENTS [--fees FILE] [--show N]
 import cli
 import io
+import parallel
 import system
 import ./ledger { BadLine, Ledger }
 import ./report
@@ -25,23 +26,42 @@ table Trouble | exit_code: u8 {
 
 data Failure { trouble: Trouble, message: Text }
 
-fn read_csv<T: Owned>(file: cli.File, parse: fn(Str) -> List<T> fails BadLine) -> List<T> {
-  text = io.read_text(file.path()) catch e {
+fn read_file(file: cli.File) -> Text {
+  io.read_text(file.path()) catch e {
     fail Failure { trouble: :unreadable, message: "{e.unquoted()}" }
   }
+}
 
+fn parse_file<T: Owned>(file: cli.File, text: Str, parse: fn(Str) -> T fails BadLine) -> T {
   parse(text) catch e {
     fail Failure { trouble: :bad_line, message: "{file}: line {e.line}: {e.problem}" }
   }
 }
 
-fn run(options: Options) {
-  books = Ledger {
-    invoices: read_csv(options.invoices, ledger.read_invoices),
-    payments: read_csv(options.payments, ledger.read_payments),
-    fees: if options.fees is some(file) { read_csv(file, ledger.read_fees) } else { [] },
+// The two long files are parsed side by side, but any trouble with the invoices is reported first.
+fn read_books(options: Options) -> Ledger {
+  invoice_text = read_file(options.invoices)
+  payment_text = read_file(options.payments) catch e {
+    _ = parse_file(options.invoices, invoice_text, ledger.read_invoices)
+    fail e
   }
 
+  (invoices, payments) = parallel.both_complete(
+    () => parse_file(options.invoices, invoice_text, ledger.read_invoices),
+    () => parse_file(options.payments, payment_text, ledger.read_payments),
+  )
+
+  fees = if options.fees is some(file) {
+    parse_file(file, read_file(file), ledger.read_fees)
+  } else {
+    []
+  }
+
+  Ledger { invoices, payments, fees }
+}
+
+fn run(options: Options) {
+  books = read_books(options)
   candidates = search.find_candidates(books, options.show)
   decided = verdicts.decide(books, candidates)
   io.with_stdout(add => report.write(books, candidates, decided, add)) catch e {

@@ -69,3 +69,12 @@ test "a reader that goes away ends the tool with 141" with scenarios {
     expect process.wait_for_exit(1m) == 141
   })
 }
+
+test "trouble with the invoices is reported before any with the payments" with scenarios {
+  with_tool(() => {
+    expect run_command("fees {each("fees", "missing")}") == CommandResult {
+      exit_code: 1,
+      stderr: "paidlots: fees: line 1: there is no invoice column\n",
+    }
+  })
+}
