@@ -14,7 +14,7 @@
 import arrays
 import hint
 import ./pair_table { Count, PairTable }
-import ./products { High, Low, batch, row }
+import ./products { Comparison, High, Low, batch, step }
 
 // A total in units, whose count belongs to the answer with this number. `ways` is how often it's
 // made by two parts, of which the first is the cheaper.
@@ -140,7 +140,7 @@ fn add_to_each(edit repeats: [i32], sums: [u32], least: Int, more: u8) {
 
 // Finds each probe's `ways`.
 fn multiply(take table: PairTable, edit families: [Family]) {
-  sums = Sums { least: table.singles[0].sum.round_down(row), top: table.pairs.size - 1 }
+  sums = Sums { least: table.singles[0].sum.round_down(step), top: table.pairs.size - 1 }
   reach = families.map(family => family.offsets.max() else 0).max() else 0
   (lows, highs) = digits_of(take table.pairs, reach)
   for (high_scale, high) in highs {
@@ -166,9 +166,12 @@ fn multiply(take table: PairTable, edit families: [Family]) {
 const chunk = 32 * batch
 
 fn add_family(lows: [(Int, Low)], high: High, high_scale: Int, sums: Sums, edit all: [Probe]) {
-  all.parallel_chunks(chunk, (_, edit probes) => {
-    for (scale, low) in lows { add_halves(low, high, sums, scale * high_scale, edit probes) }
-  })
+  for (scale, low) in lows {
+    tables = Comparison(low, high)
+    all.parallel_chunks(chunk, (_, edit probes) => {
+      add_halves(tables, sums, scale * high_scale, edit probes)
+    })
+  }
 }
 
 // The kernel multiplies bytes, so larger counts are cut into two digits, each with what it's worth.
@@ -200,24 +203,26 @@ fn Sums.first(self, total: Int) -> Int { max(@least, total - @top) }
 fn half(total: Int) -> Int { (total + 1) / 2 }
 
 // Adds the products of the parts below half of each probe's total.
-simd fn add_halves(low: Low, high: High, sums: Sums, scale: Int, edit probes: [Probe]) {
+simd fn add_halves(tables: Comparison, sums: Sums, scale: Int, edit probes: [Probe]) {
   for at in 0..probes.size by batch {
     edit some_probes = probes[at..].first_items(batch)
     totals: [Int; batch] = arrays.filled_by(j => some_probes[min(j, some_probes.size - 1)].total)
 
     // The totals rise, so they all need the sums from the last one's first to the first one's half.
-    start = sums.first(totals[batch - 1]).round_up(row)
-    end = max(start, half(totals[0]).round_down(row))
-    shared = if start < end {
-      products.for_totals(low, high, totals, start, end)
-    } else {
-      [0; batch]
-    }
+    start = sums.first(totals[batch - 1]).round_up(step)
+    end = max(start, half(totals[0]).round_down(step))
+    shared = if start < end { tables.for_totals(totals, start, end) } else { [0; batch] }
 
     for j, edit probe in some_probes {
       total = totals[j]
-      before = products.for_total(low, high, total, sums.first(total), min(start, half(total)))
-      after = products.for_total(low, high, total, end, half(total))
+      before = products.for_total(
+        tables.low,
+        tables.high,
+        total,
+        sums.first(total),
+        min(start, half(total)),
+      )
+      after = products.for_total(tables.low, tables.high, total, end, half(total))
       probe.ways += scale * (before + shared[j] + after)
     }
   }

@@ -5,7 +5,8 @@ import arrays
 import hint
 import masks
 
-pub const row = 64
+const row = 64
+pub const step = 2 * row
 
 // How many totals share each load from the low table.
 pub const batch = 8
@@ -14,7 +15,7 @@ pub const batch = 8
 const max_run = 1 << 19
 
 // Where fewer than one sum in this many has a count, it's quicker to visit just those that do.
-const sparse_ratio = 50
+const sparse_ratio = 95
 
 // The sums with positive counts and with negative ones, each repeated that many times.
 data Listed { added: List<u32> = [], removed: List<u32> = [] }
@@ -120,29 +121,52 @@ pub inline fn for_total(low: Low, high: High, total: Int, start: Int, end: Int) 
   sum
 }
 
-// The same for several totals at once, over whole rows. It's quickest if they're close, and so
-// share the cache.
-pub simd fn for_totals(
-  low: Low,
-  high: High,
+// Two tables, ready to be compared at many totals.
+pub type Comparison { pub low: read Low, pub high: read High, packed: High? }
+
+pub fn Comparison.new(low: Low, high: High) -> Comparison {
+  Comparison { low, high, packed: if low.listed is none { pack(high) } else { none } }
+}
+
+// Loads are what limit the kernel. So if every count fits in half a byte, this puts the count
+// that's a row further on in the other half, and one load does for two rows.
+simd fn pack(high: High) -> High? {
+  var least: u8 = high.bias, most: u8 = high.bias
+  for count in high.biased[..high.top + 1] { (least, most) = (min(least, count), max(most, count)) }
+  if most - least > 15 { return none }
+
+  size = max(high.top + 1 - row, 0)
+  (near, far) = (high.biased[..size], high.biased[row..][..size])
+  biased = List.filled_by(size, at => (near[at] - least) | ((far[at] - least) << 4))
+  High { biased, bias: high.bias - least, top: high.top }
+}
+
+// Like `for_total`, for several totals at once and over whole steps. It's quickest if the totals
+// are close, and so share the cache.
+pub simd fn Comparison.for_totals(
+  self,
   totals: [Int; batch],
   start: Int,
   end: Int,
 ) -> [Int; batch] {
-  require (end - start) % row == 0
+  require (end - start) % step == 0
 
-  if low.listed is some(listed) {
-    added = look_up_each(listed.added, high, totals, start, end)
-    removed = look_up_each(listed.removed, high, totals, start, end)
+  if @low.listed is some(listed) {
+    added = look_up_each(listed.added, @high, totals, start, end)
+    removed = look_up_each(listed.removed, @high, totals, start, end)
     return arrays.filled_by(j => added[j] - removed[j])
   }
 
-  var sums = [0; batch], at = start
-  while at < end {
-    size = min(end - at, max_run)
-    found = run_of_batch(low.counts[at..at + size], high, totals, at)
+  var sums = [0; batch]
+  for at in start..end by max_run {
+    counts = @low.counts[at..min(at + max_run, end)]
+    found = if @packed is some(packed) {
+      run_of_packed(counts, packed, totals, at)
+    } else {
+      run_of_batch(counts, @high, totals, at)
+    }
+
     for j in 0..batch { sums[j] += found[j] }
-    at += size
   }
 
   sums
@@ -269,4 +293,45 @@ inline fn run_of_batch(low: [i8], high: High, totals: [Int; batch], start: Int) 
   var sums = [0; batch]
   for j in 0..batch { sums[j] = difference(lanes[j], excess) }
   sums
+}
+
+inline fn run_of_packed(low: [i8], high: High, totals: [Int; batch], start: Int) -> [Int; batch] {
+  require step <= low.size <= max_run
+
+  facing = arrays.map(totals, total => high.facing(total, start)[..low.size - row])
+  var near: [Lanes; batch] = [[0; 16]; batch], far: [Lanes; batch] = [[0; 16]; batch]
+  var excess: Lanes = [0; 16], done: Size = 0
+  while done + step <= low.size {
+    invariant done % step == 0 and is_within(excess, done)
+    invariant every j in 0..batch { is_within(near[j], done) and is_within(far[j], done) }
+
+    (near_counts, far_counts) = (row_at(low, done), row_at(low, done + row))
+    excess = with_row(excess, near_counts, [high.bias; row], done)
+    excess = with_row(excess, far_counts, [high.bias; row], done + row)
+    for j in 0..batch {
+      invariant every i in 0..batch {
+        reached = if i < j { done + row } else { done }
+        is_within(near[i], reached) and is_within(far[i], reached)
+      }
+
+      both = row_at(facing[j], done)
+      near[j] = with_row(near[j], near_counts, masked(both, 0x0f), done)
+      far[j] = with_row(far[j], far_counts, masked(both, 0xf0), done)
+    }
+
+    done += step
+  }
+
+  var sums = [0; batch]
+  for j in 0..batch {
+    sums[j] = difference(near[j], excess) + difference(far[j], [0; 16]) / 16
+  }
+
+  sums
+}
+
+inline fn masked(bytes: [u8; row], mask: u8) -> [u8; row] {
+  var kept = bytes
+  for k in 0..row { kept[k] &= mask }
+  kept
 }

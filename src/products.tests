@@ -9,43 +9,49 @@ fn plain_products(low: [i8], biased: [u8], bias: u8, total: Int, start: Int, end
 
 fn expect_plain_products(low: [i8], biased: [u8], bias: u8, totals: [Int; batch], start: Int) {
   end = min(low.size, (totals.min() else 0) + 1)
-  rows_end = end - (end - start) % row
+  rows_end = end - (end - start) % step
   (rising, falling) = (Low.new(low, n => n), High.new(biased, biased.size - 1, bias, n => n))
-  expect for_totals(rising, falling, totals, start, rows_end)
+  expect Comparison(rising, falling).for_totals(totals, start, rows_end)
     == arrays.map(totals, total => plain_products(low, biased, bias, total, start, rows_end))
   expect arrays.map(totals, total => for_total(rising, falling, total, start, end))
     == arrays.map(totals, total => plain_products(low, biased, bias, total, start, end))
 }
 
-test "adds up what a plain loop does" (size: u8, bias: u8, is_sparse: Bool) {
+test "adds up what a plain loop does" (size: u8, bias: u8, is_sparse: Bool, is_narrow: Bool) {
   var rng = random.new(Sim.below(1 << 30))
-  sums = 1 + 3 * Int(size)
+  sums = 1 + 5 * Int(size)
   low = List.filled_by(sums, _ => {
     if not is_sparse {
       i8(rng.below(256) - 128)
     } else {
-      i8((rng.below(5) - 2) * Int(rng.below(80) == 0))
+      i8((rng.below(5) - 2) * Int(rng.below(150) == 0))
     }
   })
 
-  biased = List.filled_by(sums, _ => u8(rng.below(256)))
-  start = rng.below(sums)
-  expect_plain_products(low, biased, bias, arrays.filled_by(_ => start + rng.below(sums)), start)
+  least = if is_narrow { max(Int(bias) - rng.below(16), 0) } else { 0 }
+  values = min(if is_narrow { sim.one_of([16, 16, 17]) } else { 256 }, 256 - least)
+  biased = List.filled_by(sums, _ => u8(least + rng.below(values)))
+  start = rng.below(sums) / 4
+  totals: [Int; batch] = arrays.filled_by(_ => start + sums - 1 - rng.below(sums) / 2)
+  expect_plain_products(low, biased, bias, totals, start)
 }
 
 test "stops at every place in a row" {
   low = List.filled_by(200, sum => i8(sum % 7 - 1))
-  biased = List.filled_by(200, sum => u8(sum))
+  values = each(16, 200)
+  biased = List.filled_by(200, sum => u8(sum % values))
   for last in 0..200 { expect_plain_products(low, biased, 1, [last; batch], 0) }
 }
 
 test "the largest products don't overflow in a long table" {
   set_time_limit(120s)
-  size = 2 * max_run + row
+  size = 2 * max_run + step
   low = Low.new(List.filled(size, i8(-128)), n => n)
-  high = High.new(List.filled(size, u8(255)), size - 1, 0, n => n)
-  expect for_total(low, high, size - 1, 0, size) == size * -128 * 255
-  expect for_totals(low, high, [size - 1; batch], 0, size) == [size * -128 * 255; batch]
+  count = each(15, 255)
+  high = High.new(List.filled(size, u8(count)), size - 1, 0, n => n)
+  expect for_total(low, high, size - 1, 0, size) == size * -128 * count
+  expect Comparison(low, high).for_totals([size - 1; batch], 0, size)
+    == [size * -128 * count; batch]
 }
 
 fn High.count(self, sum: Size) -> Int { Int(@facing(sum, 0)[0]) - @bias }
