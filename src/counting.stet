@@ -12,9 +12,9 @@
 //
 // where t / 2 only counts if t is even. Nearly all the work is in `parts * parts`.
 import arrays
-import hint
 import ./pair_table { Count, PairTable }
 import ./products { Comparison, High, Low, batch, step }
+import ./repeats { Repeats, within }
 
 // A total in units, whose count belongs to the answer with this number. `ways` is how often it's
 // made by two parts, of which the first is the cheaper.
@@ -25,8 +25,6 @@ data Probe { total: u32, answer: u32, ways: Int = 0 }
 // The table can be added to itself at each offset beforehand, and then one pass does for them all.
 // `fee` is what the first offset stands for, in cents.
 data Family { fee: Int, offsets: List<Size>, probes: List<Probe> = [] }
-
-const max_offsets = 255
 
 // `table.pairs` holds the parts. The first family is for totals that are tried alone.
 pub type Counter { table: PairTable, families: List<Family> }
@@ -42,7 +40,7 @@ pub fn Counter.new(take table: PairTable, fees: [Int]) -> Counter {
 
   // A total can only be a whole number of units with two fees if they differ by a whole number.
   for _, alike in fees.sorted().group_by(fee => fee % table.unit) {
-    for some_fees in alike.chunks(max_offsets) {
+    for some_fees in alike.chunks(products.max_rows) {
       offsets = some_fees.filter_map(fee => table.in_units(fee - some_fees[0]))
       families.push(Family { fee: some_fees[0], offsets: offsets.map(offset => Size(offset)) })
     }
@@ -88,10 +86,11 @@ const window = 1 << 15
 fn add_corrections(table: PairTable, families: [Family], edit sixfold: [Int]) {
   parts = table.pairs[..]
   end = 2 * parts.size - 1
-  var repeats = List.filled(min(window, end), i32(0))
+  repeats = Repeats(table)
+  var buffer = List.filled(min(window, end), i32(0))
   for start in 0..end by window {
-    edit listed = repeats.first_items(end - start)
-    list_repeats(table, start, edit listed)
+    edit listed = buffer.first_items(end - start)
+    repeats.list(start, edit listed)
     for family in families {
       for offset in family.offsets {
         for probe in within(family.probes, start, listed.size, probe => probe.total + offset) {
@@ -103,39 +102,6 @@ fn add_corrections(table: PairTable, families: [Family], edit sixfold: [Int]) {
       }
     }
   }
-}
-
-// Returns the items whose rising keys are among the `size` numbers from `start` on.
-inline fn within<T: Plain>(items: [T], start: Int, size: Size, key: fn(T) -> Int) -> [T] {
-  rest = items[items.partition_point(item => key(item) < start)..]
-  rest[..rest.partition_point(item => key(item) < start + size)]
-}
-
-// Sets `repeats` to those of the sums from `start` on.
-fn list_repeats(table: PairTable, start: Int, edit repeats: [i32]) {
-  repeats.fill(0)
-  for (times, weight) in [(1, 1), (2, 3), (3, 1), (4, -3)] {
-    for single in within(table.singles, start, repeats.size, single => times * single.sum) {
-      repeats[times * single.sum - start] += i32(weight * Int(single.size))
-    }
-  }
-
-  sums = table.sums[..]
-  var first = sums.size, end = sums.size
-  for tripled in table.singles {
-    least = start - 3 * Int(tripled.sum)
-    while first > 0 and sums[first - 1] >= least { first -= 1 }
-    while end > 0 and sums[end - 1] >= least + repeats.size { end -= 1 }
-    if first < end {
-      add_to_each(edit repeats, sums[first..end], least, tripled.size)
-    }
-  }
-}
-
-// Kept apart, this loop has the registers to itself.
-fn add_to_each(edit repeats: [i32], sums: [u32], least: Int, more: u8) {
-  hint.no_inline()
-  for sum in sums { repeats[sum - least] += more }
 }
 
 // Finds each probe's `ways`.

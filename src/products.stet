@@ -49,14 +49,14 @@ simd fn list_sums(counts: [i8]) -> Listed? {
 }
 
 // The processor multiplies signed bytes by unsigned ones, so each count here is stored with `bias`
-// added. They're in falling order of sum, from `top`, and end with a row of padding.
+// added. They're in falling order of sum, from `top`, and end with at least a row of padding.
 pub type High { biased: List<u8>, bias: u8, top: Int }
 
 // Has the sums up to `top`, which may be past the end of `counts`.
 pub inline fn High.new<T: Plain>(counts: [T], top: Size, bias: u8, biased_of: fn(T) -> u8) -> High {
   require counts.size <= top + 1
 
-  var biased = List.filled(top + 1 + row, bias)
+  var biased = List.filled(top + 1 + stretch, bias)
   edit known = biased[top + 1 - counts.size..][..counts.size]
   for at in 0..counts.size { known[at] = biased_of(counts[counts.size - 1 - at]) }
   High { biased, bias, top }
@@ -70,42 +70,72 @@ pub fn High.folded(self, offsets: [Size]) -> (High, High?) {
   reach = offsets.max() else 0
   top = @top - reach
   starts: List<Size> = offsets.map(offset => reach - offset)
-  (low_bytes, has_carried) = add_rows(@biased, starts, top + 1, false)
-  carries: High? = if has_carried {
-    High { biased: add_rows(@biased, starts, top + 1, true).0, bias: 0, top }
-  } else {
-    none
-  }
-
-  (High { biased: low_bytes, bias, top }, carries)
+  (low_bytes, high_bytes) = add_rows(@biased, starts, top + 1)
+  (
+    High { biased: low_bytes, bias, top },
+    if take high_bytes is some(biased) { High { biased, bias: 0, top } } else { none },
+  )
 }
 
-// Adds up the `size` bytes from each of `starts`. Returns the sums' low or high bytes with a row of
-// padding, and whether any sum has a high byte.
-simd fn add_rows(bytes: [u8], starts: [Size], size: Size, is_high: Bool) -> (List<u8>, Bool) {
-  require starts.size <= 255
+// So many bytes can be added up in two.
+pub const max_rows = 255
 
-  var sums = List.filled(size.round_up(row) + row, u8(0)), all_carries = [u8(0); row]
-  for at in 0..size by row {
-    var low = [u8(0); row], high = [u8(0); row]
+// Rows are added four abreast, so `size` is rounded up to this.
+const stretch = 4 * row
+
+// Adds up the `size` bytes from each of `starts`. Returns the sums' low bytes, and their high bytes
+// unless those are all 0, each with at least a row of padding.
+pub fn add_rows(bytes: [u8], starts: [Size], size: Size) -> (List<u8>, List<u8>?) {
+  (low_bytes, has_carried) = bytes_of_sums(bytes, starts, size, false)
+  (low_bytes, if has_carried { bytes_of_sums(bytes, starts, size, true).0 } else { none })
+}
+
+// Returns the low bytes or the high ones, and whether any high one isn't 0.
+simd fn bytes_of_sums(bytes: [u8], starts: [Size], size: Size, is_high: Bool) -> (List<u8>, Bool) {
+  require starts.size <= max_rows
+
+  var sums = List.filled(size.round_up(stretch) + row, u8(0)), all_carries = [u8(0); row]
+  for at in 0..size by stretch {
+    var low = [[u8(0); row]; 4], high = [[u8(0); row]; 4]
     for i, start in starts {
-      invariant every k in 0..row { high[k] <= i }
+      invariant every j in 0..4 {
+        every k in 0..row { high[j][k] <= i }
+      }
 
-      more = row_at(bytes, start + at)
-      for k in 0..row {
-        low[k] = low[k] +% more[k]
-        high[k] += u8(low[k] < more[k])
+      rows = bytes[start + at..][..stretch]
+      for j in 0..4 {
+        invariant every n in 0..4 {
+          every k in 0..row { high[n][k] <= i + Int(n < j) }
+        }
+
+        (low[j], high[j]) = with_bytes(low[j], high[j], row_at(rows, j * row))
       }
     }
 
-    edit out = sums[at..at + row]
-    for k in 0..row {
-      all_carries[k] |= high[k]
-      out[k] = if is_high { high[k] } else { low[k] }
+    edit out = sums[at..at + stretch]
+    for j in 0..4 {
+      for k in 0..row {
+        all_carries[k] |= high[j][k]
+        out[j * row + k] = if is_high { high[j][k] } else { low[j][k] }
+      }
     }
   }
 
   (sums, masks.bitmask_x64(k => all_carries[k] != 0) != 0)
+}
+
+// Adds `more` to numbers that have a low byte and a high one.
+inline fn with_bytes(low: [u8; row], high: [u8; row], more: [u8; row]) -> ([u8; row], [u8; row]) {
+  proved require every k in 0..row { high[k] < 255 }
+  claim every k in 0..row { high[k] <= result.1[k] <= high[k] + 1 }  // So these never wrap.
+
+  var sums = low, carries = high
+  for k in 0..row {
+    sums[k] = low[k] +% more[k]
+    carries[k] = high[k] +% u8(sums[k] < more[k])
+  }
+
+  (sums, carries)
 }
 
 // Returns the counts that face the low table's, from its sum `start` on.

@@ -62,12 +62,26 @@ fn write_held_list<E>(books: Ledger, all: [Candidates], decided: [Verdict], add:
       piece.clear()
       first = start + i * payments_per_piece
       for at in first..min(first + payments_per_piece, decided.size) {
+        prefetch(books, all[at + 1..])
         :held(doubt) = decided[at] else continue
         add_held(edit piece, books, books.payments[at], doubt, all[at], settled_by)
       }
     })
 
     for piece in used { add(piece) }
+  }
+}
+
+// Other cores made the next payments' explanations and invoices, and those take a while to arrive.
+fn prefetch(books: Ledger, next: [Candidates]) {
+  if next.get(2) is some(candidates) {
+    for at in 0..min(candidates.listed.size, 10) { candidates.listed.prefetch(at) }
+  }
+
+  if next.first() is some(candidates) {
+    for explanation in candidates.listed.first_items(10) {
+      for at in explanation.invoices() { books.invoices.prefetch(at) }
+    }
   }
 }
 
