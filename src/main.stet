@@ -64,7 +64,11 @@ fn run(options: Options) {
   books = read_books(options)
   candidates = search.find_candidates(books, options.show)
   decided = verdicts.decide(books, candidates)
-  io.with_stdout(add => report.write(books, candidates, decided, add)) catch e {
+
+  // This fails if any output is lost. Its own function can't be called beside a parallel loop.
+  io.with_stdout(
+    _ => report.write(books, candidates, decided, piece => Stdout.write(piece))
+  ) catch e {
     fail Failure { trouble: :lost_output, message: "the report is incomplete: {e.text()}" }
   }
 }

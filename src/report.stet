@@ -1,4 +1,5 @@
 // What the clerk reads: the release list, the payments that are held, and those still unexplained.
+import parallel
 import printf
 import unicode
 import ./ledger { Ledger, Payment }
@@ -45,31 +46,35 @@ fn release_list(books: Ledger, decided: [Verdict]) -> Text {
   title + unicode.format_table(rows, [:left, :left, :left, :right, :left, :right, :right])
 }
 
-// The held payments are nearly all of a large report. The cores fill a few pieces at a time, so
-// it's never all in memory.
+// The held payments are nearly all of a large report. The cores fill a few pieces while the
+// last few are written, so it's never all in memory.
 const payments_per_piece = 32
-const pieces_at_once = 16
+const pieces_at_once = 12
 
 fn write_held_list<E>(books: Ledger, all: [Candidates], decided: [Verdict], add: fn([u8]) fails E) {
   settled_by = settling_payments(books, decided)
   count = decided.count(verdict => verdict is :held(_))
   add("HOLD: {count.with_noun("payment", "payments")}\n")
 
-  var pieces = List<Text>.filled(pieces_at_once, "")
+  var ready = List<Text>.filled(pieces_at_once, ""), next = List<Text>.filled(pieces_at_once, "")
   for start in 0..decided.size by pieces_at_once * payments_per_piece {
-    edit used = pieces.first_items((decided.size - start).ceil_div(payments_per_piece))
-    used.parallel_each((i, edit piece) => {
-      piece.clear()
-      first = start + i * payments_per_piece
-      for at in first..min(first + payments_per_piece, decided.size) {
-        prefetch(books, all[at + 1..])
-        :held(doubt) = decided[at] else continue
-        add_held(edit piece, books, books.payments[at], doubt, all[at], settled_by)
-      }
-    })
+    _ = parallel.both_complete(
+      () => for piece in ready { add(piece) },
+      () => next.parallel_each((i, edit piece) => {
+        piece.clear()
+        first = start + i * payments_per_piece
+        for at in first..min(first + payments_per_piece, decided.size) {
+          prefetch(books, all[at + 1..])
+          :held(doubt) = decided[at] else continue
+          add_held(edit piece, books, books.payments[at], doubt, all[at], settled_by)
+        }
+      }),
+    )
 
-    for piece in used { add(piece) }
+    swap(edit ready, edit next)
   }
+
+  for piece in ready { add(piece) }
 }
 
 // Other cores made the next payments' explanations and invoices, and those take a while to arrive.
