@@ -13,7 +13,7 @@
 // where t / 2 only counts if t is even. Nearly all the work is in `parts * parts`.
 import arrays
 import ./pair_table { Count, PairTable }
-import ./products { Comparison, High, Low, batch, step }
+import ./products { High, Low, batch, step }
 import ./repeats { Repeats, within }
 
 // A total in units, whose count belongs to the answer with this number. `ways` is how often it's
@@ -109,12 +109,11 @@ fn multiply(take table: PairTable, edit families: [Family]) {
   sums = Sums { least: table.singles[0].sum.round_down(step), top: table.pairs.size - 1 }
   reach = families.map(family => family.offsets.max() else 0).max() else 0
   (lows, highs) = digits_of(take table.pairs, reach)
-  for (high_scale, high) in highs {
-    add_family(lows, high, high_scale, sums, edit families[0].probes)
+  for (high_scale, high) in take highs {
     for edit family in families[1..] {
       (low_bytes, carries) = high.folded(family.offsets)
       add_family(lows, low_bytes, high_scale, sums, edit family.probes)
-      if carries is some(high_bytes) {
+      if take carries is some(high_bytes) {
         add_family(lows, high_bytes, 256 * high_scale, sums, edit family.probes)
       }
 
@@ -125,18 +124,24 @@ fn multiply(take table: PairTable, edit families: [Family]) {
         }
       })
     }
+
+    add_family(lows, high, high_scale, sums, edit families[0].probes)
   }
 }
 
 // How many probes a core takes at a time.
 const chunk = 32 * batch
 
-fn add_family(lows: [(Int, Low)], high: High, high_scale: Int, sums: Sums, edit all: [Probe]) {
-  for (scale, low) in lows {
-    tables = Comparison(low, high)
-    all.parallel_chunks(chunk, (_, edit probes) => {
-      add_halves(tables, sums, scale * high_scale, edit probes)
-    })
+fn add_family(lows: [(Int, Low)], take high: High, high_scale: Int, sums: Sums, edit all: [Probe]) {
+  // A low table that's listed looks up whole bytes, so it goes before the high one is packed.
+  for is_listed in [true, false] {
+    if not is_listed and lows.any(((_, low)) => not low.is_listed()) { high.pack() }
+    for (scale, low) in lows {
+      if low.is_listed() != is_listed { continue }
+      all.parallel_chunks(chunk, (_, edit probes) => {
+        add_halves(low, high, sums, scale * high_scale, edit probes)
+      })
+    }
   }
 }
 
@@ -146,19 +151,21 @@ simd fn digits_of(take parts: List<Count>, reach: Size) -> (List<(Int, Low)>, Li
   var most: i16 = 0
   for count in parts { most = max(most, count) }
 
-  var lows = List<(Int, Low)>(), highs = List<(Int, High)>()
-  lows.push((1, Low.new(parts, count => i8(min(count, count & 127)))))
-  if most > 127 {
-    lows.push((128, Low.new(parts, count => i8(max(count, 0) >> 7))))
+  size = parts.size
+  top = size - 1 + reach
+  low = Low.new(parts, count => i8(min(count, count & 127)))
+  if most <= 127 {
+    drop(parts)  // The high table can have its memory.
+    high = High.new(low.counts[..size], top, 1, count => u8(i16(count) + 1))
+    return ([(1, low)], [(1, high)])
   }
 
-  top = parts.size - 1 + reach
-  highs.push((1, High.new(parts, top, 1, count => u8((count + 1) & 255))))
+  var highs: List<(Int, High)> = [(1, High.new(parts, top, 1, count => u8((count + 1) & 255)))]
   if most + 1 > 255 {
     highs.push((256, High.new(parts, top, 0, count => u8((count + 1) >> 8))))
   }
 
-  (lows, highs)
+  ([(1, low), (128, Low.new(parts, count => i8(max(count, 0) >> 7)))], highs)
 }
 
 // The least and the greatest sum that a part can have.
@@ -169,7 +176,7 @@ fn Sums.first(self, total: Int) -> Int { max(@least, total - @top) }
 fn half(total: Int) -> Int { (total + 1) / 2 }
 
 // Adds the products of the parts below half of each probe's total.
-simd fn add_halves(tables: Comparison, sums: Sums, scale: Int, edit probes: [Probe]) {
+simd fn add_halves(low: Low, high: High, sums: Sums, scale: Int, edit probes: [Probe]) {
   for at in 0..probes.size by batch {
     edit some_probes = probes[at..].first_items(batch)
     totals: [Int; batch] = arrays.filled_by(j => some_probes[min(j, some_probes.size - 1)].total)
@@ -177,18 +184,16 @@ simd fn add_halves(tables: Comparison, sums: Sums, scale: Int, edit probes: [Pro
     // The totals rise, so they all need the sums from the last one's first to the first one's half.
     start = sums.first(totals[batch - 1]).round_up(step)
     end = max(start, half(totals[0]).round_down(step))
-    shared = if start < end { tables.for_totals(totals, start, end) } else { [0; batch] }
+    shared = if start < end {
+      products.for_totals(low, high, totals, start, end)
+    } else {
+      [0; batch]
+    }
 
     for j, edit probe in some_probes {
       total = totals[j]
-      before = products.for_total(
-        tables.low,
-        tables.high,
-        total,
-        sums.first(total),
-        min(start, half(total)),
-      )
-      after = products.for_total(tables.low, tables.high, total, end, half(total))
+      before = products.for_total(low, high, total, sums.first(total), min(start, half(total)))
+      after = products.for_total(low, high, total, end, half(total))
       probe.ways += scale * (before + shared[j] + after)
     }
   }

@@ -21,7 +21,7 @@ const sparse_ratio = 95
 data Listed { added: List<u32> = [], removed: List<u32> = [] }
 
 // `counts` ends with a row of padding. `listed` has the same counts again, if there are few.
-pub type Low { counts: List<i8>, listed: Listed? }
+pub type Low { pub readonly counts: List<i8>, listed: Listed? }
 
 pub inline fn Low.new<T: Plain>(items: [T], count_of: fn(T) -> i8) -> Low {
   var counts = List.filled(items.size + row, i8(0))
@@ -29,6 +29,8 @@ pub inline fn Low.new<T: Plain>(items: [T], count_of: fn(T) -> i8) -> Low {
   for at, item in items { known[at] = count_of(item) }
   Low { listed: list_sums(counts), counts }
 }
+
+pub fn Low.is_listed(self) -> Bool { @listed is not none }
 
 simd fn list_sums(counts: [i8]) -> Listed? {
   var listed = Listed {}
@@ -49,8 +51,8 @@ simd fn list_sums(counts: [i8]) -> Listed? {
 }
 
 // The processor multiplies signed bytes by unsigned ones, so each count here is stored with `bias`
-// added. They're in falling order of sum, from `top`, and end with at least a row of padding.
-pub type High { biased: List<u8>, bias: u8, top: Int }
+// added. They're in falling order of sum, from `top`, and end with at least a step of padding.
+pub type High { biased: List<u8>, bias: u8, top: Int, is_packed: Bool = false }
 
 // Has the sums up to `top`, which may be past the end of `counts`.
 pub inline fn High.new<T: Plain>(counts: [T], top: Size, bias: u8, biased_of: fn(T) -> u8) -> High {
@@ -66,6 +68,8 @@ pub inline fn High.new<T: Plain>(counts: [T], top: Size, bias: u8, biased_of: fn
 // table gets shorter by the largest offset. Returns the low bytes of the new counts, and their high
 // bytes unless those are all 0.
 pub fn High.folded(self, offsets: [Size]) -> (High, High?) {
+  require not @is_packed
+
   bias = u8(@bias * offsets.size)
   reach = offsets.max() else 0
   top = @top - reach
@@ -84,7 +88,7 @@ pub const max_rows = 255
 const stretch = 4 * row
 
 // Adds up the `size` bytes from each of `starts`. Returns the sums' low bytes, and their high bytes
-// unless those are all 0, each with at least a row of padding.
+// unless those are all 0, each with at least a step of padding.
 pub fn add_rows(bytes: [u8], starts: [Size], size: Size) -> (List<u8>, List<u8>?) {
   (low_bytes, has_carried) = bytes_of_sums(bytes, starts, size, false)
   (low_bytes, if has_carried { bytes_of_sums(bytes, starts, size, true).0 } else { none })
@@ -94,7 +98,7 @@ pub fn add_rows(bytes: [u8], starts: [Size], size: Size) -> (List<u8>, List<u8>?
 simd fn bytes_of_sums(bytes: [u8], starts: [Size], size: Size, is_high: Bool) -> (List<u8>, Bool) {
   require starts.size <= max_rows
 
-  var sums = List.filled(size.round_up(stretch) + row, u8(0)), all_carries = [u8(0); row]
+  var sums = List.filled(size.round_up(stretch) + step, u8(0)), all_carries = [u8(0); row]
   for at in 0..size by stretch {
     var low = [[u8(0); row]; 4], high = [[u8(0); row]; 4]
     for i, start in starts {
@@ -143,57 +147,59 @@ inline fn High.facing(self, total: Int, start: Int) -> [u8] { @biased[@top - tot
 
 // Adds up `low[sum] * high[total - sum]` over `start..end`, where both tables have to have those.
 pub inline fn for_total(low: Low, high: High, total: Int, start: Int, end: Int) -> Int {
+  mask: u8 = if high.is_packed { 0x0f } else { 0xff }
   var sum = 0
   for at in start..end by max_run {
-    sum += run_of_one(low.counts[at..], high.facing(total, at), high.bias, min(end - at, max_run))
+    size = min(end - at, max_run)
+    sum += run_of_one(low.counts[at..], high.facing(total, at), high.bias, mask, size)
   }
 
   sum
 }
 
-// Two tables, ready to be compared at many totals.
-pub type Comparison { pub low: read Low, pub high: read High, packed: High? }
-
-pub fn Comparison.new(low: Low, high: High) -> Comparison {
-  Comparison { low, high, packed: if low.listed is none { pack(high) } else { none } }
-}
-
 // Loads are what limit the kernel. So if every count fits in half a byte, this puts the count
 // that's a row further on in the other half, and one load does for two rows.
-simd fn pack(high: High) -> High? {
-  var least: u8 = high.bias, most: u8 = high.bias
-  for count in high.biased[..high.top + 1] { (least, most) = (min(least, count), max(most, count)) }
-  if most - least > 15 { return none }
+pub simd fn High.pack(edit self) {
+  require not @is_packed
 
-  size = max(high.top + 1 - row, 0)
-  (near, far) = (high.biased[..size], high.biased[row..][..size])
-  biased = List.filled_by(size, at => (near[at] - least) | ((far[at] - least) << 4))
-  High { biased, bias: high.bias - least, top: high.top }
+  var least: u8 = @bias, most: u8 = @bias
+  for count in @biased[..@top + 1] { (least, most) = (min(least, count), max(most, count)) }
+  if most - least > 15 { return }
+
+  @biased[@top + 1..].fill(least)
+  for at in 0..@top + 1 by row {
+    edit rows = @biased[at..][..step]
+    for k in 0..row { rows[k] = (rows[k] - least) | ((rows[k + row] - least) << 4) }
+  }
+
+  @bias -= least
+  @is_packed = true
 }
 
 // Like `for_total`, for several totals at once and over whole steps. It's quickest if the totals
 // are close, and so share the cache.
-pub simd fn Comparison.for_totals(
-  self,
+pub simd fn for_totals(
+  low: Low,
+  high: High,
   totals: [Int; batch],
   start: Int,
   end: Int,
 ) -> [Int; batch] {
-  require (end - start) % step == 0
+  require (end - start) % step == 0, not (low.is_listed() and high.is_packed)
 
-  if @low.listed is some(listed) {
-    added = look_up_each(listed.added, @high, totals, start, end)
-    removed = look_up_each(listed.removed, @high, totals, start, end)
+  if low.listed is some(listed) {
+    added = look_up_each(listed.added, high, totals, start, end)
+    removed = look_up_each(listed.removed, high, totals, start, end)
     return arrays.filled_by(j => added[j] - removed[j])
   }
 
   var sums = [0; batch]
   for at in start..end by max_run {
-    counts = @low.counts[at..min(at + max_run, end)]
-    found = if @packed is some(packed) {
-      run_of_packed(counts, packed, totals, at)
+    counts = low.counts[at..min(at + max_run, end)]
+    found = if high.is_packed {
+      run_of_packed(counts, high, totals, at)
     } else {
-      run_of_batch(counts, @high, totals, at)
+      run_of_batch(counts, high, totals, at)
     }
 
     for j in 0..batch { sums[j] += found[j] }
@@ -278,7 +284,7 @@ inline fn difference(lanes: Lanes, excess: Lanes) -> Int {
   sum
 }
 
-inline fn run_of_one(low: [i8], high: [u8], bias: u8, size: Size) -> Int {
+inline fn run_of_one(low: [i8], high: [u8], bias: u8, mask: u8, size: Size) -> Int {
   require size <= max_run, size + row <= low.size, size + row <= high.size
 
   var lanes: Lanes = [0; 16], excess: Lanes = [0; 16], done: Size = 0
@@ -292,7 +298,7 @@ inline fn run_of_one(low: [i8], high: [u8], bias: u8, size: Size) -> Int {
     }
 
     excess = with_row(excess, counts, [bias; row], done)
-    lanes = with_row(lanes, counts, row_at(high, done), done)
+    lanes = with_row(lanes, counts, masked(row_at(high, done), mask), done)
     done += row
   }
 

@@ -10,8 +10,10 @@ fn plain_products(low: [i8], biased: [u8], bias: u8, total: Int, start: Int, end
 fn expect_plain_products(low: [i8], biased: [u8], bias: u8, totals: [Int; batch], start: Int) {
   end = min(low.size, (totals.min() else 0) + 1)
   rows_end = end - (end - start) % step
-  (rising, falling) = (Low.new(low, n => n), High.new(biased, biased.size - 1, bias, n => n))
-  expect Comparison(rising, falling).for_totals(totals, start, rows_end)
+  rising = Low.new(low, n => n)
+  var falling = High.new(biased, biased.size - 1, bias, n => n)
+  if not rising.is_listed() { falling.pack() }
+  expect for_totals(rising, falling, totals, start, rows_end)
     == arrays.map(totals, total => plain_products(low, biased, bias, total, start, rows_end))
   expect arrays.map(totals, total => for_total(rising, falling, total, start, end))
     == arrays.map(totals, total => plain_products(low, biased, bias, total, start, end))
@@ -48,10 +50,10 @@ test "the largest products don't overflow in a long table" {
   size = 2 * max_run + step
   low = Low.new(List.filled(size, i8(-128)), n => n)
   count = each(15, 255)
-  high = High.new(List.filled(size, u8(count)), size - 1, 0, n => n)
+  var high = High.new(List.filled(size, u8(count)), size - 1, 0, n => n)
+  high.pack()
   expect for_total(low, high, size - 1, 0, size) == size * -128 * count
-  expect Comparison(low, high).for_totals([size - 1; batch], 0, size)
-    == [size * -128 * count; batch]
+  expect for_totals(low, high, [size - 1; batch], 0, size) == [size * -128 * count; batch]
 }
 
 fn High.count(self, sum: Size) -> Int { Int(@facing(sum, 0)[0]) - @bias }
