@@ -12,19 +12,25 @@
 //
 // where t / 2 only counts if t is even. Nearly all the work is in `parts * parts`.
 import arrays
+import sorted/numbers
 import ./pair_table { Count, PairTable }
 import ./products { High, Low, batch, step }
 import ./repeats { Repeats, within }
 
-// A total in units, whose count belongs to the answer with this number. `ways` is how often it's
-// made by two parts, of which the first is the cheaper.
-data Probe { total: u32, answer: u32, ways: Int = 0 }
+// A total in units, and the number of the answer that its count belongs to. They share a word, for
+// the vector sort.
+type Probe = u64
+
+fn probe_of(total: u32, answer: Size) -> Probe { (u64(total) << 32) | u32(answer) }
+fn total_of(probe: Probe) -> Int { Int(probe >> 32) }
+fn answer_of(probe: Probe) -> Size { Size(probe & 0xffff_ffff) }
 
 // Totals that are each tried with every one of `offsets` added. Those rise from 0.
 //
 // The table can be added to itself at each offset beforehand, and then one pass does for them all.
-// `fee` is what the first offset stands for, in cents.
-data Family { fee: Int, offsets: List<Size>, probes: List<Probe> = [] }
+// `fee` is what the first offset stands for, in cents. `ways` says how often each probe's totals
+// are made by two parts, of which the first is the cheaper.
+data Family { fee: Int, offsets: List<Size>, probes: List<Probe> = [], ways: List<Int> = [] }
 
 // `table.pairs` holds the parts. The first family is for totals that are tried alone.
 pub type Counter { table: PairTable, families: List<Family> }
@@ -52,7 +58,7 @@ pub fn Counter.new(take table: PairTable, fees: [Int]) -> Counter {
 // Has the sets that make `cents` counted in an answer.
 pub fn Counter.ask(edit self, cents: Int, answer: Size) {
   total = @table.in_units(cents) else return
-  @families[0].probes.push(Probe { total, answer: u32(answer) })
+  @families[0].probes.push(probe_of(total, answer))
 }
 
 // The same for `cents` plus each of the fees.
@@ -60,20 +66,20 @@ pub fn Counter.ask_with_fees(edit self, cents: Int, answer: Size) {
   for at in 1..@families.size {
     total = @table.in_units(cents + @families[at].fee) else continue
     family = if @families[at].offsets.size > 1 { at } else { 0 }
-    @families[family].probes.push(Probe { total, answer: u32(answer) })
+    @families[family].probes.push(probe_of(total, answer))
   }
 }
 
 // Returns the answers that are numbered below `count`.
 pub fn Counter.answers(take self, count: Size) -> List<Int> {
   @families.retain(family => family.offsets.size == 1 or not family.probes.is_empty())
-  for edit family in @families { family.probes.sort_by_int(probe => probe.total) }
+  for edit family in @families { numbers.sort_u64s(edit family.probes) }
 
   var sixfold = List.filled(count, 0)
   add_corrections(@table, @families, edit sixfold)
   multiply(take @table, edit @families)
   for family in @families {
-    for probe in family.probes { sixfold[probe.answer] += 2 * probe.ways }
+    for at, probe in family.probes { sixfold[answer_of(probe)] += 2 * family.ways[at] }
   }
 
   sixfold.map(sets => sets / 6)
@@ -93,53 +99,69 @@ fn add_corrections(table: PairTable, families: [Family], edit sixfold: [Int]) {
     repeats.list(start, edit listed)
     for family in families {
       for offset in family.offsets {
-        for probe in within(family.probes, start, listed.size, probe => probe.total + offset) {
-          total = probe.total + offset
+        for probe in within(family.probes, start, listed.size, probe => total_of(probe) + offset) {
+          total = total_of(probe) + offset
           half = Int(parts[total / 2]) * (1 - total % 2)
           whole = Int(parts.get(total) else 0)
-          sixfold[probe.answer] += half * (half - 3) + 4 * whole + 2 * Int(listed[total - start])
+          sixfold[answer_of(probe)] += half * (half - 3)
+            + 4 * whole
+            + 2 * Int(listed[total - start])
         }
       }
     }
   }
 }
 
-// Finds each probe's `ways`.
+// Finds each family's `ways`.
 fn multiply(take table: PairTable, edit families: [Family]) {
   sums = Sums { least: table.singles[0].sum.round_down(step), top: table.pairs.size - 1 }
   reach = families.map(family => family.offsets.max() else 0).max() else 0
   (lows, highs) = digits_of(take table.pairs, reach)
+  for edit family in families { family.ways = List.filled(family.probes.size, 0) }
   for (high_scale, high) in take highs {
     for edit family in families[1..] {
       (low_bytes, carries) = high.folded(family.offsets)
-      add_family(lows, low_bytes, high_scale, sums, edit family.probes)
+      add_family(lows, low_bytes, high_scale, sums, edit family)
       if take carries is some(high_bytes) {
-        add_family(lows, high_bytes, 256 * high_scale, sums, edit family.probes)
+        add_family(lows, high_bytes, 256 * high_scale, sums, edit family)
       }
 
-      offsets = copy family.offsets
-      family.probes.parallel_chunks(4 * chunk, (_, edit probes) => {
+      family.ways.parallel_chunks(4 * chunk, (first, edit ways) => {
         for (scale, low) in lows {
-          add_middles(low, high, sums, scale * high_scale, offsets, edit probes)
+          add_middles(
+            low,
+            high,
+            sums,
+            scale * high_scale,
+            family.offsets,
+            family.probes[first..],
+            edit ways,
+          )
         }
       })
     }
 
-    add_family(lows, high, high_scale, sums, edit families[0].probes)
+    add_family(lows, high, high_scale, sums, edit families[0])
   }
 }
 
 // How many probes a core takes at a time.
 const chunk = 32 * batch
 
-fn add_family(lows: [(Int, Low)], take high: High, high_scale: Int, sums: Sums, edit all: [Probe]) {
+fn add_family(
+  lows: [(Int, Low)],
+  take high: High,
+  high_scale: Int,
+  sums: Sums,
+  edit family: Family,
+) {
   // A low table that's listed looks up whole bytes, so it goes before the high one is packed.
   for is_listed in [true, false] {
     if not is_listed and lows.any(((_, low)) => not low.is_listed()) { high.pack() }
     for (scale, low) in lows {
       if low.is_listed() != is_listed { continue }
-      all.parallel_chunks(chunk, (_, edit probes) => {
-        add_halves(low, high, sums, scale * high_scale, edit probes)
+      family.ways.parallel_chunks(chunk, (first, edit ways) => {
+        add_halves(low, high, sums, scale * high_scale, family.probes[first..], edit ways)
       })
     }
   }
@@ -176,10 +198,17 @@ fn Sums.first(self, total: Int) -> Int { max(@least, total - @top) }
 fn half(total: Int) -> Int { (total + 1) / 2 }
 
 // Adds the products of the parts below half of each probe's total.
-simd fn add_halves(low: Low, high: High, sums: Sums, scale: Int, edit probes: [Probe]) {
-  for at in 0..probes.size by batch {
-    edit some_probes = probes[at..].first_items(batch)
-    totals: [Int; batch] = arrays.filled_by(j => some_probes[min(j, some_probes.size - 1)].total)
+simd fn add_halves(
+  low: Low,
+  high: High,
+  sums: Sums,
+  scale: Int,
+  probes: [Probe],
+  edit ways: [Int],
+) {
+  for at in 0..ways.size by batch {
+    count = min(ways.size - at, batch)
+    totals: [Int; batch] = arrays.filled_by(j => total_of(probes[at + min(j, count - 1)]))
 
     // The totals rise, so they all need the sums from the last one's first to the first one's half.
     start = sums.first(totals[batch - 1]).round_up(step)
@@ -190,11 +219,11 @@ simd fn add_halves(low: Low, high: High, sums: Sums, scale: Int, edit probes: [P
       [0; batch]
     }
 
-    for j, edit probe in some_probes {
+    for j in 0..count {
       total = totals[j]
       before = products.for_total(low, high, total, sums.first(total), min(start, half(total)))
       after = products.for_total(low, high, total, end, half(total))
-      probe.ways += scale * (before + shared[j] + after)
+      ways[at + j] += scale * (before + shared[j] + after)
     }
   }
 }
@@ -206,13 +235,14 @@ simd fn add_middles(
   sums: Sums,
   scale: Int,
   offsets: [Size],
-  edit probes: [Probe],
+  probes: [Probe],
+  edit ways: [Int],
 ) {
   for offset in offsets[1..] {
-    for edit probe in probes {
-      total = probe.total + offset
-      start = max(half(probe.total), sums.first(total))
-      probe.ways += scale * products.for_total(low, high, total, start, half(total))
+    for at, probe in probes[..ways.size] {
+      total = total_of(probe) + offset
+      start = max(half(total_of(probe)), sums.first(total))
+      ways[at] += scale * products.for_total(low, high, total, start, half(total))
     }
   }
 }
