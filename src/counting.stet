@@ -16,6 +16,7 @@ import sorted/numbers
 import ./pair_table { Count, PairTable }
 import ./products { High, Low, batch, step }
 import ./repeats { Repeats, within }
+import ./rows
 
 // A total in units, and the number of the answer that its count belongs to. They share a word, for
 // the vector sort.
@@ -46,7 +47,7 @@ pub fn Counter.new(take table: PairTable, fees: [Int]) -> Counter {
 
   // A total can only be a whole number of units with two fees if they differ by a whole number.
   for _, alike in fees.sorted().group_by(fee => fee % table.unit) {
-    for some_fees in alike.chunks(products.max_rows) {
+    for some_fees in alike.chunks(rows.max_rows) {
       offsets = some_fees.filter_map(fee => table.in_units(fee - some_fees[0]))
       families.push(Family { fee: some_fees[0], offsets: offsets.map(offset => Size(offset)) })
     }

@@ -4,15 +4,13 @@
 import arrays
 import hint
 import masks
+import ./rows { Lanes, add_rows, difference, is_within, masked, max_run, row, row_at, with_row }
 
-const row = 64
+// A batch of totals is compared this many sums at a time.
 pub const step = 2 * row
 
 // How many totals share each load from the low table.
 pub const batch = 8
-
-// The lanes are emptied into an Int after this many sums, which is before one could overflow.
-const max_run = 1 << 19
 
 // Where fewer than one sum in this many has a count, it's quicker to visit just those that do.
 const sparse_ratio = 95
@@ -58,7 +56,7 @@ pub type High { biased: List<u8>, bias: u8, top: Int, is_packed: Bool = false }
 pub inline fn High.new<T: Plain>(counts: [T], top: Size, bias: u8, biased_of: fn(T) -> u8) -> High {
   require counts.size <= top + 1
 
-  var biased = List.filled(top + 1 + stretch, bias)
+  var biased = List.filled(top + 1 + rows.stretch, bias)
   edit known = biased[top + 1 - counts.size..][..counts.size]
   for at in 0..counts.size { known[at] = biased_of(counts[counts.size - 1 - at]) }
   High { biased, bias, top }
@@ -79,67 +77,6 @@ pub fn High.folded(self, offsets: [Size]) -> (High, High?) {
     High { biased: low_bytes, bias, top },
     if take high_bytes is some(biased) { High { biased, bias: 0, top } } else { none },
   )
-}
-
-// So many bytes can be added up in two.
-pub const max_rows = 255
-
-// Rows are added four abreast, so `size` is rounded up to this.
-const stretch = 4 * row
-
-// Adds up the `size` bytes from each of `starts`. Returns the sums' low bytes, and their high bytes
-// unless those are all 0, each with at least a step of padding.
-pub fn add_rows(bytes: [u8], starts: [Size], size: Size) -> (List<u8>, List<u8>?) {
-  (low_bytes, has_carried) = bytes_of_sums(bytes, starts, size, false)
-  (low_bytes, if has_carried { bytes_of_sums(bytes, starts, size, true).0 } else { none })
-}
-
-// Returns the low bytes or the high ones, and whether any high one isn't 0.
-simd fn bytes_of_sums(bytes: [u8], starts: [Size], size: Size, is_high: Bool) -> (List<u8>, Bool) {
-  require starts.size <= max_rows
-
-  var sums = List.filled(size.round_up(stretch) + step, u8(0)), all_carries = [u8(0); row]
-  for at in 0..size by stretch {
-    var low = [[u8(0); row]; 4], high = [[u8(0); row]; 4]
-    for i, start in starts {
-      invariant every j in 0..4 {
-        every k in 0..row { high[j][k] <= i }
-      }
-
-      rows = bytes[start + at..][..stretch]
-      for j in 0..4 {
-        invariant every n in 0..4 {
-          every k in 0..row { high[n][k] <= i + Int(n < j) }
-        }
-
-        (low[j], high[j]) = with_bytes(low[j], high[j], row_at(rows, j * row))
-      }
-    }
-
-    edit out = sums[at..at + stretch]
-    for j in 0..4 {
-      for k in 0..row {
-        all_carries[k] |= high[j][k]
-        out[j * row + k] = if is_high { high[j][k] } else { low[j][k] }
-      }
-    }
-  }
-
-  (sums, masks.bitmask_x64(k => all_carries[k] != 0) != 0)
-}
-
-// Adds `more` to numbers that have a low byte and a high one.
-inline fn with_bytes(low: [u8; row], high: [u8; row], more: [u8; row]) -> ([u8; row], [u8; row]) {
-  proved require every k in 0..row { high[k] < 255 }
-  claim every k in 0..row { high[k] <= result.1[k] <= high[k] + 1 }  // So these never wrap.
-
-  var sums = low, carries = high
-  for k in 0..row {
-    sums[k] = low[k] +% more[k]
-    carries[k] = high[k] +% u8(sums[k] < more[k])
-  }
-
-  (sums, carries)
 }
 
 // Returns the counts that face the low table's, from its sum `start` on.
@@ -168,8 +105,8 @@ pub simd fn High.pack(edit self) {
 
   @biased[@top + 1..].fill(least)
   for at in 0..@top + 1 by row {
-    edit rows = @biased[at..][..step]
-    for k in 0..row { rows[k] = (rows[k] - least) | ((rows[k + row] - least) << 4) }
+    edit two = @biased[at..][..step]
+    for k in 0..row { two[k] = (two[k] - least) | ((two[k + row] - least) << 4) }
   }
 
   @bias -= least
@@ -241,47 +178,6 @@ fn look_up_four(sums: [u32], high: High, totals: [Int], start: Size, size: Size)
 
   excess = sums.size * high.bias
   [w - excess, x - excess, y - excess, z - excess]
-}
-
-type Lanes = [i32; 16]
-
-// Whether the lanes are no larger than the products of `done` pairs of bytes can make them.
-spec fn is_within(lanes: Lanes, done: Int) -> Bool {
-  every k in 0..16 { -done * 2040 <= lanes[k] <= done * 2040 }
-}
-
-// Adds four products to each lane, which is one instruction on recent processors.
-inline fn with_row(lanes: Lanes, low: [i8; row], high: [u8; row], done: Size) -> Lanes {
-  proved require done < max_run, is_within(lanes, done)
-  claim is_within(result, done + row)
-
-  var sums = lanes
-  for k in 0..16 {
-    products = i32(low[4 * k]) * i32(high[4 * k])
-      + i32(low[4 * k + 1]) * i32(high[4 * k + 1])
-      + i32(low[4 * k + 2]) * i32(high[4 * k + 2])
-      + i32(low[4 * k + 3]) * i32(high[4 * k + 3])
-
-    // This never wraps. A plain + would keep its guard, as a build doesn't search for the proof.
-    prove i32.min_value() <= Int(lanes[k]) + products <= i32.max_value()
-    sums[k] = lanes[k] +% products
-  }
-
-  sums
-}
-
-inline fn row_at<T: Plain>(items: [T], at: Size) -> [T; row] {
-  require at + row <= items.size
-
-  var loaded = [items[at]; row]
-  for k in 0..row { loaded[k] = items[at + k] }
-  loaded
-}
-
-inline fn difference(lanes: Lanes, excess: Lanes) -> Int {
-  var sum = 0
-  for k in 0..16 { sum += Int(lanes[k]) - Int(excess[k]) }
-  sum
 }
 
 inline fn run_of_one(low: [i8], high: [u8], bias: u8, mask: u8, size: Size) -> Int {
@@ -364,10 +260,4 @@ inline fn run_of_packed(low: [i8], high: High, totals: [Int; batch], start: Int)
   }
 
   sums
-}
-
-inline fn masked(bytes: [u8; row], mask: u8) -> [u8; row] {
-  var kept = bytes
-  for k in 0..row { kept[k] &= mask }
-  kept
 }

@@ -2,7 +2,7 @@
 // has the ways that k times one invoice makes a sum, and * the ways that two make one together.
 import hint
 import ./pair_table { PairTable }
-import ./products
+import ./rows
 
 // With an invoice for one in this many sums, it's quicker to add whole rows than each invoice.
 const dense_ratio = 100
@@ -50,9 +50,9 @@ pub inline fn within<T: Plain>(items: [T], start: Int, size: Size, key: fn(T) ->
 simd fn add_by_rows(sums: [u32], singles: [u8], start: Int, edit counts: [i32]) {
   last = singles.size - tile  // A tile that starts at 0, or here or later, has only zeros.
   reaching = within(sums, start + tile - last + 1, last - 1, sum => 3 * Int(sum))
-  for some_sums in reaching.chunks(products.max_rows) {
+  for some_sums in reaching.chunks(rows.max_rows) {
     starts: List<Size> = some_sums.map(sum => start + tile - 3 * Int(sum))
-    (low_bytes, high_bytes) = products.add_rows(singles, starts, tile)
+    (low_bytes, high_bytes) = rows.add_rows(singles, starts, tile)
     for at, byte in low_bytes[..counts.size] { counts[at] += byte }
     if high_bytes is some(carries) {
       for at, byte in carries[..counts.size] { counts[at] += 256 * i32(byte) }
