@@ -73,7 +73,8 @@ pub fn Counter.ask_with_fees(edit self, cents: Int, answer: Size) {
 
 // Returns the answers that are numbered below `count`.
 pub fn Counter.answers(take self, count: Size) -> List<Int> {
-  @families.retain(family => family.offsets.size == 1 or not family.probes.is_empty())
+  with_fees = @families.split_off(1)
+  @families.append(with_fees.into_filtered(family => not family.probes.is_empty()))
   for edit family in @families { numbers.sort_u64s(edit family.probes) }
 
   var sixfold = List.filled(count, 0)
