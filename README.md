@@ -66,19 +66,32 @@ Checked on every release: the invoices are the payer's own, and equal the paymen
 listed fee, to the cent. It's proved that no release skips this check, which would stop the run.
 
 Only tested: that the search finds and counts the same explanations as a plain search, and the
-reading of the files and writing of the report. test/large.py also audits a sale of 6,800 lots.
+reading of the files and writing of the report. test/large.py also audits a sale of 6,800 lots, and
+test/fortnight.py checks the whole report for 10,000.
 
 ## How it searches
-src/readings.stet lists the totals that a payment could be for. src/combinations.stet keeps a buyer's
-singles and pairs sorted by sum, so three lots are a single and a pair, and four are two pairs.
-src/complements.stet compares 16 sums with 16 others at a time with SIMD, which measured two to eight
-times as fast as a scalar merge.
+src/readings.stet lists the totals that a payment could be for. Each buyer's singles and pairs are
+listed by sum, so three lots are a single and a pair, and four are two pairs. SIMD compares those
+sums with the totals in one of two ways, which give the same answers in the same order.
+src/account.stet chooses for each buyer, and several buyers are searched at once.
 
-Time and memory grow with the square of one buyer's unpaid lots. On four cores, with three fees:
+- **A table,** if the sums are close together, as they are for lots of tea. src/pair_table.stet says
+  how many pairs make each sum. src/counting.stet counts a total's sets without visiting them, by
+  walking up that table and down it, 64 sums at a time (src/products.stet). src/listing.stet then
+  finds the few that are shown.
+- **Sorted lists,** if the buyer has few lots, amounts that are far apart, or hundreds of equal ones.
+  src/combinations.stet merges them, 16 sums with 16 at a time (src/complements.stet). Their time
+  and memory grow with the square of one buyer's lots.
 
-| Lots | Payments | Time |
-|-|-|-|
-| 6,000, with 60 for each buyer | 2,400 | 0.04 s |
-| 6,800, with up to 1,000 for a buyer | 2,700 | 3.6 s |
-| 2,500, all one buyer's | 1,000 | 35 s |
-| 10,000, all one buyer's | 10 | 12 s, in 770 MB |
+On four cores with AVX-512:
+
+| Lots | Payments | Fees | Time | Memory |
+|-|-|-|-|-|
+| 10,000, with up to 2,100 for a buyer, in twenties of bags | 3,500 | 5 | 17 ms | 10 MB |
+| 6,000, with 60 for each buyer | 2,200 | 3 | 15 ms | 5 MB |
+| 6,800, with up to 1,000 for a buyer | 2,400 | 3 | 43 ms | 45 MB |
+| 2,500, all one buyer's | 900 | 3 | 30 ms | 14 MB |
+| 10,000, all one buyer's | 10 | 3 | 0.14 s | 20 MB |
+| 9,100, with up to 4,500 for a buyer, at up to a billion each | 12 | 2 | 1 s | 270 MB |
+
+The first row is test/fortnight.py's, which takes 23 ms with AVX2 alone.
