@@ -88,7 +88,7 @@ On four cores with AVX-512:
 | Lots | Payments | Fees | Time | Memory |
 |-|-|-|-|-|
 | 10,000, with up to 2,100 for a buyer, in twenties of bags | 3,500 | 5 | 17 ms | 10 MB |
-| 6,000, with 60 for each buyer | 2,200 | 3 | 15 ms | 5 MB |
+| 6,000, with 60 for each buyer | 2,100 | 3 | 15 ms | 5 MB |
 | 6,800, with up to 1,000 for a buyer | 2,400 | 3 | 43 ms | 45 MB |
 | 2,500, all one buyer's | 900 | 3 | 30 ms | 14 MB |
 | 10,000, all one buyer's | 10 | 3 | 0.14 s | 20 MB |
