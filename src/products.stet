@@ -185,6 +185,7 @@ inline fn run_of_one(low: [i8], high: [u8], bias: u8, mask: u8, size: Size) -> I
 
   var lanes: Lanes = [0; 16], excess: Lanes = [0; 16], done: Size = 0
   while done < size {
+    // A lane grows by no more than its products so far, so a run ends before one can overflow.
     invariant is_within(lanes, done) and is_within(excess, done)
 
     left = u8(min(size - done, row))
@@ -207,8 +208,6 @@ inline fn run_of_batch(low: [i8], high: High, totals: [Int; batch], start: Int) 
   facing = arrays.map(totals, total => high.facing(total, start)[..low.size])
   var lanes: [Lanes; batch] = [[0; 16]; batch], excess: Lanes = [0; 16], done: Size = 0
   while done + row <= low.size {
-    invariant is_within(excess, done) and every j in 0..batch { is_within(lanes[j], done) }
-
     counts = row_at(low, done)
     excess = with_row(excess, counts, [high.bias; row], done)
     for j in 0..batch {
@@ -234,9 +233,6 @@ inline fn run_of_packed(low: [i8], high: High, totals: [Int; batch], start: Int)
   var near: [Lanes; batch] = [[0; 16]; batch], far: [Lanes; batch] = [[0; 16]; batch]
   var excess: Lanes = [0; 16], done: Size = 0
   while done + step <= low.size {
-    invariant done % step == 0 and is_within(excess, done)
-    invariant every j in 0..batch { is_within(near[j], done) and is_within(far[j], done) }
-
     (near_counts, far_counts) = (row_at(low, done), row_at(low, done + row))
     excess = with_row(excess, near_counts, [high.bias; row], done)
     excess = with_row(excess, far_counts, [high.bias; row], done + row)

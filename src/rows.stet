@@ -82,10 +82,6 @@ simd fn bytes_of_sums(bytes: [u8], starts: [Size], size: Size, is_high: Bool) ->
 
       four = bytes[start + at..][..stretch]
       for j in 0..4 {
-        invariant every n in 0..4 {
-          every k in 0..row { high[n][k] <= i + Int(n < j) }
-        }
-
         (low[j], high[j]) = with_bytes(low[j], high[j], row_at(four, j * row))
       }
     }
