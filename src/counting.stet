@@ -11,7 +11,6 @@
 //   6 sets[t] = (parts * parts)[t] + 4 parts[t] - 3 parts[t / 2] + 2 repeats[t]
 //
 // where t / 2 only counts if t is even. Nearly all the work is in `parts * parts`.
-import arrays
 import sorted/numbers
 import ./pair_table { Count, PairTable }
 import ./products { High, Low, batch, step }
@@ -210,7 +209,8 @@ simd fn add_halves(
 ) {
   for at in 0..ways.size by batch {
     count = min(ways.size - at, batch)
-    totals: [Int; batch] = arrays.filled_by(j => total_of(probes[at + min(j, count - 1)]))
+    var totals = [0; batch]
+    for j in 0..batch { totals[j] = total_of(probes[at + min(j, count - 1)]) }
 
     // The totals rise, so they all need the sums from the last one's first to the first one's half.
     start = sums.first(totals[batch - 1]).round_up(step)

@@ -2,7 +2,6 @@
 //
 // Amounts are measured in the largest unit that divides them all, which keeps the table short. If
 // lots come in twenties of bags, that's 20 cents.
-import hint
 import ./money { Amount }
 
 // How many pairs make a sum. The room below 0 and above `max_pairs` is for src/counting.stet.
@@ -50,9 +49,8 @@ pub fn PairTable.of(amounts: [Amount], max_size: u32) -> PairTable? {
   PairTable { unit, positions, sums, singles, pairs }
 }
 
-// Returns false if a count gets too large. Kept apart, this loop has the registers to itself.
+// Returns false if a count gets too large.
 fn add_to_each(edit counts: [Count], places: [u32], more: u8) -> Bool {
-  hint.no_inline()
   for at in places { counts[at] = plus(counts[at], more) else return false }
   true
 }

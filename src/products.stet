@@ -1,8 +1,6 @@
 // The vector kernel for tables that say how many parts make each sum. To count the ways that a part
 // from each of two tables makes a total, it walks up one and down the other, and adds up
 // `low[sum] * high[total - sum]`, a row of 64 sums at a time.
-import arrays
-import hint
 import masks
 import ./rows { Lanes, add_rows, difference, is_within, masked, max_run, row, row_at, with_row }
 
@@ -82,6 +80,19 @@ pub fn High.folded(self, offsets: [Size]) -> (High, High?) {
 // Returns the counts that face the low table's, from its sum `start` on.
 inline fn High.facing(self, total: Int, start: Int) -> [u8] { @biased[@top - total + start..] }
 
+inline fn High.facing_each(self, totals: [Int; batch], start: Int, size: Size) -> [[u8]; batch] {
+  [
+    @facing(totals[0], start)[..size],
+    @facing(totals[1], start)[..size],
+    @facing(totals[2], start)[..size],
+    @facing(totals[3], start)[..size],
+    @facing(totals[4], start)[..size],
+    @facing(totals[5], start)[..size],
+    @facing(totals[6], start)[..size],
+    @facing(totals[7], start)[..size],
+  ]
+}
+
 // Adds up `low[sum] * high[total - sum]` over `start..end`, where both tables have to have those.
 pub inline fn for_total(low: Low, high: High, total: Int, start: Int, end: Int) -> Int {
   mask: u8 = if high.is_packed { 0x0f } else { 0xff }
@@ -125,9 +136,10 @@ pub simd fn for_totals(
   require (end - start) % step == 0, not (low.is_listed() and high.is_packed)
 
   if low.listed is some(listed) {
-    added = look_up_each(listed.added, high, totals, start, end)
+    var sums = look_up_each(listed.added, high, totals, start, end)
     removed = look_up_each(listed.removed, high, totals, start, end)
-    return arrays.filled_by(j => added[j] - removed[j])
+    for j in 0..batch { sums[j] -= removed[j] }
+    return sums
   }
 
   var sums = [0; batch]
@@ -162,7 +174,6 @@ inline fn look_up_each(
 
 // Four totals are as many as the registers hold.
 fn look_up_four(sums: [u32], high: High, totals: [Int], start: Size, size: Size) -> [Int; 4] {
-  hint.no_inline()
   a = high.facing(totals[0], start)[..size]
   b = high.facing(totals[1], start)[..size]
   c = high.facing(totals[2], start)[..size]
@@ -205,7 +216,7 @@ inline fn run_of_one(low: [i8], high: [u8], bias: u8, mask: u8, size: Size) -> I
 inline fn run_of_batch(low: [i8], high: High, totals: [Int; batch], start: Int) -> [Int; batch] {
   require low.size <= max_run
 
-  facing = arrays.map(totals, total => high.facing(total, start)[..low.size])
+  facing = high.facing_each(totals, start, low.size)
   var lanes: [Lanes; batch] = [[0; 16]; batch], excess: Lanes = [0; 16], done: Size = 0
   while done + row <= low.size {
     counts = row_at(low, done)
@@ -229,7 +240,7 @@ inline fn run_of_batch(low: [i8], high: High, totals: [Int; batch], start: Int) 
 inline fn run_of_packed(low: [i8], high: High, totals: [Int; batch], start: Int) -> [Int; batch] {
   require step <= low.size <= max_run
 
-  facing = arrays.map(totals, total => high.facing(total, start)[..low.size - row])
+  facing = high.facing_each(totals, start, low.size - row)
   var near: [Lanes; batch] = [[0; 16]; batch], far: [Lanes; batch] = [[0; 16]; batch]
   var excess: Lanes = [0; 16], done: Size = 0
   while done + step <= low.size {

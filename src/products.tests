@@ -13,10 +13,10 @@ fn expect_plain_products(low: [i8], biased: [u8], bias: u8, totals: [Int; batch]
   rising = Low.new(low, n => n)
   var falling = High.new(biased, biased.size - 1, bias, n => n)
   if not rising.is_listed() { falling.pack() }
-  expect for_totals(rising, falling, totals, start, rows_end)
-    == arrays.map(totals, total => plain_products(low, biased, bias, total, start, rows_end))
-  expect arrays.map(totals, total => for_total(rising, falling, total, start, end))
-    == arrays.map(totals, total => plain_products(low, biased, bias, total, start, end))
+  expect for_totals(rising, falling, totals, start, rows_end).list()
+    == totals.map(total => plain_products(low, biased, bias, total, start, rows_end))
+  expect totals.map(total => for_total(rising, falling, total, start, end))
+    == totals.map(total => plain_products(low, biased, bias, total, start, end))
 }
 
 test "adds up what a plain loop does" (size: u8, bias: u8, is_sparse: Bool, is_narrow: Bool) {
@@ -34,7 +34,8 @@ test "adds up what a plain loop does" (size: u8, bias: u8, is_sparse: Bool, is_n
   values = min(if is_narrow { sim.one_of([16, 16, 17]) } else { 256 }, 256 - least)
   biased = List.filled_by(sums, _ => u8(least + rng.below(values)))
   start = rng.below(sums) / 4
-  totals: [Int; batch] = arrays.filled_by(_ => start + sums - 1 - rng.below(sums) / 2)
+  var totals = [0; batch]
+  for edit total in totals { total = start + sums - 1 - rng.below(sums) / 2 }
   expect_plain_products(low, biased, bias, totals, start)
 }
 

@@ -1,6 +1,5 @@
 // What src/counting.stet calls repeats: S(3) * S(1) + S(1) + 3 S(2) + S(3) - 3 S(4), where S(k)
 // has the ways that k times one invoice makes a sum, and * the ways that two make one together.
-import hint
 import ./pair_table { PairTable }
 import ./rows
 
@@ -73,8 +72,6 @@ fn add_by_invoices(table: PairTable, start: Int, edit counts: [i32]) {
   }
 }
 
-// Kept apart, this loop has the registers to itself.
 fn add_to_each(edit counts: [i32], sums: [u32], least: Int, more: u8) {
-  hint.no_inline()
   for sum in sums { counts[sum - least] += more }
 }
