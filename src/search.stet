@@ -46,8 +46,8 @@ data Debtor { invoices: List<Size> = [], payments: List<Size> = [] }
 data Job { debtor: Size, unnamed_kinds: List<Int> }
 
 // `waiting` has the debtors that are yet to be searched, with the largest last. `pairs` is how many
-// the ones that are being searched have.
-data Agenda { waiting: List<Size>, pairs: Int = 0, all: List<Candidates> }
+// the ones that are being searched have, and `finished` counts the rest.
+data Agenda { waiting: List<Size>, pairs: Int = 0, finished: Size = 0, all: List<Candidates> }
 
 const max_jobs = 8
 
@@ -63,7 +63,8 @@ pub fn find_candidates(books: Ledger, limit: ListLimit) -> List<Candidates> {
     .filter(at => search.debtors[at].payments.size + search.unnamed.size > 0)
     .sorted_by(at => search.debtors[at].invoices.size)
 
-  parallel.work_through(
+  due = waiting.size
+  outcome = parallel.work_through(
     Agenda { waiting, all: List.filled(books.payments.size, Candidates {}) },
     at_once: max_jobs,
     next: (edit agenda) => search.next_job(edit agenda),
@@ -72,7 +73,11 @@ pub fn find_candidates(books: Ledger, limit: ListLimit) -> List<Candidates> {
       (debtor, found) = take done
       search.finish(edit agenda, debtor, found)
     },
-  ).all
+  )
+
+  // The work ends as soon as no job is running and none is offered, even if some are still waiting.
+  if outcome.finished != due { panic("a buyer wasn't searched") }
+  outcome.all
 }
 
 // The debtors are in the order of their first invoices, and `debtor_of` has each invoice's.
@@ -83,6 +88,7 @@ type Search {
   debtors: List<Debtor>,
   debtor_of: List<u32>,
   unnamed: List<Size>,
+  max_pairs: Int = many_pairs,
 }
 
 fn Search.new(books: Ledger, limit: ListLimit) -> Search {
@@ -109,7 +115,7 @@ fn Search.new(books: Ledger, limit: ListLimit) -> Search {
 fn Search.pairs(self, debtor: Size) -> Int { account.pair_count(@debtors[debtor].invoices.size) }
 
 fn Search.next_job(self, edit agenda: Agenda) -> Job? {
-  if agenda.pairs >= many_pairs { return none }
+  if agenda.pairs >= @max_pairs { return none }
   debtor = try agenda.waiting.pop()
   agenda.pairs += @pairs(debtor)
 
@@ -140,6 +146,7 @@ fn Search.run(self, job: Job) -> List<Candidates> {
 // Jobs finish in any order, and that mustn't affect the result.
 fn Search.finish(self, edit agenda: Agenda, debtor: Size, take found: List<Candidates>) {
   agenda.pairs -= @pairs(debtor)
+  agenda.finished += 1
   named = @debtors[debtor].payments[..]
   for i, candidates in take found {
     if i < named.size {

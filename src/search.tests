@@ -1,4 +1,5 @@
 import sim
+import ./money { Amount }
 import ./plain
 import ./samples { Prices, any_ledger, ledger_of, positions }
 
@@ -31,7 +32,7 @@ test "a limit keeps the simplest explanations, and changes no count" (prices: Pr
 test "searches can overlap, and start and finish in any order" (prices: Prices, n: u16) {
   books = any_ledger(prices)
   limit = 1 + Int(n) % 5
-  search = Search.new(books, limit)
+  search = Search { ..Search.new(books, limit), max_pairs: sim.one_of([1, 10, many_pairs]) }
   var waiting: List<Size> = List.filled_by(search.debtors.size, at => at)
   if n % 2 == 0 { waiting.reverse() }
   var agenda = Agenda { waiting, all: List.filled(books.payments.size, Candidates {}) }
@@ -48,6 +49,18 @@ test "searches can overlap, and start and finish in any order" (prices: Prices, 
   }
 
   expect agenda.all == find_candidates(books, limit)
+  expect agenda.pairs == 0 and agenda.finished == search.debtors.size
+}
+
+test "a buyer who has to wait for a very large one is still searched" {
+  set_time_limit(120s)
+  lots = 4097
+  expect account.pair_count(lots) >= many_pairs
+
+  var invoices = List.filled_by(lots, at => ("ann"[..], Amount(Money.units(1 + at))))
+  invoices.push(("bo", 777))
+  all = find_candidates(ledger_of(invoices, [("ann", 0.01), ("bo", 777)]), 1)
+  expect all.map(candidates => candidates.listed.map(positions)) == [[[0]], [[lots]]]
 }
 
 test "a payment with no name lists equal explanations by buyer, whoever is searched first" {
