@@ -32,3 +32,14 @@ test "amounts that no table could hold are still searched" {
   found = account.explain([Request { received: 999_999_999_999_999.99, kinds }])
   expect found[0].balanced == 1
 }
+
+fn exact_count(amounts: [Amount], received: Amount) -> Size {
+  invoices: List<Size> = List.filled_by(amounts.size, at => at)
+  account = Account { invoices, amounts, fees: [0], limit: 1 }
+  account.explain([Request { received, kinds }])[0].balanced
+}
+
+test "128 or 255 pairs with one sum don't overflow a byte" {
+  expect exact_count(List.filled(8, Amount(1000)) + List.filled(16, Amount(1700)), 6100) == 4480
+  expect exact_count(List.filled(15, Amount(1000)) + List.filled(17, Amount(1700)), 4700) == 7735
+}

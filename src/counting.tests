@@ -51,6 +51,29 @@ test "counts that need two digits, and fees that need several passes" {
   expect_plain_counts(cents, [0, 1, 2, 3, 5, 8, 13], List.filled_by(82, n => n))
 }
 
+// Returns amounts whose fullest sum is 61, which `pairs` pairs make.
+fn amounts_with_peak(pairs: Int) -> List<Int> {
+  var cents = List<Int>(), rest = pairs
+  for low in [10, 13, 21, 25, 6, 1, 30] {
+    side = rest.isqrt()
+    if side == 0 { break }
+    cents.extend(List.filled(side, low) + List.filled(rest / side, 61 - low))
+    rest %= side
+  }
+
+  table = PairTable.of(cents.map(amount => Amount(Money.units(amount))), 200) else panic("it fits")
+  expect table.pairs[61] == pairs and table.pairs.all(count => count <= pairs)
+  cents
+}
+
+// The largest count decides whether the tables hold half bytes, bytes or two digits.
+test "counts every total, whatever the table's largest count is" {
+  set_time_limit(120s)
+  for peak in List.filled_by(520, n => n + 1) + [4095, 4096, 8191, 8192, 15_999, 16_000] {
+    expect_plain_counts(amounts_with_peak(peak), [0, 1, 41], List.filled_by(242, n => n))
+  }
+}
+
 test "more fees than a byte can count" {
   expect_plain_counts([3, 100, 101, 257], List.filled_by(600, n => n), [0, 1, 200, 460, 461])
 }
