@@ -64,3 +64,19 @@ pub fn explanations(books: Ledger, payment: Payment) -> List<(List<Size>, Money,
 
   found
 }
+
+// Says how many sets of 0 to 4 lots make each total, where there are too many sets to visit. Each
+// invoice joins all the smaller sets of the ones before it.
+pub fn tally(cents: [Int]) -> List<Map<Int, Int>> {
+  var by_lots = List.filled(5, Map<Int, Int>())
+  by_lots[0][0] = 1
+  for amount in cents {
+    for lots in reverse 1..=4 {
+      by_lots.edit_two(lots - 1, lots, (edit smaller, edit larger) => {
+        for total, count in smaller { larger.get_or_insert(total + amount, 0) += count }
+      })
+    }
+  }
+
+  by_lots
+}

@@ -1,4 +1,5 @@
 // Ledgers for tests.
+import random
 import sim
 import ./label { Label }
 import ./ledger { Buyer, Invoice, Ledger, Payment }
@@ -64,4 +65,52 @@ pub fn any_ledger(prices: Prices) -> Ledger {
   }
 
   ledger_of(invoices, payments, fees)
+}
+
+// What a buyer's lots are like. Each kind takes the search down another of its paths. A lot costs
+// `unit` times a number from `least` on, of which there are `values`.
+pub table Trade | max_lots: Int | least: Int | values: Int | unit: Int {
+  few           | 6             | 1          | 5000        | 1
+  sparse        | 30            | 2000       | 8000        | 20
+  crowded       | 90            | 100        | 1500        | 5
+  dense         | 400           | 1          | 300         | 1
+  many_equal    | 300           | 3          | 6           | 100
+  all_equal     | 300           | 12         | 1           | 100
+  far_apart     | 30            | 1          | 1 << 40     | 1
+  same_tags     | 30            | 1          | 100_000     | 1 << 16
+}
+
+// A sale with up to 14 buyers, of whom the first is of this kind. The payments are made as in
+// `any_ledger`, but each from one buyer's lots.
+pub fn any_sale(first: Trade, seed: Int) -> Ledger {
+  var rng = random.new(seed), invoices = List<(Text, Amount)>(), payments = List<(Text, Amount)>()
+  fee_unit = [1, 100][rng.below(2)]
+  fees: List<Amount> =
+    List.filled_by(rng.below(5), _ => Amount(Money.units(fee_unit * (1 + rng.below(40)))))
+  for buyer in 0..1 + rng.below(14) {
+    trade = if buyer == 0 {
+      first
+    } else if buyer < 3 {
+      Trade.all[rng.below(Trade.all.size)]
+    } else {
+      Trade.few
+    }
+
+    owed = List.filled_by(1 + rng.below(trade.max_lots), _ => {
+      trade.unit * (trade.least + rng.below(trade.values))
+    })
+
+    for cents in owed { invoices.push(("buyer {buyer}", Amount(Money.units(cents)))) }
+    for _ in 0..rng.below(3 + min(owed.size, 16)) {
+      var cents = [0, 0, 0, 0, 9, -180, 900][rng.below(7)]
+      for _ in 0..=rng.below(5) { cents += owed[rng.below(owed.size)] }
+      if fees.get(rng.below(5)) is some(fee) { cents -= fee.units }
+      amount = Amount.of(Money.units(cents)) else continue
+      payments.push((if rng.below(8) == 0 { "" } else { "BUYER {buyer}" }, amount))
+    }
+  }
+
+  rng.shuffle(edit invoices)
+  rng.shuffle(edit payments)
+  ledger_of(invoices.map(row => (row.0[..], row.1)), payments.map(row => (row.0[..], row.1)), fees)
 }

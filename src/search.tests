@@ -1,7 +1,8 @@
 import sim
+import ./ledger { Payment }
 import ./money { Amount }
 import ./plain
-import ./samples { Prices, any_ledger, ledger_of, positions }
+import ./samples { Prices, Trade, any_ledger, any_sale, ledger_of, positions }
 
 const no_limit = 1 << 40
 
@@ -15,6 +16,53 @@ test "the candidates equal those from a plain search" (prices: Prices, _round: u
     expect found.sorted() == expected.sorted()
     expect candidates.mistyped == expected.count(((_, _, is_mistyped)) => is_mistyped)
     expect candidates.balanced + candidates.mistyped == expected.size
+  }
+}
+
+// Checks that the listed explanations all differ, and that each is one that a plain search finds.
+fn expect_real(books: Ledger, payment: Payment, listed: [Explanation]) {
+  possible = plain.totals(payment.amount, books.fees)
+  expect Set.of(listed.map(e => (positions(e), e.reading.fee))).size == listed.size
+  for explanation in listed {
+    (set, reading) = (positions(explanation), explanation.reading)
+    buyer = payment.buyer else books.invoices[set[0]].buyer
+    expect Set.of(set).size == set.size and set.all(at => books.invoices[at].buyer.key == buyer.key)
+    expect set.sum(at => books.invoices[at].amount.units) == reading.total.units
+    expect possible.has((reading.total, reading.fee, reading.slip is not none))
+  }
+}
+
+test "so do those of a sale with many buyers and hundreds of lots" (trade: Trade, seed: u32) {
+  set_time_limit(120s)
+  books = any_sale(trade, seed)
+  limit = ListLimit([1, 10, 100][seed % 3])
+  var tallies = Map<Text, List<Map<Int, Int>>>()
+  for key, owed in books.invoices.group_by(invoice => copy invoice.buyer.key) {
+    tallies[key] = plain.tally(owed.map(invoice => invoice.amount.units))
+  }
+
+  for at, candidates in find_candidates(books, limit) {
+    payment = books.payments[at]
+    var counts = [[0; 5]; 2]  // by whether digits were swapped, and then by lots
+    for key, tally in tallies {
+      if payment.buyer is some(buyer) and buyer.key != key { continue }
+      for (total, _, is_mistyped) in plain.totals(payment.amount, books.fees) {
+        for lots in 1..=4 {
+          counts[Int(is_mistyped)][lots] += tally[lots].get(total.units) else 0
+        }
+      }
+    }
+
+    var simplest = List<(Bool, Int)>()
+    for is_mistyped in [false, true] {
+      for lots, count in counts[Int(is_mistyped)] {
+        simplest.grow_by(min(count, limit - simplest.size), (is_mistyped, lots))
+      }
+    }
+
+    expect candidates.balanced == counts[0].sum() and candidates.mistyped == counts[1].sum()
+    expect candidates.listed.map(e => (e.reading.slip is not none, Int(e.lots))) == simplest
+    expect_real(books, payment, candidates.listed)
   }
 }
 
