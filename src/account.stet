@@ -40,7 +40,7 @@ fn max_table_size(invoices: Size, payments: Size) -> u32 {
 
 fn Account.explain_by_table(self, take table: PairTable, requests: [Request]) -> List<Candidates> {
   lister = Lister.new(table)
-  var counter = Counter.new(table, @fees.map(fee => fee.units))
+  var counter = Counter.new(table, @fees.map(fee => fee.units)), others = List<Money>()
   for at, request in requests {
     (balanced, mistyped) = (2 * at, 2 * at + 1)
     changes = readings.swap_changes(request.received)
@@ -50,9 +50,10 @@ fn Account.explain_by_table(self, take table: PairTable, requests: [Request]) ->
     }
 
     for fee in @fees[1..] {
-      readings.each_other_swap(request.received + fee, changes, meant => {
-        counter.ask(meant.units, mistyped)
-      })
+      readings.list_changes(request.received + fee, changes, edit others)
+      for change in others {
+        counter.ask((request.received + fee + change).units, mistyped)
+      }
     }
   }
 

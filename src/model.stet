@@ -2,7 +2,7 @@
 // is built into the program.
 part proofs/model
 
-import ./money { Amount }
+import ./money { Amount, Money }
 
 // How many sets of `lots` invoices make `total`. A set either leaves out the first or takes it.
 pub spec fn sets(cents: [Int], lots: Int, total: Int) -> Int {
@@ -12,5 +12,47 @@ pub spec fn sets(cents: [Int], lots: Int, total: Int) -> Int {
   if cents.size == 0 { return 0 }
   sets(cents[1..], lots, total) + sets(cents[1..], lots - 1, total - cents[0])
 }
+
+// How many sets of one to four invoices make `total`.
+pub spec fn matches(cents: [Int], total: Int) -> Int {
+  sets(cents, 1, total) + sets(cents, 2, total) + sets(cents, 3, total) + sets(cents, 4, total)
+}
+
+// What `typed` becomes when two neighboring digits that differ change places, from the digit that's
+// worth `place` on. An amount has at least three digits, as 0.05 does, and otherwise no leading 0.
+pub spec fn swaps(typed: Int, place: Int) -> [Int] {
+  decreases max(typed + 100 - place, 0)
+
+  if place < 1 or (place >= 100 and typed < 10 * place) or typed < 0 { return [] }
+  (left, right) = (typed / place / 10 % 10, typed / place % 10)
+  meant = typed - (10 * left + right) * place + (10 * right + left) * place
+  has_leading_zero = place >= 100 and typed < 100 * place and right == 0
+  (if left == right or has_leading_zero { [] } else { [meant] }) + swaps(typed, 10 * place)
+}
+
+// The totals that take a swap, in the amount received or in the amount sent. Each comes once.
+pub spec fn mistyped_totals(received: Int, fee: Int) -> [Int] {
+  in_received = swaps(received, 1).map(meant => meant + fee)
+  in_received + swaps(received + fee, 1).filter(total => not in_received.has(total))
+}
+
+// No fee, and each of the listed ones once.
+pub spec fn possible_fees(listed: [Amount]) -> [Int] {
+  last = listed.last() else return [0]
+  others = possible_fees(listed[..listed.size - 1])
+  if others.has(last.units) { others } else { others + [last.units] }
+}
+
+// How many explanations among one buyer's invoices balance to the cent.
+pub spec fn balanced(cents: [Int], received: Int, fees: [Int]) -> Int {
+  fees.sum(fee => matches(cents, received + fee))
+}
+
+// How many need swapped digits.
+pub spec fn mistyped(cents: [Int], received: Int, fees: [Int]) -> Int {
+  fees.sum(fee => mistyped_totals(received, fee).sum(total => matches(cents, total)))
+}
+
+pub spec fn units(amounts: [Money]) -> [Int] { amounts.map(amount => amount.units) }
 
 pub spec fn in_cents(amounts: [Amount]) -> [Int] { amounts.map(amount => amount.units) }
