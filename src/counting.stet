@@ -14,8 +14,9 @@
 import sorted/numbers
 import ./pair_table { Count, PairTable }
 import ./products { High, Low, batch, step }
-import ./repeats { Repeats, within }
+import ./repeats { Repeats }
 import ./rows
+import ./stretch { within }
 
 // A total in units, and the number of the answer that its count belongs to. They share a word, for
 // the vector sort.

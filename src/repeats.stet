@@ -2,6 +2,7 @@
 // has the ways that k times one invoice makes a sum, and * the ways that two make one together.
 import ./pair_table { PairTable }
 import ./rows
+import ./stretch { within }
 
 // With an invoice for one in this many sums, it's quicker to add whole rows than each invoice.
 const dense_ratio = 100
@@ -37,12 +38,6 @@ pub fn Repeats.list(self, start: Int, edit counts: [i32]) {
   } else {
     add_by_invoices(@table, start, edit counts)
   }
-}
-
-// Returns the items whose rising keys are among the `size` numbers from `start` on.
-pub inline fn within<T: Plain>(items: [T], start: Int, size: Size, key: fn(T) -> Int) -> [T] {
-  rest = items[items.partition_point(item => key(item) < start)..]
-  rest[..rest.partition_point(item => key(item) < start + size)]
 }
 
 // Adds a copy of S(1) for each invoice, moved up by three times its amount.
