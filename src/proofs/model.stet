@@ -29,3 +29,36 @@ pub proof fn order_is_ignored(a: [Int], b: [Int], lots: Int, total: Int) {
     }
   }
 }
+
+pub proof fn none_out_of_reach(cents: [Int], top: Int, lots: Int, total: Int) {
+  require top >= 0, every amount in cents { 0 <= amount <= top }
+  require total < 0 or total > lots * top
+  claim sets(cents, lots, total) == 0
+
+  if lots > 0 and cents.size > 0 {
+    none_out_of_reach(cents[1..], top, lots, total)
+    none_out_of_reach(cents[1..], top, lots - 1, total - cents[0])
+  }
+}
+
+// Amounts can be measured in any unit that divides them all.
+pub proof fn unit_is_ignored(
+  cents: [Int],
+  amounts: [Int],
+  unit: Int,
+  lots: Int,
+  total: Int,
+  remainder: Int,
+) {
+  require 0 <= remainder < unit, cents.size == amounts.size
+  require every at, amount in amounts { cents[at] == amount * unit }
+  claim sets(cents, lots, total * unit + remainder)
+    == if remainder == 0 { sets(amounts, lots, total) } else { 0 }
+
+  if lots > 0 and cents.size > 0 {
+    unit_is_ignored(cents[1..], amounts[1..], unit, lots, total, remainder)
+    unit_is_ignored(cents[1..], amounts[1..], unit, lots - 1, total - amounts[0], remainder)
+  } else {
+    prove (total * unit + remainder == 0) == (total == 0 and remainder == 0) by { cases total < 0 }
+  }
+}
