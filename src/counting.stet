@@ -11,67 +11,302 @@
 //   6 sets[t] = (parts * parts)[t] + 4 parts[t] - 3 parts[t / 2] + 2 repeats[t]
 //
 // where t / 2 only counts if t is even. Nearly all the work is in `parts * parts`.
+part proofs/counting
+
 import sorted/numbers
-import ./multiplying
-import ./pair_table { PairTable }
-import ./probes { Family, Probe, answer_of, probe_of, total_of }
-import ./repeats { Repeats }
+import ./formula { picks1 }
+import ./model { matches }
+import ./multiplying { is_mix, mix, table_of }
+import ./pair_table { Count, PairTable, Single }
+import ./probes { Family, Probe, answer_of, are_families, are_rising, probe_of, total_of }
+import ./products { count_at, dot }
+import ./repeats { Repeats, multiples }
 import ./rows
 import ./stretch { within }
 
-// `table.pairs` holds the parts. The first family is for totals that are tried alone.
-pub type Counter { table: PairTable, families: List<Family> }
+// `table.pairs` holds the parts. The families after the first have each of the fees once.
+pub type Counter {
+  pub readonly table: PairTable,
+  pub readonly fees: ProofOnly<List<Int>>,
+  families: List<Family>,
+}
+  claim holds_parts(@table) and are_families(@families)
+  claim cover_fees(@families[1..], @table, @fees)
 
-// `fees` are in cents, and all differ.
+// How many sets make the totals that have been asked about for this answer.
+pub spec fn Counter.asked(self, answer: Int) -> Int {
+  tally(@families, answer, match_table(@table))
+}
+
+// `fees` are in cents.
 pub fn Counter.new(take table: PairTable, fees: [Int]) -> Counter {
-  for single in table.singles {
-    table.pairs[single.sum] += i16(single.size)
-    table.pairs[2 * single.sum] -= i16(single.size)
+  proved require table.is_ranked(), table.holds_pairs()
+  claim result.table.cents() == (old table).cents() and result.fees == fees
+  claim every answer: Size { result.asked(answer) == 0 }
+
+  spec before = table
+  add_singles(edit table.pairs, table.singles)
+  prove every sum, count in table.pairs { count == formula.parts(table.amounts(), sum) } by {
+    repeats.multiples_are_picks(before, 1, sum)
+    repeats.multiples_are_picks(before, 2, sum)
   }
 
   var families: List<Family> = [Family { fee: 0, offsets: [0] }]
+  with_fees = families_of(table, fees)
+  families.extend(with_fees)
+  prove families[1..] == with_fees
+  prove every answer: Size { tally(families, answer, match_table(table)) == 0 } by {
+    nothing_asked(families, answer, match_table(table))
+  }
 
-  // A total can only be a whole number of units with two fees if they differ by a whole number.
-  for _, alike in fees.sorted().group_by(fee => fee % table.unit) {
-    for some_fees in alike.chunks(rows.max_rows) {
-      offsets = some_fees.filter_map(fee => table.in_units(fee - some_fees[0]))
-      families.push(Family { fee: some_fees[0], offsets: offsets.map(offset => Size(offset)) })
+  Counter { table, fees: proof_only(fees), families }
+}
+
+// Turns the pairs into parts.
+fn add_singles(edit pairs: [Count], singles: [Single]) {
+  claim every sum, count in pairs {
+    count == (old pairs)[sum] + multiples(singles, 1, sum) - multiples(singles, 2, sum)
+  }
+
+  for done, single in singles {
+    invariant every sum, count in pairs {
+      count
+        == (old pairs)[sum]
+          + multiples(singles[..done], 1, sum)
+          - multiples(singles[..done], 2, sum)
+    }
+
+    pairs[single.sum] += i16(single.size)
+    pairs[2 * single.sum] -= i16(single.size)
+  }
+}
+
+// A total can only be a whole number of units with two fees if they differ by a whole number.
+fn families_of(table: PairTable, fees: [Int]) -> List<Family> {
+  proved require table.is_ranked()
+  claim are_new(result) and cover_fees(result, table, fees)
+
+  var families = List<Family>(), rest = fees.sorted()
+  prove every cents: Int {
+    model.balanced(table.cents(), cents, rest) == model.balanced(table.cents(), cents, fees)
+  }
+
+  while not rest.is_empty() {
+    invariant are_new(families)
+    invariant every cents: Int {
+      covered(families, table, cents) + model.balanced(table.cents(), cents, rest)
+        == model.balanced(table.cents(), cents, fees)
+    }
+
+    (family, others) = first_family(table, rest)
+    prove every cents: Int {
+      covered(families + [family], table, cents)
+        == covered(families, table, cents) + with_offsets(family.offsets, table, cents + family.fee)
+    }
+
+    families.push(family)
+    rest = others
+  }
+
+  families
+}
+
+// Returns the family of the least fee, and the fees that aren't in it.
+fn first_family(table: PairTable, fees: [Int]) -> (Family, List<Int>) {
+  require not fees.is_empty()
+  proved require table.is_ranked()
+  claim are_new([result.0])
+  claim every cents: Int {
+    with_offsets(result.0.offsets, table, cents + result.0.fee)
+        + model.balanced(table.cents(), cents, result.1)
+      == model.balanced(table.cents(), cents, fees)
+  }
+
+  var offsets: List<Size> = [0], others = List<Int>()
+  prove fees[..1] == [fees[0]]
+  for at in 1..fees.size {
+    invariant offsets.first() == 0
+    invariant every cents: Int {
+      with_offsets(offsets, table, cents + fees[0]) + model.balanced(table.cents(), cents, others)
+        == model.balanced(table.cents(), cents, fees[..at])
+    }
+
+    if offsets.size < rows.max_rows and table.in_units(fees[at] - fees[0]) is some(offset) {
+      offsets.push(offset)
+    } else {
+      others.push(fees[at])
     }
   }
 
-  Counter { table, families }
+  (Family { fee: fees[0], offsets }, others)
 }
 
 // Has the sets that make `cents` counted in an answer.
 pub fn Counter.ask(edit self, cents: Int, answer: Size) {
-  total = @table.in_units(cents) else return
-  @families[0].probes.push(probe_of(total, answer))
+  claim @table == old @table and @fees == old @fees
+  claim every other: Size {
+    @asked(other)
+      == (old self).asked(other) + if other == answer { matches(@table.cents(), cents) } else { 0 }
+  }
+
+  add_probe(@table, edit @families, 0, cents, answer)
+  proof same_fees_cover(@families, old @families, @table, @fees)
 }
 
 // The same for `cents` plus each of the fees.
 pub fn Counter.ask_with_fees(edit self, cents: Int, answer: Size) {
+  claim @table == old @table and @fees == old @fees
+  claim every other: Size {
+    @asked(other)
+      == (old self).asked(other)
+        + if other == answer { model.balanced(@table.cents(), cents, @fees) } else { 0 }
+  }
+
+  spec before = @families
   for at in 1..@families.size {
-    total = @table.in_units(cents + @families[at].fee) else continue
+    invariant have_same_fees(@families, before)
+    invariant every other: Size {
+      tally(@families, other, match_table(@table))
+        == tally(before, other, match_table(@table))
+          + if other == answer { covered(before[1..at], @table, cents) } else { 0 }
+    }
+
     family = if @families[at].offsets.size > 1 { at } else { 0 }
-    @families[family].probes.push(probe_of(total, answer))
+    prove @families[family].offsets == before[at].offsets
+    prove covered(before[1..at + 1], @table, cents)
+      == covered(before[1..at], @table, cents)
+        + with_offsets(before[at].offsets, @table, cents + before[at].fee)
+    sent = cents + @families[at].fee
+    add_probe(@table, edit @families, family, sent, answer)
+  }
+
+  proof same_fees_cover(@families, before, @table, @fees)
+}
+
+inline fn add_probe(table: PairTable, edit families: [Family], at: Int, cents: Int, answer: Size) {
+  proved require table.is_ranked(), 0 <= at < families.size
+  claim have_same_fees(families, old families)
+  claim every other: Size {
+    tally(families, other, match_table(table))
+      == tally(old families, other, match_table(table))
+        + if other == answer { with_offsets(families[at].offsets, table, cents) } else { 0 }
+  }
+
+  spec (before, offsets) = (families, families[at].offsets)
+  if table.in_units(cents) is some(total) {
+    probe = probe_of(total, answer)
+    families[at].probes.push(probe)
+    proof offsets_in_units(table, offsets, total)
+    prove every other: Size {
+      tally(families, other, match_table(table))
+        == tally(before, other, match_table(table))
+          + if other == answer { with_offsets(offsets, table, cents) } else { 0 }
+    } by {
+      one_more_probe(families, before, at, probe, other, match_table(table))
+    }
+  } else {
+    proof nothing_matches(table, offsets, cents)
   }
 }
 
 // Returns the answers that are numbered below `count`.
 pub fn Counter.answers(take self, count: Size) -> List<Int> {
-  with_fees = @families.split_off(1)
-  @families.append(with_fees.into_filtered(family => not family.probes.is_empty()))
-  for edit family in @families { numbers.sort_u64s(edit family.probes) }
+  claim result.size == count and every answer, sets in result { sets == (old self).asked(answer) }
 
+  Counter { table, families, .. } = take self
+  count_sets(table, in_order(families), count)
+}
+
+// Sorts each family's probes, and leaves out the families of fees that have none.
+fn in_order(take families: List<Family>) -> List<Family> {
+  proved require are_families(families)
+  claim are_families(result) and every family in result { are_rising(family.probes) }
+  claim every q: Question {
+    tally(result, q.answer, q.table) == tally(old families, q.answer, q.table)
+  }
+
+  var kept = List<Family>()
+  for at, family in take families {
+    invariant if at == 0 { kept.size == 0 } else { are_families(kept) }
+    invariant every done in kept { are_rising(done.probes) }
+    invariant every q: Question {
+      tally(kept, q.answer, q.table) == tally((old families)[..at], q.answer, q.table)
+    }
+
+    spec unsorted = family
+    var sorted = family
+    numbers.sort_u64s(edit sorted.probes)
+    proof totals_rise(sorted.probes)
+    prove every q: Question {
+      family_tally(sorted.probes, sorted.offsets, q.answer, q.table)
+        == family_tally(unsorted.probes, unsorted.offsets, q.answer, q.table)
+    }
+
+    if at == 0 or not sorted.probes.is_empty() { kept.push(sorted) }
+  }
+
+  kept
+}
+
+fn count_sets(take table: PairTable, families: [Family], count: Size) -> List<Int> {
+  proved require holds_parts(table),
+    are_families(families),
+    every family in families { are_rising(family.probes) }
+  claim result.size == count
+    and every answer, sets in result { sets == tally(families, answer, match_table(old table)) }
+
+  spec whole = table
   var sixfold = List.filled(count, 0)
-  add_corrections(@table, @families, edit sixfold)
-  least = @table.singles[0].sum
-  ways = multiplying.multiply(take @table.pairs, least, @families)
-  for f, family in @families {
-    for at, probe in family.probes { sixfold[answer_of(probe)] += 2 * ways[f][at] }
+  add_corrections(table, families, edit sixfold)
+  least = table.sums[0]
+  proof none_below_least(table)
+  ways = multiplying.multiply(take table.pairs, least, families)
+  spec corrected = sixfold
+  for at, family in families {
+    invariant sixfold.size == count
+    invariant every answer, sum in sixfold {
+      sum == corrected[answer] + 2 * tally(families[..at], answer, ways_table(whole))
+    }
+
+    prove every i, probe in family.probes {
+      ways[at][i] == products.folded_count(ways_table(whole), family.offsets, total_of(probe))
+    } by {
+      ways_are_in_table(whole, family.offsets, total_of(probe))
+    }
+
+    add_ways(family, ways[at], proof_only(whole), edit sixfold)
+  }
+
+  prove families[..families.size] == families
+  prove every answer, sum in sixfold { sum == 6 * tally(families, answer, match_table(whole)) } by {
+    terms_add_up(whole, families, answer)
   }
 
   sixfold.map(sets => sets / 6)
+}
+
+// Two parts with different sums can come in either order, so each of these ways counts twice.
+fn add_ways(family: Family, ways: [Int], table: ProofOnly<PairTable>, edit sixfold: [Int]) {
+  proved require ways.size == family.probes.size
+  proved require every i, probe in family.probes {
+    ways[i] == products.folded_count(ways_table(table), family.offsets, total_of(probe))
+  }
+
+  claim every answer, sum in sixfold {
+    sum
+      == (old sixfold)[answer]
+        + 2 * family_tally(family.probes, family.offsets, answer, ways_table(table))
+  }
+
+  for at, probe in family.probes {
+    invariant every answer, sum in sixfold {
+      sum
+        == (old sixfold)[answer]
+          + 2 * family_tally(family.probes[..at], family.offsets, answer, ways_table(table))
+    }
+
+    sixfold[answer_of(probe)] += 2 * ways[at]
+  }
 }
 
 // How many sums' repeats are listed at once, so that they stay in the cache.
@@ -79,24 +314,96 @@ const window = 1 << 15
 
 // Adds every term of the formula but the products of two parts with different sums.
 fn add_corrections(table: PairTable, families: [Family], edit sixfold: [Int]) {
-  parts = table.pairs[..]
-  end = 2 * parts.size - 1
-  repeats = Repeats(table)
+  proved require holds_parts(table), every family in families { are_rising(family.probes) }
+  claim every answer, sum in sixfold {
+    sum
+      == (old sixfold)[answer]
+        + tally(families, answer, corrections(table, 0, 2 * table.pairs.size - 1))
+  }
+
+  end = 2 * table.pairs.size - 1
+  source = Repeats(table)
   var buffer = List.filled(min(window, end), i32(0))
+  prove every answer in 0..sixfold.size {
+    tally(families, answer, corrections(table, 0, 0)) == 0
+  } by {
+    windows_add_up(table, families, answer, 0, 0)
+  }
+
   for start in 0..end by window {
-    edit listed = buffer.first_items(end - start)
-    repeats.list(start, edit listed)
-    for family in families {
-      for offset in family.offsets {
-        for probe in within(family.probes, start, listed.size, probe => total_of(probe) + offset) {
-          total = total_of(probe) + offset
-          half = Int(parts[total / 2]) * (1 - total % 2)
-          whole = Int(parts.get(total) else 0)
-          sixfold[answer_of(probe)] += half * (half - 3)
-            + 4 * whole
-            + 2 * Int(listed[total - start])
-        }
+    invariant min(window, end - start) <= buffer.size <= window
+    invariant every answer, sum in sixfold {
+      sum == (old sixfold)[answer] + tally(families, answer, corrections(table, 0, min(start, end)))
+    }
+
+    buffer.truncate(end - start)
+    prove start + buffer.size == min(start + window, end)
+    source.list(start, edit buffer)
+    spec (before, terms) = (sixfold, corrections(table, start, start + buffer.size))
+    for at, family in families {
+      invariant every answer, sum in sixfold {
+        sum == before[answer] + tally(families[..at], answer, terms)
       }
+
+      correct_family(table, family, start, buffer, edit sixfold)
+    }
+
+    prove families[..families.size] == families
+    prove every answer, sum in sixfold {
+      sum
+        == (old sixfold)[answer]
+          + tally(families, answer, corrections(table, 0, start + buffer.size))
+    } by {
+      windows_add_up(table, families, answer, start, start + buffer.size)
+    }
+  }
+}
+
+// The same for one family's totals in one window, whose repeats are `listed`.
+inline fn correct_family(
+  table: PairTable,
+  family: Family,
+  start: Int,
+  listed: [i32],
+  edit sixfold: [Int],
+) {
+  proved require are_rising(family.probes), start >= 0
+  proved require every i, count in listed { count == formula.repeats(table.amounts(), start + i) }
+  spec terms = corrections(table, start, start + listed.size)
+  claim every answer, sum in sixfold {
+    sum == (old sixfold)[answer] + family_tally(family.probes, family.offsets, answer, terms)
+  }
+
+  parts = table.pairs[..]
+  for done, offset in family.offsets {
+    invariant every answer, sum in sixfold {
+      sum
+        == (old sixfold)[answer]
+          + family_tally(family.probes, family.offsets[..done], answer, terms)
+    }
+
+    spec before = sixfold
+    reached = within(family.probes, start - offset, listed.size, probe => total_of(probe))
+    for at, probe in reached {
+      invariant every answer, sum in sixfold {
+        sum == before[answer] + offset_tally(reached[..at], offset, answer, terms)
+      }
+
+      total = total_of(probe) + offset
+      half = Int(parts[total / 2]) * (1 - total % 2)
+      term = half * (half - 3) + 4 * Int(parts.get(total) else 0) + 2 * Int(listed[total - start])
+      prove half == half_of(table_of(table.pairs), total) by { cases total % 2 == 0 }
+      prove term == count_at(terms, total)
+      sixfold[answer_of(probe)] += term
+    }
+
+    prove reached[..reached.size] == reached
+    prove every answer, sum in sixfold {
+      sum
+        == (old sixfold)[answer]
+          + family_tally(family.probes, family.offsets[..done + 1], answer, terms)
+    } by {
+      one_more_offset(family.probes, reached, family.offsets, done, answer, terms, start)
     }
   }
 }

@@ -41,12 +41,16 @@ pub spec fn PairTable.is_ranked(self) -> Bool {
     and are_runs(@singles, @sums)
 }
 
+pub spec fn PairTable.holds_pairs(self) -> Bool {
+  every sum, count in @pairs { count == sets(@amounts(), 2, sum) }
+}
+
 // Returns none if the table would be longer than `max_size`, or too many pairs make the same sum.
 pub fn PairTable.of(amounts: [Amount], max_size: u32) -> PairTable? {
   claim if result is some(table) {
     table.is_ranked()
       and is_permutation(table.cents(), model.in_cents(amounts))
-      and every sum, count in table.pairs { count == sets(table.amounts(), 2, sum) }
+      and table.holds_pairs()
   }
 
   unit = common_unit(amounts)

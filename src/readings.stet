@@ -26,7 +26,6 @@ pub spec fn totals(readings: [Reading]) -> [Int] { readings.map(reading => readi
 // Returns 0, and each of the listed fees once. The other functions take these.
 pub fn fees_to_try(listed: [Amount]) -> List<Money> {
   claim units(result) == model.possible_fees(listed) and result.first() == 0
-  claim every fee in result { fee >= 0 }
 
   var fees: List<Money> = [0]
   for at, fee in listed {

@@ -62,3 +62,13 @@ pub proof fn unit_is_ignored(
     prove (total * unit + remainder == 0) == (total == 0 and remainder == 0) by { cases total < 0 }
   }
 }
+
+pub proof fn none_below_cheapest(cents: [Int], lots: Int, total: Int) {
+  require lots > 0 or total < 0, every amount in cents { amount > max(total, 0) }
+  claim sets(cents, lots, total) == 0
+
+  if lots > 0 and cents.size > 0 {
+    none_below_cheapest(cents[1..], lots, total)
+    none_below_cheapest(cents[1..], lots - 1, total - cents[0])
+  }
+}
