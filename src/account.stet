@@ -2,10 +2,13 @@
 //
 // Where the buyer's sums are close together, as they are for many lots at similar prices, they go
 // in a table. Otherwise they go in sorted lists. Both give the same answers in the same order.
+part proofs/account
+
 import parallel
 import ./combinations { Index, LotCount, max_lots }
 import ./counting { Counter }
 import ./listing { Lister }
+import ./model { all_matches, matches, sets, units }
 import ./money { Amount, Money }
 import ./pair_table { PairTable }
 import ./readings { Reading }
@@ -22,11 +25,38 @@ pub data Request { received: Amount, kinds: Int }
 // `invoices` has the positions in the ledger of the invoices with these `amounts`.
 pub data Account { invoices: [Size], amounts: [Amount], fees: [Money], limit: ListLimit }
 
+// Each request has the counts that a plain search of these invoices gives.
+pub spec fn have_plain_counts(
+  found: [Candidates],
+  requests: [Request],
+  cents: [Int],
+  fees: [Money],
+) -> Bool {
+  found.size == requests.size
+    and every at, request in requests { has_plain_counts(found[at], request, cents, fees) }
+}
+
+pub spec fn has_plain_counts(
+  found: Candidates,
+  request: Request,
+  cents: [Int],
+  fees: [Money],
+) -> Bool {
+  found.balanced == model.balanced(cents, request.received.units, units(fees))
+    and found.mistyped == model.mistyped(cents, request.received.units, units(fees))
+}
+
 pub fn Account.explain(self, requests: [Request]) -> List<Candidates> {
+  require @fees.first() == 0
+  claim have_plain_counts(result, requests, model.in_cents(@amounts), @fees)
+
   if PairTable.of(@amounts, max_table_size(@amounts.size, requests.size)) is some(table) {
+    proof ranking_keeps_counts(table.cents(), model.in_cents(@amounts), requests, units(@fees))
     @explain_by_table(table, requests)
   } else {
-    @explain_by_lists(requests)
+    index = Index.new(@amounts)
+    proof ranking_keeps_counts(index.cents, model.in_cents(@amounts), requests, units(@fees))
+    @explain_by_lists(index, requests)
   }
 }
 
@@ -39,37 +69,128 @@ fn max_table_size(invoices: Size, payments: Size) -> u32 {
 }
 
 fn Account.explain_by_table(self, take table: PairTable, requests: [Request]) -> List<Candidates> {
-  lister = Lister.new(table)
-  var counter = Counter.new(table, @fees.map(fee => fee.units)), others = List<Money>()
-  for at, request in requests {
-    (balanced, mistyped) = (2 * at, 2 * at + 1)
-    changes = readings.swap_changes(request.received)
-    counter.ask_with_fees(request.received.units, balanced)
-    for change in changes {
-      counter.ask_with_fees((request.received + change).units, mistyped)
-    }
+  proved require table.is_ranked(), table.holds_pairs(), @fees.first() == 0
+  claim have_plain_counts(result, requests, (old table).cents(), @fees)
 
-    for fee in @fees[1..] {
-      readings.list_changes(request.received + fee, changes, edit others)
-      for change in others {
-        counter.ask((request.received + fee + change).units, mistyped)
-      }
-    }
+  lister = Lister.new(table)
+  counts = count_by_table(table, @fees, requests)
+  parallel.filled_by(requests.size, at => {
+    @with_list(lister, requests[at], Size(counts[2 * at]), Size(counts[2 * at + 1]))
+  })
+}
+
+// Returns two counts for each request: of its exact explanations, and of its mistyped ones.
+fn count_by_table(take table: PairTable, fees: [Money], requests: [Request]) -> List<Int> {
+  proved require table.is_ranked(), table.holds_pairs(), fees.first() == 0
+  claim result.size == 2 * requests.size
+  claim every at, request in requests {
+    result[2 * at] == model.balanced((old table).cents(), request.received.units, units(fees))
+      and result[2 * at + 1]
+        == model.mistyped((old table).cents(), request.received.units, units(fees))
   }
 
-  counts = counter.answers(2 * requests.size)
-  parallel.filled_by(requests.size, at => {
-    var candidates = Candidates {
-      balanced: Size(counts[2 * at]),
-      mistyped: Size(counts[2 * at + 1]),
+  spec cents = table.cents()
+  var counter = Counter.new(table, fees.map(fee => fee.units)), others = List<Money>()
+  for at, request in requests {
+    invariant counter.table.cents() == cents and counter.fees == units(fees)
+    invariant every answer: Size {
+      if answer >= 2 * at { counter.asked(answer) == 0 }
     }
 
-    wanted = min(candidates.balanced + candidates.mistyped, @limit)
-    if requests[at].kinds == kinds { candidates.listed.reserve_exact(wanted) }
-    @list(lister, requests[at], false, min(candidates.balanced, @limit), edit candidates.listed)
-    @list(lister, requests[at], true, wanted, edit candidates.listed)
-    candidates
-  })
+    invariant every done in 0..at {
+      counter.asked(2 * done) == model.balanced(cents, requests[done].received.units, units(fees))
+        and counter.asked(2 * done + 1)
+          == model.mistyped(cents, requests[done].received.units, units(fees))
+    }
+
+    counter.ask_with_fees(request.received.units, 2 * at)
+    ask_mistyped(edit counter, request.received, fees, 2 * at + 1, edit others)
+  }
+
+  counter.answers(2 * requests.size)
+}
+
+// `others` is only scratch space.
+fn ask_mistyped(
+  edit counter: Counter,
+  received: Amount,
+  fees: [Money],
+  answer: Size,
+  edit others: List<Money>,
+) {
+  proved require counter.fees == units(fees), fees.first() == 0
+  claim has_asked(
+    counter,
+    old counter,
+    answer,
+    model.mistyped(counter.table.cents(), received.units, units(fees)),
+  )
+
+  spec cents = counter.table.cents()
+  changes = readings.swap_changes(received)
+  for at, change in changes {
+    invariant has_asked(
+      counter,
+      old counter,
+      answer,
+      swapped_in_received(cents, received.units, units(changes)[..at], units(fees)),
+    )
+
+    counter.ask_with_fees((received + change).units, answer)
+  }
+
+  prove units(changes)[..changes.size] == units(changes)
+  spec in_received = swapped_in_received(cents, received.units, units(changes), units(fees))
+  proof readings.changes_give_totals(received.units, 0)
+  prove units(fees)[..1] == [0]
+  prove swapped_in_sent(cents, received.units, [0]) == 0
+  for at in 1..fees.size {
+    invariant has_asked(
+      counter,
+      old counter,
+      answer,
+      in_received + swapped_in_sent(cents, received.units, units(fees)[..at]),
+    )
+
+    sent = received + fees[at]
+    readings.list_changes(sent, changes, edit others)
+    spec before = counter
+    for done, change in others {
+      invariant has_asked(
+        counter,
+        before,
+        answer,
+        changed(cents, sent.units, units(others)[..done]),
+      )
+
+      counter.ask((sent + change).units, answer)
+    }
+
+    prove units(others)[..others.size] == units(others)
+    prove swapped_in_sent(cents, received.units, units(fees)[..at + 1])
+      == swapped_in_sent(cents, received.units, units(fees)[..at])
+        + changed(cents, sent.units, units(others))
+  }
+
+  prove units(fees)[..fees.size] == units(fees)
+  proof both_slips_add_up(cents, received.units, units(fees))
+}
+
+fn Account.with_list(
+  self,
+  lister: Lister,
+  request: Request,
+  balanced: Size,
+  mistyped: Size,
+) -> Candidates {
+  claim result.balanced == balanced and result.mistyped == mistyped
+
+  var listed = List<Explanation>()
+  wanted = min(balanced + mistyped, @limit)
+  if request.kinds == kinds { listed.reserve_exact(wanted) }
+  @list(lister, request, false, min(balanced, @limit), edit listed)
+  @list(lister, request, true, wanted, edit listed)
+  Candidates { balanced, mistyped, listed }
 }
 
 // Adds the exact explanations or the mistyped ones to `listed`, until it has `wanted`.
@@ -97,26 +218,51 @@ fn Account.list(
   }
 }
 
-fn Account.explain_by_lists(self, requests: [Request]) -> List<Candidates> {
-  index = Index.new(@amounts)
-  parallel.map(requests, request => {
-    var candidates = Candidates {}
-    for is_mistyped in [false, true] {
-      possible = @readings_of(request, is_mistyped)
-      edit count = if is_mistyped { candidates.mistyped } else { candidates.balanced }
-      for lots in 1..=max_lots {
-        is_listed = kind_of(is_mistyped, lots) < request.kinds
-        for reading in possible {
-          room = if is_listed { @limit - candidates.listed.size } else { 0 }
-          found = index.find(reading.total, lots, room)
-          count += found.count
-          for set in found.listed { candidates.listed.push(@explanation(set, reading)) }
-        }
-      }
-    }
+fn Account.explain_by_lists(self, index: Index, requests: [Request]) -> List<Candidates> {
+  claim have_plain_counts(result, requests, index.cents, @fees)
 
-    candidates
-  })
+  parallel.map(requests, request => @look_up(index, request))
+}
+
+fn Account.look_up(self, index: Index, request: Request) -> Candidates {
+  claim has_plain_counts(result, request, index.cents, @fees)
+
+  var listed = List<Explanation>()
+  balanced = @count_and_list(index, request, false, edit listed)
+  mistyped = @count_and_list(index, request, true, edit listed)
+  Candidates { balanced, mistyped, listed }
+}
+
+// Counts the exact explanations or the mistyped ones, and adds those that there's room for.
+fn Account.count_and_list(
+  self,
+  index: Index,
+  request: Request,
+  is_mistyped: Bool,
+  edit listed: List<Explanation>,
+) -> Size {
+  claim result == model.explained(index.cents, request.received.units, units(@fees), is_mistyped)
+
+  possible = @readings_of(request, is_mistyped)
+  spec totals = readings.totals(possible)
+  var count: Size = 0
+  for lots in 1..max_lots + 1 {
+    invariant count == with_fewer_lots(index.cents, lots, totals)
+
+    is_listed = kind_of(is_mistyped, lots) < request.kinds
+    for at, reading in possible {
+      invariant count
+        == with_fewer_lots(index.cents, lots, totals) + with_lots(index.cents, lots, totals[..at])
+
+      found = index.find(reading.total, lots, if is_listed { @limit - listed.size } else { 0 })
+      count += found.count
+      for set in found.listed { listed.push(@explanation(set, reading)) }
+    }
+  }
+
+  proof lots_add_up(index.cents, totals)
+  proof model.mistyped_by_totals(index.cents, request.received.units, units(@fees))
+  count
 }
 
 fn Account.readings_of(self, request: Request, is_mistyped: Bool) -> List<Reading> {

@@ -23,7 +23,8 @@ test "the table gives what the lists do, in the same order" (size: FewInvoices, 
   invoices: List<Size> = List.filled_by(size, at => 3 * at)
   account = Account { invoices, amounts, fees, limit: sim.one_of([1, 10, 200]) }
   table = PairTable.of(amounts, 1 << 20) else panic("it fits")
-  expect account.explain_by_table(table, requests) == account.explain_by_lists(requests)
+  expect account.explain_by_table(table, requests)
+    == account.explain_by_lists(Index.new(amounts), requests)
 }
 
 test "amounts that no table could hold are still searched" {

@@ -18,6 +18,10 @@ pub spec fn matches(cents: [Int], total: Int) -> Int {
   sets(cents, 1, total) + sets(cents, 2, total) + sets(cents, 3, total) + sets(cents, 4, total)
 }
 
+pub spec fn all_matches(cents: [Int], totals: [Int]) -> Int {
+  totals.sum(total => matches(cents, total))
+}
+
 // What `typed` becomes when two neighboring digits that differ change places, from the digit that's
 // worth `place` on. An amount has at least three digits, as 0.05 does, and otherwise no leading 0.
 pub spec fn swaps(typed: Int, place: Int) -> [Int] {
@@ -50,7 +54,11 @@ pub spec fn balanced(cents: [Int], received: Int, fees: [Int]) -> Int {
 
 // How many need swapped digits.
 pub spec fn mistyped(cents: [Int], received: Int, fees: [Int]) -> Int {
-  fees.sum(fee => mistyped_totals(received, fee).sum(total => matches(cents, total)))
+  fees.sum(fee => all_matches(cents, mistyped_totals(received, fee)))
+}
+
+pub spec fn explained(cents: [Int], received: Int, fees: [Int], is_mistyped: Bool) -> Int {
+  if is_mistyped { mistyped(cents, received, fees) } else { balanced(cents, received, fees) }
 }
 
 pub spec fn units(amounts: [Money]) -> [Int] { amounts.map(amount => amount.units) }

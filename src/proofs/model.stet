@@ -72,3 +72,39 @@ pub proof fn none_below_cheapest(cents: [Int], lots: Int, total: Int) {
     none_below_cheapest(cents[1..], lots - 1, total - cents[0])
   }
 }
+
+proof fn matches_ignore_order(a: [Int], b: [Int], total: Int) {
+  require is_permutation(a, b)
+  claim matches(a, total) == matches(b, total)
+
+  prove every lots in 1..=4 { sets(a, lots, total) == sets(b, lots, total) } by {
+    order_is_ignored(a, b, lots, total)
+  }
+}
+
+pub proof fn counts_ignore_order(a: [Int], b: [Int], received: Int, fees: [Int]) {
+  require is_permutation(a, b)
+  claim balanced(a, received, fees) == balanced(b, received, fees)
+  claim mistyped(a, received, fees) == mistyped(b, received, fees)
+
+  prove every fee in fees { matches(a, received + fee) == matches(b, received + fee) } by {
+    matches_ignore_order(a, b, received + fee)
+  }
+
+  prove every fee in fees {
+    all_matches(a, mistyped_totals(received, fee)) == all_matches(b, mistyped_totals(received, fee))
+  } by {
+    prove every total in mistyped_totals(received, fee) {
+      matches(a, total) == matches(b, total)
+    } by {
+      matches_ignore_order(a, b, total)
+    }
+  }
+}
+
+pub proof fn mistyped_by_totals(cents: [Int], received: Int, fees: [Int]) {
+  claim mistyped(cents, received, fees)
+    == all_matches(cents, fees.flat_map(fee => mistyped_totals(received, fee)))
+
+  if fees.size > 0 { mistyped_by_totals(cents, received, fees[..fees.size - 1]) }
+}
