@@ -2,7 +2,31 @@
 // is built into the program.
 part proofs/model
 
+import ./ledger { Invoice, Ledger, Payment }
 import ./money { Amount, Money }
+
+// How many explanations a payment has that need swapped digits, or that balance to the cent. One
+// with no name is tried against each buyer.
+pub spec fn explanations(books: Ledger, payment: Payment, is_mistyped: Bool) -> Int {
+  if payment.buyer is some(buyer) { return from_buyer(books, buyer.key, payment, is_mistyped) }
+  buyers(books.invoices).sum(key => from_buyer(books, key, payment, is_mistyped))
+}
+
+pub spec fn from_buyer(books: Ledger, key: Text, payment: Payment, is_mistyped: Bool) -> Int {
+  explained(owed(books.invoices, key), payment.amount.units, possible_fees(books.fees), is_mistyped)
+}
+
+// Each buyer's key, once.
+pub spec fn buyers(invoices: [Invoice]) -> [Text] {
+  last = invoices.last() else return []
+  others = buyers(invoices[..invoices.size - 1])
+  if others.has(last.buyer.key) { others } else { others + [last.buyer.key] }
+}
+
+// A buyer's invoices, in cents.
+pub spec fn owed(invoices: [Invoice], key: Text) -> [Int] {
+  invoices.filter(invoice => invoice.buyer.key == key).map(invoice => invoice.amount.units)
+}
 
 // How many sets of `lots` invoices make `total`. A set either leaves out the first or takes it.
 pub spec fn sets(cents: [Int], lots: Int, total: Int) -> Int {

@@ -1,9 +1,13 @@
 // Finds every explanation of every payment.
+part proofs/search
+
 import parallel
 import ./account { Account, Request }
 import ./ledger { Ledger }
 import ./combinations { LotCount, max_lots }
-import ./money { Money }
+import ./model
+import ./money { Amount, Money }
+import ./plan { Plan }
 import ./readings { Reading }
 
 // Invoices of one buyer that add up to a reading's total. There are tens of thousands of these, so
@@ -39,15 +43,32 @@ pub data Candidates {
 
 pub type ListLimit = Int where it >= 1
 
-// A buyer's invoices and the payments in that name, as positions in the ledger.
-data Debtor { invoices: List<Size> = [], payments: List<Size> = [] }
+// Each payment has the counts that a plain search of the ledger gives.
+pub spec fn have_plain_counts(all: [Candidates], books: Ledger) -> Bool {
+  all.size == books.payments.size and every at, payment in books.payments {
+    all[at].balanced == model.explanations(books, payment, is_mistyped: false)
+      and all[at].mistyped == model.explanations(books, payment, is_mistyped: true)
+  }
+}
 
 // One debtor's search. It's for the debtor's own payments, and then all those with no name.
-data Job { debtor: Size, unnamed_kinds: List<Int> }
+data Job { debtor: Size, requests: List<Request> }
+
+// A proof can't see inside `parallel.work_through`, and only knows the types of what comes out. So
+// an Outcome and an Agenda each carry the question that they answer, which is checked on arrival.
+type Outcome { job: Job, amounts: List<Amount>, fees: List<Money>, found: List<Candidates> }
+  claim account.have_plain_counts(@found, @job.requests, model.in_cents(@amounts), @fees)
 
 // `waiting` has the debtors that are yet to be searched, with the largest last. `pairs` is how many
-// the ones that are being searched have, and `finished` counts the rest.
-data Agenda { waiting: List<Size>, pairs: Int = 0, finished: Size = 0, all: List<Candidates> }
+// the ones that are being searched have.
+type Agenda {
+  plan: Plan,
+  waiting: List<Size>,
+  pairs: Int = 0,
+  is_finished: List<Bool>,
+  all: List<Candidates>,
+}
+  claim has_shares(@all, @plan, @is_finished)
 
 const max_jobs = 8
 
@@ -57,62 +78,48 @@ const many_pairs = 1 << 23
 // Returns each payment's candidates, and lists up to `limit` of them. A payment with no buyer is
 // tried against every buyer.
 pub fn find_candidates(books: Ledger, limit: ListLimit) -> List<Candidates> {
-  search = Search.new(books, limit)
+  claim have_plain_counts(result, books)
+
+  search = Search.new(Plan(books), limit)
   waiting = List
-    .filled_by(search.debtors.size, at => Size(at))
-    .filter(at => search.debtors[at].payments.size + search.unnamed.size > 0)
-    .sorted_by(at => search.debtors[at].invoices.size)
+    .filled_by(search.plan.debtors.size, at => Size(at))
+    .filter(at => search.plan.needs_search(at))
+    .sorted_by(at => search.plan.debtors[at].invoices.size)
 
-  due = waiting.size
-  outcome = parallel.work_through(
-    Agenda { waiting, all: List.filled(books.payments.size, Candidates {}) },
-    at_once: max_jobs,
-    next: (edit agenda) => search.next_job(edit agenda),
-    run: (take job) => (job.debtor, search.run(job)),
-    finish: (edit agenda, take done) => {
-      (debtor, found) = take done
-      search.finish(edit agenda, debtor, found)
-    },
+  search.results(
+    parallel.work_through(
+      Agenda(search.plan, waiting),
+      at_once: max_jobs,
+      next: (edit agenda) => search.next_job(edit agenda),
+      run: (take job) => search.run(job),
+      finish: (edit agenda, take outcome) => search.finish(edit agenda, outcome),
+    )
   )
-
-  // The work ends as soon as no job is running and none is offered, even if some are still waiting.
-  if outcome.finished != due { panic("a buyer wasn't searched") }
-  outcome.all
 }
 
-// The debtors are in the order of their first invoices, and `debtor_of` has each invoice's.
-type Search {
-  books: read Ledger,
-  limit: ListLimit,
-  fees: List<Money>,
-  debtors: List<Debtor>,
-  debtor_of: List<u32>,
-  unnamed: List<Size>,
-  max_pairs: Int = many_pairs,
+fn Agenda.new(take plan: Plan, take waiting: List<Size>) -> Agenda {
+  is_finished = List.filled(plan.debtors.size, false)
+  all = List.filled(plan.received.size, Candidates {})
+  Agenda { plan, waiting, is_finished, all }
 }
 
-fn Search.new(books: Ledger, limit: ListLimit) -> Search {
-  var numbers = Map<Str, Size>(), debtors = List<Debtor>(), debtor_of = List<u32>()
-  for at, invoice in books.invoices {
-    number = numbers.get_or_insert(invoice.buyer.key, debtors.size)
-    if number == debtors.size { debtors.push(Debtor {}) }
-    debtors[number].invoices.push(at)
-    debtor_of.push(u32(number))
+// `debtor_of` has each invoice's debtor.
+type Search { plan: Plan, limit: ListLimit, debtor_of: List<u32>, max_pairs: Int = many_pairs }
+
+fn Search.new(take plan: Plan, limit: ListLimit) -> Search {
+  claim result.plan == old plan
+
+  var debtor_of = List.filled(plan.debtors.sum(debtor => debtor.invoices.size), u32(0))
+  for number, debtor in plan.debtors {
+    for at in debtor.invoices { debtor_of[at] = u32(number) }
   }
 
-  var unnamed = List<Size>()
-  for at, payment in books.payments {
-    if payment.buyer is not some(buyer) {
-      unnamed.push(at)
-    } else if numbers.get(buyer.key) is some(number) {
-      debtors[number].payments.push(at)
-    }
-  }
-
-  Search { books, limit, fees: readings.fees_to_try(books.fees), debtors, debtor_of, unnamed }
+  Search { plan, limit, debtor_of }
 }
 
-fn Search.pairs(self, debtor: Size) -> Int { account.pair_count(@debtors[debtor].invoices.size) }
+fn Search.pairs(self, debtor: Size) -> Int {
+  account.pair_count(@plan.debtors[debtor].invoices.size)
+}
 
 fn Search.next_job(self, edit agenda: Agenda) -> Job? {
   if agenda.pairs >= @max_pairs { return none }
@@ -120,51 +127,100 @@ fn Search.next_job(self, edit agenda: Agenda) -> Job? {
   agenda.pairs += @pairs(debtor)
 
   // Once a payment's list is full, only what would come before its last item is worth listing.
-  unnamed_kinds = @unnamed.map(payment => {
-    last = agenda.all[payment].listed.get(@limit - 1) else return account.kinds
+  requests = @plan.payments(debtor).map(payment => {
+    received = @plan.received[payment]
+    last = agenda.all[payment].listed.get(@limit - 1)
+      else return Request { received, kinds: account.kinds }
     (kind, last_debtor) = @place_in_list(last)
-    kind + Int(debtor < last_debtor)
+    Request { received, kinds: kind + Int(debtor < last_debtor) }
   })
 
-  Job { debtor, unnamed_kinds }
+  Job { debtor, requests }
 }
 
-fn Search.run(self, job: Job) -> List<Candidates> {
-  debtor = @debtors[job.debtor]
-  var requests = debtor.payments.map(at => {
-    Request { received: @books.payments[at].amount, kinds: account.kinds }
-  })
+fn Search.run(self, take job: Job) -> Outcome {
+  debtor = @plan.debtors[job.debtor]
+  found = Account {
+    invoices: debtor.invoices,
+    amounts: debtor.amounts,
+    fees: @plan.fees,
+    limit: @limit,
+  }.explain(job.requests)
 
-  for i, at in @unnamed {
-    requests.push(Request { received: @books.payments[at].amount, kinds: job.unnamed_kinds[i] })
-  }
-
-  amounts = debtor.invoices.map(at => @books.invoices[at].amount)
-  Account { invoices: debtor.invoices, amounts, fees: @fees, limit: @limit }.explain(requests)
+  Outcome { job, amounts: debtor.amounts, fees: @plan.fees, found }
 }
 
 // Jobs finish in any order, and that mustn't affect the result.
-fn Search.finish(self, edit agenda: Agenda, debtor: Size, take found: List<Candidates>) {
-  agenda.pairs -= @pairs(debtor)
-  agenda.finished += 1
-  named = @debtors[debtor].payments[..]
-  for i, candidates in take found {
-    if i < named.size {
-      agenda.all[named[i]] = candidates
-      continue
-    }
+fn Search.finish(self, edit agenda: Agenda, take outcome: Outcome) {
+  Outcome { job, amounts, fees, found } = take outcome
+  payments = agenda.plan.payments(job.debtor)
+  is_as_planned = amounts == agenda.plan.debtors[job.debtor].amounts
+    and fees == agenda.plan.fees
+    and job.requests.map(request => request.received)
+      == payments.map(at => agenda.plan.received[at])
+  if agenda.is_finished[job.debtor] or not is_as_planned { panic("a search wasn't in the plan") }
 
-    edit merged = agenda.all[@unnamed[i - named.size]]
+  spec (before, shares) = (agenda.all, found)
+  @merge(edit agenda.all, payments, found)
+  proof one_more_debtor(agenda.all, before, agenda.plan, agenda.is_finished, job, shares)
+  agenda.is_finished[job.debtor] = true
+  agenda.pairs -= @pairs(job.debtor)
+}
+
+// Adds what was found for each of `payments` to its candidates.
+fn Search.merge(self, edit all: [Candidates], payments: [Size], take found: List<Candidates>) {
+  proved require found.size == payments.size
+  claim has_merged(all, old all, payments, old found, payments.size)
+
+  spec shares = found
+  for i, candidates in take found {
+    invariant has_merged(all, old all, payments, shares, i)
+
+    edit merged = all[payments[i]]
     merged.balanced += candidates.balanced
     merged.mistyped += candidates.mistyped
-    if candidates.listed.is_empty() { continue }
-    merged.listed.append(candidates.listed)
-    merged.listed.sort_by(explanation => @place_in_list(explanation))
-    merged.listed.truncate(@limit)
+    @merge_lists(edit merged.listed, candidates.listed)
+  }
+}
+
+fn Search.merge_lists(self, edit listed: List<Explanation>, take more: List<Explanation>) {
+  if listed.is_empty() {
+    listed = more
+  } else if not more.is_empty() {
+    listed.append(more)
+    listed.sort_by(explanation => @place_in_list(explanation))
+    listed.truncate(@limit)
   }
 }
 
 fn Search.place_in_list(self, explanation: Explanation) -> (Int, Int) {
   kind = account.kind_of(explanation.reading.slip is not none, explanation.lots)
   (kind, @debtor_of[explanation.invoices()[0]])
+}
+
+// The work ends as soon as no job is running and none is offered, even if some are still waiting.
+fn Search.results(self, take agenda: Agenda) -> List<Candidates> {
+  claim result.size == @plan.received.size
+  claim every at, candidates in result {
+    candidates.balanced == @plan.all_shares(at, false)
+      and candidates.mistyped == @plan.all_shares(at, true)
+  }
+
+  if agenda.plan != @plan { panic("the plan has changed") }
+  for debtor, is_finished in agenda.is_finished {
+    invariant every done in 0..debtor { agenda.is_finished[done] or @plan.asked(done).size == 0 }
+
+    if not is_finished and @plan.needs_search(debtor) { panic("a buyer wasn't searched") }
+  }
+
+  prove every at in 0..agenda.all.size {
+    every is_mistyped: Bool {
+      finished_shares(@plan, agenda.is_finished, at, is_mistyped)
+        == @plan.all_shares(at, is_mistyped)
+    }
+  } by {
+    none_is_left(@plan, agenda.is_finished, at, is_mistyped)
+  }
+
+  take agenda.all
 }

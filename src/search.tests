@@ -1,6 +1,6 @@
 import sim
+import tasks
 import ./ledger { Payment }
-import ./money { Amount }
 import ./plain
 import ./samples { Prices, Trade, any_ledger, any_sale, ledger_of, positions }
 
@@ -80,24 +80,47 @@ test "a limit keeps the simplest explanations, and changes no count" (prices: Pr
 test "searches can overlap, and start and finish in any order" (prices: Prices, n: u16) {
   books = any_ledger(prices)
   limit = 1 + Int(n) % 5
-  search = Search { ..Search.new(books, limit), max_pairs: sim.one_of([1, 10, many_pairs]) }
-  var waiting: List<Size> = List.filled_by(search.debtors.size, at => at)
+  search = Search { ..Search.new(Plan(books), limit), max_pairs: sim.one_of([1, 10, many_pairs]) }
+  var waiting: List<Size> = List.filled_by(search.plan.debtors.size, at => at)
   if n % 2 == 0 { waiting.reverse() }
-  var agenda = Agenda { waiting, all: List.filled(books.payments.size, Candidates {}) }
+  var agenda = Agenda(search.plan, waiting)
   var running = List<Job>()
   while agenda.waiting.size + running.size > 0 {
     if Sim.below(2) == 0 and search.next_job(edit agenda) is some(job) {
       running.push(job)
     } else if not running.is_empty() {
       job = running.remove(Sim.below(running.size))
-      search.finish(edit agenda, job.debtor, search.run(job))
+      search.finish(edit agenda, search.run(job))
     } else {
       running.push(search.next_job(edit agenda) else panic("one is waiting"))
     }
   }
 
   expect agenda.all == find_candidates(books, limit)
-  expect agenda.pairs == 0 and agenda.finished == search.debtors.size
+  expect agenda.pairs == 0 and not agenda.is_finished.has(false)
+}
+
+type Mishap = lost | repeated | misfiled
+
+fn results_despite(mishap: Mishap?) -> List<Candidates> {
+  search = Search.new(Plan(ledger_of([("ann", 11), ("bo", 77)], [("", 11)])), 1)
+  var agenda = Agenda(search.plan, [0, 1])
+  while search.next_job(edit agenda) is some(job) {
+    var outcome = search.run(job)
+    if mishap == :lost and outcome.job.debtor == 1 { continue }
+    if mishap == :repeated { search.finish(edit agenda, copy outcome) }
+    if mishap == :misfiled { outcome.job.debtor = 1 - outcome.job.debtor }
+    search.finish(edit agenda, outcome)
+  }
+
+  search.results(agenda)
+}
+
+test "a search that's lost, repeated or filed under another buyer stops the run" {
+  sim.allow_panics(1)
+  mishap = each(Mishap.all)
+  expect results_despite(none)[0].balanced == 1
+  expect tasks.isolated(() => results_despite(mishap)) fails _
 }
 
 test "a buyer who has to wait for a very large one is still searched" {
