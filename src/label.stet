@@ -8,6 +8,8 @@ type ShortSize = u8 where it <= max_short
 pub type Label = short([Ascii; max_short], ShortSize) | long(Box<Text>)
 
 pub fn Label.new(text: Str) -> Label {
+  claim result.str() == text
+
   if text.size > max_short { return :long(Box.of(copy text)) }
   ascii = text.bytes.ascii() else return :long(Box.of(copy text))
   var chars: [Ascii; max_short] = [' '; max_short]
@@ -22,48 +24,77 @@ pub inline fn Label.str(self) -> Str {
   }
 }
 
-// Returns the same number for labels that differ only in case, and seldom for others. They mustn't
-// have spaces around them.
-fn Label.fingerprint(self) -> u64 {
-  match self {
-    :short(chars, size) => fingerprint_of(chars[..size])
-    :long(text) => fingerprint_of(unicode.name_key(text.value).bytes)
+// Returns the same label for texts that differ only in case. They mustn't have spaces around them.
+pub fn key_of(text: Str) -> Label {
+  :short(chars, size) = Label(text) else return Label(unicode.name_key(text))
+  var lower = chars
+  for edit char in lower {
+    char = if char is 'A'..='Z' { Ascii(char + 32) } else { char }
   }
+
+  :short(lower, size)
 }
 
-inline fn fingerprint_of(bytes: [u8]) -> u64 {
+fn Label.fingerprint(self) -> u64 {
+  bytes = @str().bytes
   var hash = u64(bytes.size)
   for at in 0..bytes.size by 8 {
-    mixed = hash ^ in_lower_case(bytes[at..].first_items(8).load_le64_padded())
+    mixed = hash ^ bytes[at..].first_items(8).load_le64_padded()
     hash = (mixed *% 0x9e37_79b9_7f4a_7c15) ^ mixed.mul_high(0x9e37_79b9_7f4a_7c15)
   }
 
-  hash
+  hash *% 0xd6e8_feb8_6659_fd93
 }
 
-// Changes A to Z in eight bytes at once. Each sum sets the top bit of the bytes from A on, or past
-// Z.
-inline fn in_lower_case(word: u64) -> u64 {
-  ascii = word & 0x7f7f_7f7f_7f7f_7f7f
-  capitals = ((ascii + 0x3f3f_3f3f_3f3f_3f3f) ^ (ascii + 0x2525_2525_2525_2525)) & ~word
-  word | ((capitals & 0x8080_8080_8080_8080) >> 2)
-}
-
-// Labels that have been seen, as a hash table of parts of their fingerprints. 0 is an empty slot.
-pub type Seen { slots: List<u32> }
-
-pub fn Seen.new(max_labels: Size) -> Seen { Seen { slots: List.filled(2 * max_labels + 1, 0) } }
-
-// Adds a label, and returns true if it's surely new. If not, it's almost surely a repeat.
-pub fn Seen.add(edit self, label: Label) -> Bool {
-  fingerprint = label.fingerprint()
-  tag = u32.wrap(fingerprint) | 1
-  var at = Int((fingerprint *% 0xd6e8_feb8_6659_fd93).mul_high(u64(@slots.size)))
-  while @slots[at] != 0 {
-    if @slots[at] == tag { return false }
-    at = if at + 1 == @slots.size { 0 } else { at + 1 }
+// The keys that have been seen, in order, with a hash table to find them by. A slot has a key's
+// position plus 1, or else 0. A key is in the first slot that was free, from its home on.
+pub type Seen { pub readonly keys: List<Label>, slots: List<u32>, homes: Size }
+  claim every position in 0..@keys.size {
+    any slot in @slots { slot == position + 1 }
+  }
+  claim every at, slot in @slots {
+    slot == 0 or (slot <= @keys.size and is_full(@slots, home_of(@keys[slot - 1], @homes), at))
   }
 
-  @slots[at] = tag
-  true
+spec fn is_full(slots: [u32], start: Int, end: Int) -> Bool {
+  start <= end and every at, slot in slots {
+    if start <= at < end { slot != 0 }
+  }
+}
+
+fn home_of(key: Label, homes: Size) -> u64 { key.fingerprint().mul_high(u64(homes)) }
+
+// The slots go on past the last home, far enough for every key to start there.
+pub fn Seen.new(max_keys: Size) -> Seen {
+  claim result.keys.is_empty()
+
+  var keys = List<Label>()
+  keys.reserve_exact(max_keys)
+  Seen { keys, slots: List.filled(3 * max_keys, 0), homes: 2 * max_keys }
+}
+
+// Adds a key if it's new. Otherwise it returns how many had been added before that one.
+pub fn Seen.add(edit self, take key: Label) -> Size? {
+  claim if result is some(position) {
+    @keys == old @keys and @keys.get(position) == old key
+  } else {
+    @keys == old @keys + [old key] and not (old @keys).has(old key)
+  }
+
+  home = Size(home_of(key, @homes))
+  var at = home
+  while @slots[at] != 0 {
+    invariant is_full(@slots, home, at)
+    invariant every passed, slot in @slots {
+      if home <= passed < at { @keys.get(Int(slot) - 1) != key }
+    }
+
+    if @keys[@slots[at] - 1] == key { return Size(@slots[at] - 1) }
+    at += 1
+  }
+
+  prove every slot in @slots { @keys.get(Int(slot) - 1) != key }
+  @keys.push(key)
+  @slots[at] = u32(@keys.size)
+  none
 }

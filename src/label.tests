@@ -1,23 +1,29 @@
-test "a label has its text, and the fingerprint of its key" (text: Text) {
+test "a label has its text, and the key that the library gives" (text: Text) {
   expect Label(text).str() == text
   trimmed = unicode.trim(text)
-  expect Label(trimmed).fingerprint() == fingerprint_of(unicode.name_key(trimmed).bytes)
+  expect key_of(trimmed) == Label(unicode.name_key(trimmed))
 }
 
 test "that holds for every ASCII character, in a short label or a long one" {
   text = "{"A".repeat(each(1, max_short - 2, max_short - 1))}{Char(u8(each(0..128)))}z"
   expect Label(text).str() == text
-  expect Label(text).fingerprint() == fingerprint_of(unicode.name_key(text).bytes)
+  expect key_of(text) == Label(unicode.name_key(text))
 }
 
-test "the Kelvin sign is a K" {
-  expect Label("\u{212a}1").fingerprint() == Label("K1").fingerprint()
-}
+test "the Kelvin sign is a K" { expect key_of("\u{212a}1") == key_of("K1") }
 
 test "tells the labels that it has seen from new ones" {
   prefix = each("a", "a long name for invoice ")
   labels = List.filled_by(1000, n => "{prefix}{n}")
   var seen = Seen(labels.size)
-  for label in labels { expect seen.add(Label(label)) }
-  for label in labels { expect not seen.add(Label(label.upper_ascii())) }
+  for label in labels { expect seen.add(key_of(label)) is none }
+  for at, label in labels { expect seen.add(key_of(label.upper_ascii())) == at }
+}
+
+test "there's room even if every key's home is the last" {
+  var seen = Seen(5)
+  keys =
+    List.filled_by(500, n => Label("{n}")).filter(key => home_of(key, seen.homes) == seen.homes - 1)
+  for key in keys[..5] { expect seen.add(key) is none }
+  for at, key in keys[..5] { expect seen.add(key) == at }
 }

@@ -2,7 +2,7 @@
 // read from CSV.
 import csv
 import unicode
-import ./label { Label, Seen }
+import ./label { Label, Seen, key_of }
 import ./money { Amount }
 
 // `key` is the same for names that differ only in case.
@@ -21,7 +21,19 @@ pub data Ledger { invoices: List<Invoice>, payments: List<Payment>, fees: List<A
 
 pub data BadLine { line: Size, problem: Text }
 
+// No invoice or lot is listed twice.
+pub spec fn are_distinct(invoices: [Invoice]) -> Bool {
+  every j in 0..invoices.size {
+    every i in 0..j {
+      key_of(invoices[i].id.str()) != key_of(invoices[j].id.str())
+        and key_of(invoices[i].lot.str()) != key_of(invoices[j].lot.str())
+    }
+  }
+}
+
 pub fn read_invoices(text: Str) -> List<Invoice> {
+  claim if succeeds { are_distinct(result) }
+
   var sheet = Sheet.new(text)
   id = sheet.required("invoice")
   buyer = sheet.required("buyer")
@@ -32,6 +44,13 @@ pub fn read_invoices(text: Str) -> List<Invoice> {
   var invoices = List<Invoice>(), buyers = Buyers(), ids = Seen(rows), lots = Seen(rows)
   invoices.reserve_exact(rows)
   while sheet.next_row() {
+    invariant ids.keys.size == invoices.size
+      and lots.keys.size == invoices.size
+      and are_distinct(invoices)
+    invariant every at, invoice in invoices {
+      ids.keys[at] == key_of(invoice.id.str()) and lots.keys[at] == key_of(invoice.lot.str())
+    }
+
     invoices.push(Invoice {
       id: sheet.unique(id, edit ids),
       buyer: shared_buyer(sheet.filled(buyer), edit buyers),
@@ -44,6 +63,12 @@ pub fn read_invoices(text: Str) -> List<Invoice> {
 }
 
 pub fn read_payments(text: Str) -> List<Payment> {
+  claim if succeeds {
+    every j in 0..result.size {
+      every i in 0..j { key_of(result[i].id.str()) != key_of(result[j].id.str()) }
+    }
+  }
+
   var sheet = Sheet.new(text)
   id = sheet.required("payment")
   buyer = sheet.required("buyer")
@@ -54,6 +79,12 @@ pub fn read_payments(text: Str) -> List<Payment> {
   var payments = List<Payment>(), buyers = Buyers(), ids = Seen(rows)
   payments.reserve_exact(rows)
   while sheet.next_row() {
+    invariant ids.keys.size == payments.size
+      and every at, payment in payments { ids.keys[at] == key_of(payment.id.str()) }
+    invariant every j in 0..payments.size {
+      every i in 0..j { ids.keys[i] != ids.keys[j] }
+    }
+
     name = sheet.cell(buyer)
     payments.push(Payment {
       id: sheet.unique(id, edit ids),
@@ -128,23 +159,24 @@ fn Sheet.filled(self, column: Column) -> Str {
 }
 
 fn Sheet.unique(self, column: Column, edit seen: Seen) -> Label {
-  label = Label(@filled(column))
-  if not seen.add(label) and @earlier_line(column) is some(line) {
-    fail @bad_line("{column.name} {label.str()} is already on line {line}")
+  claim if succeeds {
+    seen.keys == old seen.keys + [key_of(result.str())]
+      and not (old seen.keys).has(key_of(result.str()))
   }
 
-  label
+  cell = @filled(column)
+  if seen.add(key_of(cell)) is some(row) {
+    fail @bad_line("{column.name} {cell} is already on line {@line_of(row)}")
+  }
+
+  Label(cell)
 }
 
-// Reads the file again, to find an earlier row that has the same in this column.
-fn Sheet.earlier_line(self, column: Column) -> Size? {
-  key = unicode.name_key(@cell(column))
+// Reads the file again, to find the line of an earlier row. The rows are numbered from 0.
+fn Sheet.line_of(self, row: Size) -> Size {
   var again = Sheet.new(@text)
-  while again.next_row() and again.reader.line < @reader.line {
-    if unicode.name_key(again.cell(column)) == key { return again.reader.line }
-  }
-
-  none
+  for _ in 0..=row { _ = again.next_row() }
+  again.reader.line
 }
 
 fn Sheet.amount(self, column: Column) -> Amount {
