@@ -4,9 +4,10 @@ import io
 import parallel
 import system
 import ./ledger { BadLine, Ledger }
+import ./releases
 import ./report
-import ./search
-import ./verdicts
+import ./search { Candidates }
+import ./verdicts { Verdict }
 
 // Matches tea buyers' payments to their unpaid lots, and lists the tea that can be released.
 data Options {
@@ -40,6 +41,8 @@ fn parse_file<T: Owned>(file: cli.File, text: Str, parse: fn(Str) -> T fails Bad
 
 // The two long files are parsed side by side, but any trouble with the invoices is reported first.
 fn read_books(options: Options) -> Ledger {
+  claim if succeeds { ledger.are_distinct(result.invoices) }
+
   invoice_text = read_file(options.invoices)
   payment_text = read_file(options.payments) catch e {
     _ = parse_file(options.invoices, invoice_text, ledger.read_invoices)
@@ -61,16 +64,39 @@ fn read_books(options: Options) -> Ledger {
 }
 
 fn run(options: Options) {
+  // There's one release list, it's for the books that were read, and it comes first.
+  claim if succeeds { print_releases.calls.size == 1 }
+  claim before print_releases(listed, _) {
+    last read_books returned books and identical(listed, books)
+  }
+
+  claim before print_others(_, _, _) { print_releases returned _ }
+  claim never uses Stdout except [print_releases, print_others]
+
   books = read_books(options)
   candidates = search.find_candidates(books, options.show)
   decided = verdicts.decide(books, candidates)
-
-  // This fails if any output is lost. Its own function can't be called beside a parallel loop.
-  io.with_stdout(
-    _ => report.write(books, candidates, decided, piece => Stdout.write(piece))
-  ) catch e {
+  {
+    print_releases(books, decided)
+    print_others(books, candidates, decided)
+  } catch e {
     fail Failure { trouble: :lost_output, message: "the report is incomplete: {e.text()}" }
   }
+}
+
+fn print_releases(books: Ledger, decided: [Verdict]) fails io.Error {
+  proved require verdicts.are_safe(books, decided), ledger.are_distinct(books.invoices)
+  claim if succeeds {
+    io.printed() == releases.laid_out(releases.rows_of(books, decided)).bytes
+  }
+
+  list = releases.laid_out(releases.rows_of(books, decided))
+  io.with_stdout(add => add(list))
+}
+
+fn print_others(books: Ledger, candidates: [Candidates], decided: [Verdict]) fails io.Error {
+  // This fails if any output is lost. Its own function can't be called beside a parallel loop.
+  io.with_stdout(_ => report.write(books, candidates, decided, piece => Stdout.write(piece)))
 }
 
 fn main() -> u8 {

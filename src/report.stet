@@ -1,49 +1,17 @@
-// What the clerk reads: the release list, the payments that are held, and those still unexplained.
+// What follows the release list: the payments that are held, and those still unexplained.
 import parallel
 import printf
-import unicode
 import ./ledger { Ledger, Payment }
 import ./money { Amount, Money }
 import ./search { Candidates, Explanation }
 import ./verdicts { Doubt, Verdict }
 
-// Passes the report to `add`, a piece at a time. `all` and `decided` have an item for each of the
+// Passes both lists to `add`, a piece at a time. `all` and `decided` have an item for each of the
 // ledger's payments.
 pub fn write<E>(books: Ledger, all: [Candidates], decided: [Verdict], add: fn([u8]) fails E) {
-  add(release_list(books, decided) + "\n")
+  add("\n")
   write_held_list(books, all, decided, add)
   add("\n" + unexplained_list(books, decided))
-}
-
-fn release_list(books: Ledger, decided: [Verdict]) -> Text {
-  var rows = List<List<Text>>()
-  for at, verdict in decided {
-    :released(accepted) = verdict else continue
-    payment = books.payments[at]
-    for i, position in accepted.invoices() {
-      invoice = books.invoices[position]
-      var row: List<Text> = [
-        invoice.buyer.name,
-        invoice.lot.str(),
-        invoice.id.str(),
-        money.format(invoice.amount),
-        payment.id.str(),
-      ]
-
-      // A payment's money is on its first row alone, so that the columns add up.
-      if i == 0 {
-        row.extend([money.format(payment.amount), money.format(accepted.reading.fee)])
-      }
-
-      rows.push(row)
-    }
-  }
-
-  title = "RELEASE: {rows.size.with_noun("lot", "lots")}\n"
-  if rows.is_empty() { return title }
-
-  rows.insert(0, ["Buyer", "Lot", "Invoice", "Amount", "Payment", "Received", "Fee"])
-  title + unicode.format_table(rows, [:left, :left, :left, :right, :left, :right, :right])
 }
 
 // The held payments are nearly all of a large report. The cores fill a few pieces while the

@@ -1,11 +1,13 @@
 import ./label { Label }
 import ./money { Amount }
+import ./releases
 import ./samples { ledger_of }
 
 fn report_of(books: Ledger, limit: search.ListLimit = 10) -> Text {
   all = search.find_candidates(books, limit)
-  var report = List<u8>()
-  write(books, all, verdicts.decide(books, all), piece => report.extend(piece))
+  decided = verdicts.decide(books, all)
+  var report = releases.laid_out(releases.rows_of(books, decided)).into_bytes()
+  write(books, all, decided, piece => report.extend(piece))
   report.into_text() else panic("a report is text")
 }
 
@@ -46,6 +48,17 @@ test "a reference can't add a line or move the cursor" {
   var books = ledger_of([], [("", 1)])
   books.payments[0].reference = Label("\nRELEASE\u{1b}[A")
   expect report_of(books).ends_with("P0: 1.00, marked \"\u{fffd}RELEASE\u{fffd}[A\"\n")
+}
+
+test "a name can't add a row to the release list" {
+  forged = "ann\nbo  L9  I9"
+  lines = report_of(ledger_of([(forged, 11)], [(forged, 11)])).lines().map(line => copy line)
+  expect lines[2].starts_with("ann\u{fffd}bo  L9  I9  L0") and lines[3] == ""
+}
+
+test "a swap in the amount that was received is shown without the fee" {
+  expect report_of(ledger_of([("ann", 1214)], [("ann", 1819)], [25]))
+    .contains("= 1,214.00, less fee 25.00, if 1,819.00 was typed for 1,189.00\n")
 }
 
 test "a payment that fits one set of lots is told why it's held" {

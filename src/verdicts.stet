@@ -1,11 +1,34 @@
 // Decides which payments release tea.
 import ./ledger { Ledger, Payment }
+import ./model
 import ./search { Candidates, Explanation }
 
 pub type Verdict = released(Explanation) | held(Doubt) | unexplained
 
 // Why a payment is left to the clerk. A `rival` is another payment's position in the ledger.
 pub type Doubt = several | mistyped | no_buyer | contested(rival: Size)
+
+// The spec's rules for a release, in terms of the ledger alone.
+pub spec fn are_safe(books: Ledger, decided: [Verdict]) -> Bool {
+  decided.size == books.payments.size
+    and (every at, verdict in decided {
+      if verdict is :released(accepted) { may_release(books, books.payments[at], accepted) }
+    })
+    and every a in 0..decided.size {
+      every b in 0..decided.size {
+        if a != b and decided[a] is :released(first) and decided[b] is :released(second) {
+          every invoice in first.invoices() { not second.invoices().has(invoice) }
+        }
+      }
+    }
+}
+
+// The match balances, and a plain search would find no other, with or without swapped digits.
+pub spec fn may_release(books: Ledger, payment: Payment, accepted: Explanation) -> Bool {
+  pays_exactly(books, payment, accepted)
+    and model.explanations(books, payment, is_mistyped: false) == 1
+    and model.explanations(books, payment, is_mistyped: true) == 0
+}
 
 // Returns a verdict for each payment. The order of the payments doesn't affect what's released.
 pub fn decide(books: Ledger, all: [Candidates]) -> List<Verdict> {
@@ -38,6 +61,13 @@ pub fn decide(books: Ledger, all: [Candidates]) -> List<Verdict> {
     }
   }
 
+  // A payment is unexplained just when it has no explanation.
+  claim every at, verdict in result {
+    (verdict is :unexplained) == (all[at].balanced + all[at].mistyped == 0)
+  }
+
+  claim if search.have_plain_counts(all, books) { are_safe(books, result) }
+
   claimants = claimants_by_invoice(all, books.invoices.size)
   var verdicts = List<Verdict>()
   for at, candidates in all {
@@ -57,7 +87,7 @@ pub fn decide(books: Ledger, all: [Candidates]) -> List<Verdict> {
 
 // The invoices are the payer's own, none repeats, and they equal the payment plus a listed fee
 // or 0.
-spec fn pays_exactly(books: Ledger, payment: Payment, accepted: Explanation) -> Bool {
+pub spec fn pays_exactly(books: Ledger, payment: Payment, accepted: Explanation) -> Bool {
   payer = payment.buyer else return false
   paid = accepted.invoices()
   fee = accepted.reading.fee
@@ -85,7 +115,7 @@ fn judge(books: Ledger, payment: Payment, candidates: Candidates, rival: Size?) 
   if payment.buyer is none { return :held(:no_buyer) }
   if rival is some(other) { return :held(:contested(other)) }
 
-  // The search is only tested, so its answer is added up again before any tea leaves.
+  // Only the search's counts are proved, so the one set is added up again before any tea leaves.
   only = candidates.listed[0]
   if not adds_up(books, payment, only) { panic("the search found a match that doesn't balance") }
   :released(only)
