@@ -273,6 +273,9 @@ fn Account.readings_of(self, request: Request, is_mistyped: Bool) -> List<Readin
   }
 }
 
+// Which sets get listed isn't proved, so each one is added up again.
 fn Account.explanation(self, set: [Size], reading: Reading) -> Explanation {
+  require set.sum(at => @amounts[at].units) == reading.total.units
+
   Explanation(set.size, at => @invoices[set[at]], reading)
 }

@@ -1,4 +1,5 @@
 import sim
+import tasks
 
 type FewInvoices = Int where 1 <= it <= 24
 
@@ -43,4 +44,13 @@ fn exact_count(amounts: [Amount], received: Amount) -> Size {
 test "128 or 255 pairs with one sum don't overflow a byte" {
   expect exact_count(List.filled(8, Amount(1000)) + List.filled(16, Amount(1700)), 6100) == 4480
   expect exact_count(List.filled(15, Amount(1000)) + List.filled(17, Amount(1700)), 4700) == 7735
+}
+
+test "a set that doesn't add up is never listed" {
+  sim.allow_panics(1)
+  amounts: List<Amount> = [11, 77]
+  account = Account { invoices: [0, 1], amounts, fees: [0], limit: 1 }
+  reading = Reading { total: 77, fee: 0 }
+  expect account.explanation([1], reading).invoices() == [1]
+  expect tasks.isolated(() => account.explanation([0], reading)) fails _
 }

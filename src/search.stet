@@ -213,6 +213,11 @@ fn Search.results(self, take agenda: Agenda) -> List<Candidates> {
     if not is_finished and @plan.needs_search(debtor) { panic("a buyer wasn't searched") }
   }
 
+  // The counts are proved, so a list that's shorter than they say has missed something.
+  if agenda.all.any(found => found.listed.size != min(found.balanced + found.mistyped, @limit)) {
+    panic("an explanation was counted but not listed")
+  }
+
   prove every at in 0..agenda.all.size {
     every is_mistyped: Bool {
       finished_shares(@plan, agenda.is_finished, at, is_mistyped)

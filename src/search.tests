@@ -100,7 +100,7 @@ test "searches can overlap, and start and finish in any order" (prices: Prices, 
   expect agenda.pairs == 0 and not agenda.is_finished.has(false)
 }
 
-type Mishap = lost | repeated | misfiled
+type Mishap = lost | repeated | misfiled | unlisted
 
 fn results_despite(mishap: Mishap?) -> List<Candidates> {
   search = Search.new(Plan(ledger_of([("ann", 11), ("bo", 77)], [("", 11)])), 1)
@@ -110,13 +110,14 @@ fn results_despite(mishap: Mishap?) -> List<Candidates> {
     if mishap == :lost and outcome.job.debtor == 1 { continue }
     if mishap == :repeated { search.finish(edit agenda, copy outcome) }
     if mishap == :misfiled { outcome.job.debtor = 1 - outcome.job.debtor }
+    if mishap == :unlisted { outcome.found[0].listed.clear() }
     search.finish(edit agenda, outcome)
   }
 
   search.results(agenda)
 }
 
-test "a search that's lost, repeated or filed under another buyer stops the run" {
+test "a search that's lost, repeated, misfiled or short of its list stops the run" {
   sim.allow_panics(1)
   mishap = each(Mishap.all)
   expect results_despite(none)[0].balanced == 1
