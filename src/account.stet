@@ -92,7 +92,6 @@ fn count_by_table(take table: PairTable, fees: [Money], requests: [Request]) -> 
   spec cents = table.cents()
   var counter = Counter.new(table, fees.map(fee => fee.units)), others = List<Money>()
   for at, request in requests {
-    invariant counter.table.cents() == cents and counter.fees == units(fees)
     invariant every answer: Size {
       if answer >= 2 * at { counter.asked(answer) == 0 }
     }
@@ -139,11 +138,8 @@ fn ask_mistyped(
     counter.ask_with_fees((received + change).units, answer)
   }
 
-  prove units(changes)[..changes.size] == units(changes)
   spec in_received = swapped_in_received(cents, received.units, units(changes), units(fees))
   proof readings.changes_give_totals(received.units, 0)
-  prove units(fees)[..1] == [0]
-  prove swapped_in_sent(cents, received.units, [0]) == 0
   for at in 1..fees.size {
     invariant has_asked(
       counter,
@@ -165,14 +161,8 @@ fn ask_mistyped(
 
       counter.ask((sent + change).units, answer)
     }
-
-    prove units(others)[..others.size] == units(others)
-    prove swapped_in_sent(cents, received.units, units(fees)[..at + 1])
-      == swapped_in_sent(cents, received.units, units(fees)[..at])
-        + changed(cents, sent.units, units(others))
   }
 
-  prove units(fees)[..fees.size] == units(fees)
   proof both_slips_add_up(cents, received.units, units(fees))
 }
 

@@ -37,9 +37,6 @@ fn SumList.new(take parts: List<Part>, cents: [Int]) -> SumList {
   claim result.is_grouped(cents) and is_permutation(result.parts, old parts)
 
   parts.sort_by_int(part => part.worth(cents))
-  prove every j in 0..parts.size {
-    every i in 0..j { parts[i].sum(cents) <= parts[j].sum(cents) }
-  }
 
   prove every j in 0..parts.size {
     every i in 0..j {
@@ -76,8 +73,6 @@ fn SumList.new(take parts: List<Part>, cents: [Int]) -> SumList {
 
   prove every group, sum in sums {
     every at, part in parts { (at < starts[group + 1]) == (part.sum(cents) <= sum) }
-  } by {
-    cases group + 1 == sums.size
   }
 
   tags = sums.map(complements.tag)
@@ -125,10 +120,7 @@ pub fn Index.new(amounts: [Amount]) -> Index {
 
   (positions, cents) = ranked(amounts)
   (single_parts, pair_parts) = (all_singles(cents), all_pairs(cents))
-  spec (singles_before, pairs_before) = (single_parts, pair_parts)
   (singles, pairs) = (SumList.new(single_parts, cents), SumList.new(pair_parts, cents))
-  proof sorting_keeps_parts(singles.parts, singles_before, cents, 1)
-  proof sorting_keeps_parts(pairs.parts, pairs_before, cents, 2)
   Index { positions, cents, singles, pairs }
 }
 
@@ -138,13 +130,8 @@ pub fn ranked(amounts: [Amount]) -> (List<Size>, List<Int>) {
   claim every amount in result.1 { 0 < amount < 1 << 60 }
 
   var positions: List<Size> = List.filled_by(amounts.size, position => position)
-  spec unsorted = positions
   positions.sort_by_int(position => amounts[position].units)
   cents = positions.map(position => amounts[position].units)
-  spec owed = model.in_cents(amounts)
-  proof permutation_map(positions, unsorted, position => owed.get(position) else 0)
-  prove unsorted.map(position => owed.get(position) else 0) == owed
-  prove positions.map(position => owed.get(position) else 0) == cents
   (positions, cents)
 }
 
@@ -162,15 +149,6 @@ fn all_singles(cents: [Int]) -> List<Part> {
     }
 
     single = Part { first: u32(rank), last: u32(rank) }
-    prove every q: Query {
-      if q.more >= 0 and q.rank >= 0 {
-        sets_through(singles + [single], cents, q.rank, q.more, q.total)
-          == sets_before(cents, rank + 1, 1, q)
-      }
-    } by {
-      one_more_part(singles, single, cents, q)
-      next_rank(cents, rank, 1 + q.more, q.total)
-    }
 
     singles.push(single)
   }
@@ -190,11 +168,8 @@ fn all_pairs(cents: [Int]) -> List<Part> {
       invariant are_pairs_before(pairs, cents, first, last)
 
       pair = Part { first: u32(first), last: u32(last) }
-      proof next_pair(pairs, pair, cents)
       pairs.push(pair)
     }
-
-    proof next_first(pairs, cents, first)
   }
 
   pairs
@@ -278,23 +253,12 @@ fn SumList.complements_in(self, pairs: SumList, most: Int, total: Int) -> List<H
   (low, low_start) = @between(total - dearest, most)
   cheapest = low.numbers.first() else return []
   (high, high_start) = pairs.between(total - most, total - cheapest)
-  prove every i, a in @sums {
-    every j, b in pairs.sums {
-      if a + b == total and a <= most {
-        low.numbers.get(i - low_start) == a and high.numbers.get(j - high_start) == b
-      }
-    }
-  }
 
   var hits = complements.find(low, high, total)
-  spec found = hits
   for edit hit in hits {
     hit = Hit { low: low_start + hit.low, high: high_start + hit.high }
   }
 
-  proof hits_move(
-    found, hits, low.numbers, high.numbers, low_start, high_start, @sums, pairs.sums, most, total,
-  )
   hits
 }
 
@@ -321,10 +285,7 @@ inline fn Index.join_groups(
     // Equal invoices can make billions of sets, so they're counted without being visited.
     skipped = pairs.partition_point(pair => pair.first <= part.last)
     dearer = pairs[skipped..]
-    prove part == cheaper.parts[cheaper.starts[hit.low] + at]
-      and part.sum(@cents) == cheaper.sums[hit.low]
     proof count_of_dearer(@pairs, @cents, hit.high, part.last + 1, skipped)
-    proof join_one(cheaper.parts, cheaper.starts[hit.low] + at, @cents, total)
     found.count += dearer.size
     for pair in dearer.first_items(limit - found.listed.size) {
       found.listed.push(@set_of(part.ranks() + pair.ranks()))

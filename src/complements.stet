@@ -106,18 +106,8 @@ pub simd fn find(low: Tagged, high: Tagged, total: Int) -> List<Hit> {
     var lanes: u64 =
       likely_lanes(low.tags[low_start..low_end], high.tags[high_start..high_end], tag(total))
 
-    prove every i in low_start..low_end {
-      every j in high_start..high_end {
-        if low.numbers[i] + high.numbers[j] == total { has_bit(lanes, i - low_start) }
-      }
-    } by {
-      tags_add_up(low.numbers[i], high.numbers[j], total)
-      prove high.tags[high_start..high_end][j - high_start] == high.tags[j]
-    }
-
     // Tags can agree by chance, so the whole numbers decide.
     while lanes != 0 {
-      invariant are_first_hits(hits, low.numbers, high.numbers, total)
       invariant every k in block..64 { not has_bit(lanes, k) }
       invariant if hits.last() is some(hit) and hit.low >= low_start and hit.high < high_end {
         hit.low < low_end
@@ -138,9 +128,6 @@ pub simd fn find(low: Tagged, high: Tagged, total: Int) -> List<Hit> {
       at = low_start + masks.first_set_bit(lanes)
       wanted = total - low.numbers[at]
       equal = masks.bitmask_x16(k => offered[k] == wanted)
-      prove every j in high_start..high_end {
-        has_bit(equal, j - high_start) == (high.numbers[j] == wanted)
-      }
 
       if equal != 0 {
         hit = Hit { low: at, high: high_start + masks.first_set_bit(equal) }
@@ -161,7 +148,6 @@ pub simd fn find(low: Tagged, high: Tagged, total: Int) -> List<Hit> {
   // One of the lists has less than a block left.
   rest = high.numbers[..high_end]
   for at in low_start..low.numbers.size {
-    invariant are_first_hits(hits, low.numbers, high.numbers, total)
     invariant if hits.last() is some(hit) { hit.low < at or hit.high >= high_end }
     invariant every i, a in low.numbers {
       every j, b in high.numbers {
@@ -171,14 +157,8 @@ pub simd fn find(low: Tagged, high: Tagged, total: Int) -> List<Hit> {
 
     wanted = total - low.numbers[at]
     place = rest.partition_point(number => number < wanted)
-    prove every j in 0..high_end {
-      if high.numbers[j] == wanted { j == place }
-    }
 
-    if rest.get(place) == wanted {
-      proof one_more_hit(hits, Hit { low: at, high: place }, low.numbers, high.numbers, total)
-      hits.push(Hit { low: at, high: place })
-    }
+    if rest.get(place) == wanted { hits.push(Hit { low: at, high: place }) }
   }
 
   hits

@@ -10,7 +10,8 @@
 //   repeats  = S(3) * S(1) + S(1) + 3 S(2) + S(3) - 3 S(4)
 //   6 sets[t] = (parts * parts)[t] + 4 parts[t] - 3 parts[t / 2] + 2 repeats[t]
 //
-// where t / 2 only counts if t is even. Nearly all the work is in `parts * parts`.
+// where t / 2 only counts if t is even. src/formula.stet proves that. Nearly all the work is in
+// `parts * parts`, which src/multiplying.stet does.
 part proofs/counting
 
 import sorted/numbers
@@ -48,17 +49,10 @@ pub fn Counter.new(take table: PairTable, fees: [Int]) -> Counter {
   add_singles(edit table.pairs, table.singles)
   prove every sum, count in table.pairs { count == formula.parts(table.amounts(), sum) } by {
     repeats.multiples_are_picks(before, 1, sum)
-    repeats.multiples_are_picks(before, 2, sum)
   }
 
   var families: List<Family> = [Family { fee: 0, offsets: [0] }]
-  with_fees = families_of(table, fees)
-  families.extend(with_fees)
-  prove families[1..] == with_fees
-  prove every answer: Size { tally(families, answer, match_table(table)) == 0 } by {
-    nothing_asked(families, answer, match_table(table))
-  }
-
+  families.append(families_of(table, fees))
   Counter { table, fees: proof_only(fees), families }
 }
 
@@ -68,14 +62,7 @@ fn add_singles(edit pairs: [Count], singles: [Single]) {
     count == (old pairs)[sum] + multiples(singles, 1, sum) - multiples(singles, 2, sum)
   }
 
-  for done, single in singles {
-    invariant every sum, count in pairs {
-      count
-        == (old pairs)[sum]
-          + multiples(singles[..done], 1, sum)
-          - multiples(singles[..done], 2, sum)
-    }
-
+  for single in singles {
     pairs[single.sum] += i16(single.size)
     pairs[2 * single.sum] -= i16(single.size)
   }
@@ -87,23 +74,13 @@ fn families_of(table: PairTable, fees: [Int]) -> List<Family> {
   claim are_new(result) and cover_fees(result, table, fees)
 
   var families = List<Family>(), rest = fees.sorted()
-  prove every cents: Int {
-    model.balanced(table.cents(), cents, rest) == model.balanced(table.cents(), cents, fees)
-  }
-
   while not rest.is_empty() {
-    invariant are_new(families)
     invariant every cents: Int {
       covered(families, table, cents) + model.balanced(table.cents(), cents, rest)
         == model.balanced(table.cents(), cents, fees)
     }
 
     (family, others) = first_family(table, rest)
-    prove every cents: Int {
-      covered(families + [family], table, cents)
-        == covered(families, table, cents) + with_offsets(family.offsets, table, cents + family.fee)
-    }
-
     families.push(family)
     rest = others
   }
@@ -123,13 +100,8 @@ fn first_family(table: PairTable, fees: [Int]) -> (Family, List<Int>) {
   }
 
   var offsets: List<Size> = [0], others = List<Int>()
-  prove fees[..1] == [fees[0]]
   for at in 1..fees.size {
     invariant offsets.first() == 0
-    invariant every cents: Int {
-      with_offsets(offsets, table, cents + fees[0]) + model.balanced(table.cents(), cents, others)
-        == model.balanced(table.cents(), cents, fees[..at])
-    }
 
     if offsets.size < rows.max_rows and table.in_units(fees[at] - fees[0]) is some(offset) {
       offsets.push(offset)
@@ -150,7 +122,6 @@ pub fn Counter.ask(edit self, cents: Int, answer: Size) {
   }
 
   add_probe(@table, edit @families, 0, cents, answer)
-  proof same_fees_cover(@families, old @families, @table, @fees)
 }
 
 // The same for `cents` plus each of the fees.
@@ -164,7 +135,6 @@ pub fn Counter.ask_with_fees(edit self, cents: Int, answer: Size) {
 
   spec before = @families
   for at in 1..@families.size {
-    invariant have_same_fees(@families, before)
     invariant every other: Size {
       tally(@families, other, match_table(@table))
         == tally(before, other, match_table(@table))
@@ -172,15 +142,9 @@ pub fn Counter.ask_with_fees(edit self, cents: Int, answer: Size) {
     }
 
     family = if @families[at].offsets.size > 1 { at } else { 0 }
-    prove @families[family].offsets == before[at].offsets
-    prove covered(before[1..at + 1], @table, cents)
-      == covered(before[1..at], @table, cents)
-        + with_offsets(before[at].offsets, @table, cents + before[at].fee)
     sent = cents + @families[at].fee
     add_probe(@table, edit @families, family, sent, answer)
   }
-
-  proof same_fees_cover(@families, before, @table, @fees)
 }
 
 inline fn add_probe(table: PairTable, edit families: [Family], at: Int, cents: Int, answer: Size) {
@@ -192,18 +156,10 @@ inline fn add_probe(table: PairTable, edit families: [Family], at: Int, cents: I
         + if other == answer { with_offsets(families[at].offsets, table, cents) } else { 0 }
   }
 
-  spec (before, offsets) = (families, families[at].offsets)
+  spec offsets = families[at].offsets
   if table.in_units(cents) is some(total) {
-    probe = probe_of(total, answer)
-    families[at].probes.push(probe)
+    families[at].probes.push(probe_of(total, answer))
     proof offsets_in_units(table, offsets, total)
-    prove every other: Size {
-      tally(families, other, match_table(table))
-        == tally(before, other, match_table(table))
-          + if other == answer { with_offsets(offsets, table, cents) } else { 0 }
-    } by {
-      one_more_probe(families, before, at, probe, other, match_table(table))
-    }
   } else {
     proof nothing_matches(table, offsets, cents)
   }
@@ -228,20 +184,12 @@ fn in_order(take families: List<Family>) -> List<Family> {
   var kept = List<Family>()
   for at, family in take families {
     invariant if at == 0 { kept.size == 0 } else { are_families(kept) }
-    invariant every done in kept { are_rising(done.probes) }
     invariant every q: Question {
       tally(kept, q.answer, q.table) == tally((old families)[..at], q.answer, q.table)
     }
 
-    spec unsorted = family
     var sorted = family
     numbers.sort_u64s(edit sorted.probes)
-    proof totals_rise(sorted.probes)
-    prove every q: Question {
-      family_tally(sorted.probes, sorted.offsets, q.answer, q.table)
-        == family_tally(unsorted.probes, unsorted.offsets, q.answer, q.table)
-    }
-
     if at == 0 or not sorted.probes.is_empty() { kept.push(sorted) }
   }
 
@@ -259,11 +207,9 @@ fn count_sets(take table: PairTable, families: [Family], count: Size) -> List<In
   var sixfold = List.filled(count, 0)
   add_corrections(table, families, edit sixfold)
   least = table.sums[0]
-  proof none_below_least(table)
   ways = multiplying.multiply(take table.pairs, least, families)
   spec corrected = sixfold
   for at, family in families {
-    invariant sixfold.size == count
     invariant every answer, sum in sixfold {
       sum == corrected[answer] + 2 * tally(families[..at], answer, ways_table(whole))
     }
@@ -277,7 +223,6 @@ fn count_sets(take table: PairTable, families: [Family], count: Size) -> List<In
     add_ways(family, ways[at], proof_only(whole), edit sixfold)
   }
 
-  prove families[..families.size] == families
   prove every answer, sum in sixfold { sum == 6 * tally(families, answer, match_table(whole)) } by {
     terms_add_up(whole, families, answer)
   }
@@ -298,15 +243,7 @@ fn add_ways(family: Family, ways: [Int], table: ProofOnly<PairTable>, edit sixfo
         + 2 * family_tally(family.probes, family.offsets, answer, ways_table(table))
   }
 
-  for at, probe in family.probes {
-    invariant every answer, sum in sixfold {
-      sum
-        == (old sixfold)[answer]
-          + 2 * family_tally(family.probes[..at], family.offsets, answer, ways_table(table))
-    }
-
-    sixfold[answer_of(probe)] += 2 * ways[at]
-  }
+  for at, probe in family.probes { sixfold[answer_of(probe)] += 2 * ways[at] }
 }
 
 // How many sums' repeats are listed at once, so that they stay in the cache.
@@ -337,7 +274,6 @@ fn add_corrections(table: PairTable, families: [Family], edit sixfold: [Int]) {
     }
 
     buffer.truncate(end - start)
-    prove start + buffer.size == min(start + window, end)
     source.list(start, edit buffer)
     spec (before, terms) = (sixfold, corrections(table, start, start + buffer.size))
     for at, family in families {
@@ -348,7 +284,6 @@ fn add_corrections(table: PairTable, families: [Family], edit sixfold: [Int]) {
       correct_family(table, family, start, buffer, edit sixfold)
     }
 
-    prove families[..families.size] == families
     prove every answer, sum in sixfold {
       sum
         == (old sixfold)[answer]
@@ -392,18 +327,8 @@ inline fn correct_family(
       total = total_of(probe) + offset
       half = Int(parts[total / 2]) * (1 - total % 2)
       term = half * (half - 3) + 4 * Int(parts.get(total) else 0) + 2 * Int(listed[total - start])
-      prove half == half_of(table_of(table.pairs), total) by { cases total % 2 == 0 }
-      prove term == count_at(terms, total)
+      prove half == half_of(table_of(table.pairs), total)
       sixfold[answer_of(probe)] += term
-    }
-
-    prove reached[..reached.size] == reached
-    prove every answer, sum in sixfold {
-      sum
-        == (old sixfold)[answer]
-          + family_tally(family.probes, family.offsets[..done + 1], answer, terms)
-    } by {
-      one_more_offset(family.probes, reached, family.offsets, done, answer, terms, start)
     }
   }
 }

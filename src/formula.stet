@@ -126,8 +126,6 @@ proof fn double_goes_last(amounts: [Int], total: Int) {
 
 pub proof fn sets_of_one(amounts: [Int], total: Int) {
   claim sets(amounts, 1, total) == picks1(amounts, 1, total)
-
-  newton(amounts, 1, total)
 }
 
 proof fn with_one(amounts: [Int], times: Int, total: Int) {
@@ -218,12 +216,7 @@ proof fn parts_of_half(amounts: [Int], total: Int) {
   prove every x in amounts {
     picks1(amounts, 2, total - 2 * x)
       == if total % 2 == 0 { picks1(amounts, 1, total / 2 - x) } else { 0 }
-  } by {
-    doubles_are_even(amounts, total - 2 * x)
   }
-
-  prove picks2(amounts, 2, 2, total)
-    == if total % 2 == 0 { picks2(amounts, 1, 1, total / 2) } else { 0 }
 }
 
 // The ways that `times` one invoice and a part make `total`.
@@ -309,14 +302,7 @@ proof fn table_visits_each(
       facing = parts(amounts, total - sum)
       picks1(chosen, times, sum - shift) * facing
         == picks1(others, times, sum - shift) * facing + if sum == place { facing } else { 0 }
-    } by {
-      prove picks1(chosen, times, sum - shift)
-        == picks1(others, times, sum - shift) + Int(sum == place)
     }
-
-    prove along_table(chosen, times, shift, amounts, total, end)
-      == along_table(others, times, shift, amounts, total, end)
-        + range_list(0, end).sum(sum => if sum == place { parts(amounts, total - sum) } else { 0 })
   }
 }
 
@@ -329,18 +315,6 @@ proof fn table_visits_each_two(amounts: [Int], total: Int, end: Int) {
     with_part(amounts, 1, total - x) == along_table(amounts, 1, x, amounts, total, end)
   } by {
     table_visits_each(amounts, 1, x, amounts, total, end)
-  }
-
-  prove every sum in range_list(0, end) {
-    picks2(amounts, 1, 1, sum) * parts(amounts, total - sum)
-      == amounts.sum(x => picks1(amounts, 1, sum - x) * parts(amounts, total - sum))
-  } by {
-    sum_scaled(
-      amounts,
-      parts(amounts, total - sum),
-      x => picks1(amounts, 1, sum - x),
-      x => picks1(amounts, 1, sum - x) * parts(amounts, total - sum),
-    )
   }
 
   sum_by_rows_or_columns(
@@ -374,7 +348,6 @@ proof fn two_parts_in_picks(amounts: [Int], total: Int, end: Int) {
 
   two_with_part_in_picks(amounts, total)
   with_part_in_picks(amounts, 1, total)
-  with_part_in_picks(amounts, 2, total)
   picks_commute(amounts, 1, 2, total)
   double_goes_last(amounts, total)
 }

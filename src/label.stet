@@ -85,9 +85,6 @@ pub fn Seen.add(edit self, take key: Label) -> Size? {
   var at = home
   while @slots[at] != 0 {
     invariant is_full(@slots, home, at)
-    invariant every passed, slot in @slots {
-      if home <= passed < at { @keys.get(Int(slot) - 1) != key }
-    }
 
     if @keys[@slots[at] - 1] == key { return Size(@slots[at] - 1) }
     at += 1

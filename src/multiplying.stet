@@ -35,16 +35,12 @@ pub fn multiply(take parts: List<Count>, least: u32, families: [Family]) -> List
   spec (low_table, digits) = (low_total(lows), highs)
   var ways = families.map(family => List.filled(family.probes.size, 0))
   for done, (scale, high) in take highs {
-    invariant ways.size == families.size
     invariant every f, family in families {
       has_ways(ways[f], family, low_table, high_total(digits[..done]), sums)
     }
 
     spec (before, after) = (high_total(digits[..done]), high_total(digits[..done + 1]))
-    prove digits[..done + 1][..done] == digits[..done]
-    prove is_mix(after, before, scale, high.table())
     for at in 1..families.size {
-      invariant ways.size == families.size
       invariant every f, family in families {
         has_ways(ways[f], family, low_table, if 0 < f < at { after } else { before }, sums)
       }
@@ -66,15 +62,10 @@ pub fn multiply(take parts: List<Count>, least: u32, families: [Family]) -> List
 
     spec (alone, table) = (ways[0], high.table())
     add_family(lows, high, scale, sums, families[0].probes, edit ways[0])
-    prove every probe in families[0].probes {
-      with_offsets(low_table, table, sums, [0], total_of(probe))
-        == halves(low_table, table, sums, total_of(probe))
-    }
 
     proof add_digit(ways[0], alone, families[0], low_table, after, before, scale, table, sums)
   }
 
-  prove digits[..digits.size] == digits
   prove every f, family in families {
     every i, probe in family.probes {
       ways[f][i] == ways_with_offsets(whole, family.offsets, total_of(probe))
@@ -124,10 +115,6 @@ fn add_folded(
   (low_bytes, carries) = high.folded(family.offsets)
   spec units = low_bytes.table()
   spec carried: [Int] = if carries is some(bytes) { bytes.table() } else { [] }
-  prove every sum in 0..=sums.top {
-    products.folded_count(high.table(), family.offsets, sum)
-      == count_at(units, sum) + 256 * count_at(carried, sum)
-  }
 
   add_family(lows, low_bytes, high_scale, sums, family.probes, edit ways)
   if take carries is some(high_bytes) {
@@ -159,27 +146,9 @@ fn add_folded(
     if carried.size == 0 {
       dot_is_zero(low_total(lows), carried, total, sums.lowest(total), (total + 1) / 2)
     }
-
-    prove ways[i]
-      == (old ways)[i] + high_scale * (
-        halves(low_total(lows), units, sums, total)
-          + 256 * halves(low_total(lows), carried, sums, total)
-      )
   }
 
-  spec folded = ways
   ways.parallel_chunks(4 * chunk, (first, edit some_ways) => {
-    invariant every i, probe in family.probes {
-      ways[i]
-        == folded[i]
-          + if i < first {
-            high_scale
-              * middles(low_total(lows), high.table(), sums, family.offsets, total_of(probe))
-          } else {
-            0
-          }
-    }
-
     add_all_middles(
       lows,
       high,
@@ -245,16 +214,6 @@ fn add_some_lows(
           + high_scale * share(lows[..done], is_listed, high.table(), sums, total_of(probe))
     }
 
-    prove every probe in probes {
-      share(lows[..done + 1], is_listed, high.table(), sums, total_of(probe))
-        == share(lows[..done], is_listed, high.table(), sums, total_of(probe))
-          + if low.is_listed() == is_listed {
-            scale * halves(low.table(), high.table(), sums, total_of(probe))
-          } else {
-            0
-          }
-    }
-
     if low.is_listed() == is_listed {
       add_halves_on_cores(low, high, sums, scale * high_scale, probes, edit ways)
     }
@@ -274,18 +233,7 @@ fn add_halves_on_cores(
     ways[i] == (old ways)[i] + scale * halves(low.table(), high.table(), sums, total_of(probe))
   }
 
-  spec before = ways
   ways.parallel_chunks(chunk, (first, edit some_ways) => {
-    invariant every i, probe in probes {
-      ways[i]
-        == before[i]
-          + if i < first {
-            scale * halves(low.table(), high.table(), sums, total_of(probe))
-          } else {
-            0
-          }
-    }
-
     add_halves(low, high, sums, scale, probes[first..first + some_ways.size], edit some_ways)
   })
 }
@@ -297,7 +245,6 @@ simd fn digits_of(take parts: List<Count>, reach: Size) -> (List<(Int, Low)>, Li
   claim agree(high_total(result.1), table_of(old parts))
   claim every (_, high) in result.1 { high.table().size == old parts.size + reach }
 
-  spec whole = table_of(parts)
   var most: i16 = 0
   for at, count in parts {
     invariant every done in 0..at { parts[done] <= most }
@@ -308,31 +255,21 @@ simd fn digits_of(take parts: List<Count>, reach: Size) -> (List<(Int, Low)>, Li
   size = parts.size
   top = size - 1 + reach
   low = Low.new(parts, count => i8(min(count, count & 127)))
-  prove every sum in 0..low.table().size {
-    count_at(low.table(), sum) == count_at(whole, sum) % 128
-  }
 
   if most <= 127 {
     drop(parts)  // The high table can have its memory.
     high = High.new(low.counts[..size], top, 1, count => u8(i16(count) + 1))
-    prove agree(low.table(), whole)
-    prove agree(high.table(), whole)
-    proof one_low(low, whole)
-    proof one_high(high, whole)
     return ([(1, low)], [(1, high)])
   }
 
   upper = Low.new(parts, count => i8(max(count, 0) >> 7))
-  proof two_lows(low, upper, whole)
   lows: List<(Int, Low)> = [(1, low), (128, upper)]
   high = High.new(parts, top, 1, count => u8((count + 1) & 255))
   if most + 1 > 255 {
     carries = High.new(parts, top, 0, count => u8((count + 1) >> 8))
-    proof two_highs(high, carries, whole)
     return (lows, [(1, high), (256, carries)])
   }
 
-  proof one_high(high, whole)
   (lows, [(1, high)])
 }
 
@@ -357,20 +294,9 @@ simd fn add_halves(
   }
 
   for at in 0..ways.size by batch {
-    invariant every i, probe in probes {
-      ways[i]
-        == (old ways)[i]
-          + if i < at {
-            scale * halves(low.table(), high.table(), sums, total_of(probe))
-          } else {
-            0
-          }
-    }
-
     count = min(ways.size - at, batch)
     var totals = [0; batch]
     for j in 0..batch { totals[j] = total_of(probes[at + min(j, count - 1)]) }
-    prove every total in totals { 0 <= totals[0] <= total <= totals[batch - 1] < 1 << 32 }
 
     // The totals rise, so they all need the sums from the last one's first to the first one's half.
     start = sums.first(totals[batch - 1]).round_up(step)
@@ -395,7 +321,6 @@ simd fn add_halves(
       total = totals[j]
       before = products.for_total(low, high, total, sums.first(total), min(start, half(total)))
       after = products.for_total(low, high, total, end, half(total))
-      prove total == total_of(probes[at + j])
       prove before + shared[j] + after == halves(low.table(), high.table(), sums, total) by {
         three_stretches(
           low.table(),
@@ -429,12 +354,6 @@ fn add_all_middles(
         + high_scale * middles(low_total(lows), high.table(), sums, offsets, total_of(probe))
   }
 
-  prove every probe in probes {
-    middles([], high.table(), sums, offsets, total_of(probe)) == 0
-  } by {
-    middles_of_mix([], [], 1, [], high.table(), sums, offsets, total_of(probe))
-  }
-
   for done, (scale, low) in lows {
     invariant every i, probe in probes {
       ways[i]
@@ -449,7 +368,6 @@ fn add_all_middles(
     }
 
     add_middles(low, high, sums, scale * high_scale, offsets, probes, edit ways)
-    prove lows[..done + 1][..done] == lows[..done]
     prove every i, probe in probes {
       ways[i]
         == (old ways)[i]
@@ -473,8 +391,6 @@ fn add_all_middles(
       )
     }
   }
-
-  prove lows[..lows.size] == lows
 }
 
 // An offset moves a total's half up a little, and this adds the products of the parts in between.
@@ -493,18 +409,7 @@ simd fn add_middles(
       == (old ways)[i] + scale * middles(low.table(), high.table(), sums, offsets, total_of(probe))
   }
 
-  prove offsets[..1] == [0]
-  prove every probe in probes {
-    middles(low.table(), high.table(), sums, [0], total_of(probe)) == 0
-  }
-
   for done in 1..offsets.size {
-    invariant every i, probe in probes {
-      ways[i]
-        == (old ways)[i]
-          + scale * middles(low.table(), high.table(), sums, offsets[..done], total_of(probe))
-    }
-
     for at, next in probes {
       invariant every i, probe in probes {
         ways[i]
@@ -526,6 +431,4 @@ simd fn add_middles(
       ways[at] += scale * found
     }
   }
-
-  prove offsets[..offsets.size] == offsets
 }

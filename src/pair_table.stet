@@ -59,10 +59,8 @@ pub fn PairTable.of(amounts: [Amount], max_size: u32) -> PairTable? {
   if size > max_size { return none }
 
   (positions, cents) = combinations.ranked(amounts)
-  prove every amount in model.in_cents(amounts) { amount % unit == 0 and amount <= dearest }
   proof division_keeps_order(cents, unit, dearest)
   sums = cents.map(amount => u32(amount / unit))
-  prove numbers(sums).map(amount => amount * unit) == cents
   singles = try singles_of(sums)
   PairTable { unit, positions, pairs: try pairs_of(singles, sums, size), sums, singles }
 }
@@ -71,13 +69,8 @@ fn common_unit(amounts: [Amount]) -> Int {
   claim every amount in amounts { result > 0 and amount.units % result == 0 }
 
   var unit = 0
-  for at, amount in amounts {
-    invariant unit >= 0 and every done in 0..at { unit > 0 and amounts[done].units % unit == 0 }
-
+  for amount in amounts {
     smaller = amount.units.gcd(unit)
-    prove every done in 0..at { amounts[done].units % smaller == 0 } by {
-      divides_multiple(amounts[done].units, unit, smaller)
-    }
 
     unit = smaller
   }
@@ -97,11 +90,7 @@ fn singles_of(sums: [u32]) -> List<Single>? {
     invariant first == sums.size or every single in singles { single.sum < sums[first] }
 
     var end = first + 1
-    while end < sums.size and sums[end] == sums[first] {
-      invariant first < end <= sums.size and every rank in first..end { sums[rank] == sums[first] }
-
-      end += 1
-    }
+    while end < sums.size and sums[end] == sums[first] { end += 1 }
 
     singles.push(Single { sum: sums[first], first: u32(first), size: try u8.of(end - first) })
     first = end
@@ -118,7 +107,6 @@ fn pairs_of(singles: [Single], sums: [u32], size: Size) -> List<Count>? {
 
   var pairs = List<Count>.filled(size, 0)
   for at, single in singles {
-    invariant pairs.size == size and rank_after(singles, at) <= sums.size
     invariant every sum, count in pairs {
       count == sets(numbers(sums), 2, sum) - sets(numbers(sums)[rank_after(singles, at)..], 2, sum)
     }
@@ -142,7 +130,6 @@ fn pairs_of(singles: [Single], sums: [u32], size: Size) -> List<Count>? {
       count == before[sum] + single.size * sets(numbers(dearer), 1, sum - single.sum)
     } by {
       singles_are_counted(dearer, sum - single.sum)
-      cases sum < single.sum
     }
   }
 

@@ -49,8 +49,6 @@ pub fn Plan.new(books: Ledger) -> Plan {
   (debtors, numbers) = debtors_of(books.invoices)
   var named = List.filled(debtors.size, List<Size>()), unnamed = List<Size>()
   for at, payment in books.payments {
-    invariant named.size == debtors.size
-    invariant has_payments(unnamed, books.payments, at, none)
     invariant every number, key in model.buyers(books.invoices) {
       has_payments(named[number], books.payments, at, key)
     }

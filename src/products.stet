@@ -59,11 +59,6 @@ simd fn list_sums(counts: [i8]) -> Listed? {
   var listed = Listed {}
   spec var next = 0
   for start in 0..counts.size - row by row {
-    invariant 0 <= next <= min(start, counts.size) and listed.has_counts(counts, next)
-    invariant every at, count in counts {
-      if next <= at < start { count == 0 }
-    }
-
     block = row_at(counts, start)
     var filled = masks.bitmask_x64(k => block[k] != 0)
     while filled != 0 {
@@ -99,7 +94,6 @@ inline fn push_repeats(edit sums: List<u32>, sum: u32, times: Int) {
   }
 
   for done in 0..max(times, 0) {
-    invariant sums.sorted((a, b) => a < b) and every listed in sums { listed <= sum }
     invariant every other: Int {
       repeats_of(sums, other) == repeats_of(old sums, other) + if other == sum { done } else { 0 }
     }
@@ -200,10 +194,7 @@ pub inline fn for_total(low: Low, high: High, total: Int, start: Int, end: Int) 
 
   var sum = 0
   for at in start..end by max_run {
-    invariant sum == dot(low.table(), high.table(), total, start, min(at, end))
-
     size = min(end - at, max_run)
-    proof dot_splits(low.table(), high.table(), total, start, at, at + size)
     sum += run_of_one(low, high, total, at, size)
   }
 
@@ -229,19 +220,14 @@ pub simd fn High.pack(edit self) {
   spec wide = @biased
   prove every byte in wide { least <= byte <= least + 15 }
   for at in 0..@top + 1 by row {
-    invariant @biased.size == wide.size
     invariant every i, byte in @biased {
       byte == if i < at { packed(wide, i, least) } else { wide[i] }
     }
 
     pack_row(edit @biased[at..at + step], least)
-    prove every i, byte in @biased {
-      byte == if i < at + row { packed(wide, i, least) } else { wide[i] }
-    }
   }
 
   prove every i in 0..=@top { @biased[i] == packed(wide, i, least) }
-  prove every i in 0..=@top { @biased[i] % 16 == wide[i] - least }
   @bias -= least
   @is_packed = true
 }
@@ -257,13 +243,7 @@ inline fn pack_row(edit two: [u8], least: u8) {
     byte == if i < row { packed(old two, i, least) } else { (old two)[i] }
   }
 
-  for k in 0..row {
-    invariant every i, byte in two {
-      byte == if i < k { packed(old two, i, least) } else { (old two)[i] }
-    }
-
-    two[k] = (two[k] - least) | ((two[k + row] - least) << 4)
-  }
+  for k in 0..row { two[k] = (two[k] - least) | ((two[k + row] - least) << 4) }
 }
 
 // Like `for_total`, for several totals at once and over whole steps. It's quickest if the totals
@@ -309,8 +289,6 @@ pub simd fn for_totals(
 
     prove every j in 0..batch {
       sums[j] + found[j] == dot(low.table(), high.table(), totals[j], start, at + size)
-    } by {
-      dot_splits(low.table(), high.table(), totals[j], start, at, at + size)
     }
 
     for j in 0..batch { sums[j] += found[j] }
@@ -395,11 +373,6 @@ inline fn run_of_one(low: Low, high: High, total: Int, start: Int, size: Size) -
     left = u8(min(size - done, row))
     counts = rows.first_of(row_at(rising, done), left)
     bytes = masked(row_at(facing, done), mask)
-    prove every k in 0..left {
-      bytes[k] == count_at(high.table(), total - (start + done) - k) + high.bias
-    } by {
-      cases high.is_packed
-    }
 
     proof next_row(
       low.table(),
@@ -449,9 +422,7 @@ inline fn run_of_batch(
 
     counts = row_at(rising, done)
     excess = with_row(excess, counts, biases, done)
-    spec before = lanes
     for j in 0..batch {
-      invariant every i in j..batch { lanes[i] == before[i] }
       invariant every i in 0..j {
         is_within(lanes[i], done + row)
           and lane_sum(lanes[i], 16) - lane_sum(excess, 16)
@@ -517,9 +488,7 @@ inline fn run_of_packed(
     (near_counts, far_counts) = (row_at(rising, done), row_at(rising, done + row))
     excess = with_row(excess, near_counts, biases, done)
     excess = with_row(excess, far_counts, biases, done + row)
-    spec (near_before, far_before) = (near, far)
     for j in 0..batch {
-      invariant every i in j..batch { near[i] == near_before[i] and far[i] == far_before[i] }
       invariant every i in 0..j {
         is_within(near[i], done + row)
           and is_within(far[i], done + row)
@@ -567,10 +536,6 @@ inline fn run_of_packed(
 
   var sums = [0; batch]
   for j in 0..batch {
-    invariant every i in 0..j {
-      sums[i] == dot(low.table(), high.table(), totals[i], start, start + size)
-    }
-
     sums[j] = difference(near[j], excess) + difference(far[j], empty_lanes()) / 16
   }
 

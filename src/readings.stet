@@ -28,13 +28,7 @@ pub fn fees_to_try(listed: [Amount]) -> List<Money> {
   claim units(result) == model.possible_fees(listed) and result.first() == 0
 
   var fees: List<Money> = [0]
-  for at, fee in listed {
-    invariant units(fees) == model.possible_fees(listed[..at]) and fees.first() == 0
-
-    prove listed[..at + 1][..at] == listed[..at]
-    prove fees.has(fee) == units(fees).has(fee.units)
-    fees.push_unique(fee)
-  }
+  for fee in listed { fees.push_unique(fee) }
 
   fees
 }
@@ -75,12 +69,7 @@ inline fn add_readings(
 ) {
   claim totals(readings) == totals(old readings) + units(changes).map(change => sent.units + change)
 
-  for at, change in changes {
-    invariant totals(readings)
-      == totals(old readings) + units(changes)[..at].map(done => sent.units + done)
-
-    readings.push(Reading { total: sent + change, fee, slip })
-  }
+  for change in changes { readings.push(Reading { total: sent + change, fee, slip }) }
 }
 
 // What the swaps from `place` on would add to `typed`, apart from those in `known`.
@@ -105,7 +94,6 @@ pub inline fn list_changes(typed: Money, known: [Money], edit changes: List<Mone
   changes.clear()
   var digits = u64(typed.units), place = 1
   while digits >= 10 or place < 100 {  // An amount has at least three digits, as 0.05 does.
-    invariant place >= 1 and digits * place <= typed.units < digits * place + place
     invariant units(changes) + new_changes(typed.units, place, units(known))
       == new_changes(typed.units, 1, units(known))
 

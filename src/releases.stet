@@ -110,8 +110,6 @@ fn entries_of(decided: [Verdict]) -> List<Entry> {
 
   var entries = List<Entry>()
   for payment, verdict in decided {
-    invariant are_entries_before(entries, decided, payment, 0)
-
     for place in 0..lots_released(verdict) {
       invariant are_entries_before(entries, decided, payment, place)
 

@@ -60,7 +60,6 @@ pub fn Repeats.list(self, start: Int, edit counts: [i32]) {
     add_by_invoices(@table, start, edit counts)
   }
 
-  prove every i, count in counts { count == picks2(@table.amounts(), 3, 1, start + i) }
   add_multiples(@table, times: 1, weight: 1, start, edit counts)
   add_multiples(@table, times: 2, weight: 3, start, edit counts)
   add_multiples(@table, times: 3, weight: 1, start, edit counts)
@@ -144,7 +143,6 @@ fn add_by_invoices(table: PairTable, start: Int, edit counts: [i32]) {
   sums = table.sums[..]
   var first = sums.size, end = sums.size
   for done, single in table.singles {
-    invariant first <= end <= sums.size
     invariant if table.singles.get(done) is some(next) {
       (every rank in first..sums.size { sums[rank] >= start - 3 * next.sum })
         and every rank in end..sums.size { sums[rank] >= start - 3 * next.sum + counts.size }
@@ -192,11 +190,5 @@ fn add_to_each(edit counts: [i32], sums: [u32], least: Int, more: u8) {
     count == (old counts)[i] + more * sums.count(sum => sum == least + i)
   }
 
-  for done, sum in sums {
-    invariant every i, count in counts {
-      count == (old counts)[i] + more * sums[..done].count(other => other == least + i)
-    }
-
-    counts[sum - least] += more
-  }
+  for sum in sums { counts[sum - least] += more }
 }

@@ -71,16 +71,12 @@ pub inline fn with_row(lanes: Lanes, low: [i8; row], high: [u8; row], done: Size
           + if i < k { products(low, high, 4 * i + 4) - products(low, high, 4 * i) } else { 0 }
     }
 
-    invariant every i in 0..16 { -row * 2040 <= sums[i] - lanes[i] <= row * 2040 }
-
     four = i32(low[4 * k]) * i32(high[4 * k])
       + i32(low[4 * k + 1]) * i32(high[4 * k + 1])
       + i32(low[4 * k + 2]) * i32(high[4 * k + 2])
       + i32(low[4 * k + 3]) * i32(high[4 * k + 3])
 
-    prove four == products(low, high, 4 * k + 4) - products(low, high, 4 * k) by {
-      unfold products(low, high, 4 * k + 4) 4
-    }
+    prove four == products(low, high, 4 * k + 4) - products(low, high, 4 * k)
 
     // This never wraps. A plain + would keep its guard, as a build doesn't search for the proof.
     prove i32.min_value() <= Int(lanes[k]) + four <= i32.max_value()
@@ -98,7 +94,6 @@ pub inline fn empty_lanes() -> Lanes {
   claim lane_sum(result, 16) == 0 and is_within(result, 0)
 
   lanes: Lanes = [0; 16]
-  prove every n in 0..=16 { lane_sum(lanes, n) == 0 }
   lanes
 }
 
@@ -106,11 +101,7 @@ pub inline fn difference(lanes: Lanes, excess: Lanes) -> Int {
   claim result == lane_sum(lanes, 16) - lane_sum(excess, 16)
 
   var sum = 0
-  for k in 0..16 {
-    invariant sum == lane_sum(lanes, k) - lane_sum(excess, k)
-
-    sum += Int(lanes[k]) - Int(excess[k])
-  }
+  for k in 0..16 { sum += Int(lanes[k]) - Int(excess[k]) }
 
   sum
 }
@@ -154,7 +145,6 @@ simd fn bytes_of_sums(bytes: [u8], starts: [Size], size: Size, is_high: Bool) ->
 
   var sums = List.filled(size.round_up(stretch) + 2 * row, u8(0)), all_carries = [u8(0); row]
   for at in 0..size by stretch {
-    invariant sums.size >= size
     invariant every i in 0..min(at, size) { sums[i] == byte_of(column(bytes, starts, i), is_high) }
     invariant if (every k in 0..row { all_carries[k] == 0 }) {
       every i in 0..at { column(bytes, starts, i) < 256 }
@@ -164,12 +154,6 @@ simd fn bytes_of_sums(bytes: [u8], starts: [Size], size: Size, is_high: Bool) ->
     for i, start in starts {
       invariant every j in 0..4 {
         every k in 0..row { high[j][k] <= i }
-      }
-
-      invariant every j in 0..4 {
-        every k in 0..row {
-          low[j][k] + 256 * high[j][k] == column(bytes, starts[..i], at + j * row + k)
-        }
       }
 
       prove every place: Int {
@@ -214,28 +198,7 @@ inline fn store(
   }
 
   for j in 0..4 {
-    invariant every i in 0..j * row {
-      out[i] == if is_high { high[i / row][i % row] } else { low[i / row][i % row] }
-    }
-
-    invariant every lane in 0..row {
-      if all_carries[lane] == 0 {
-        (old all_carries)[lane] == 0 and every done in 0..j { high[done][lane] == 0 }
-      }
-    }
-
     for k in 0..row {
-      invariant every i in 0..j * row + k {
-        out[i] == if is_high { high[i / row][i % row] } else { low[i / row][i % row] }
-      }
-
-      invariant every lane in 0..row {
-        if all_carries[lane] == 0 {
-          (old all_carries)[lane] == 0
-            and every done in 0..j + Int(lane < k) { high[done][lane] == 0 }
-        }
-      }
-
       all_carries[k] |= high[j][k]
       out[j * row + k] = if is_high { high[j][k] } else { low[j][k] }
     }

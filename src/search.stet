@@ -172,10 +172,7 @@ fn Search.merge(self, edit all: [Candidates], payments: [Size], take found: List
   proved require found.size == payments.size
   claim has_merged(all, old all, payments, old found, payments.size)
 
-  spec shares = found
   for i, candidates in take found {
-    invariant has_merged(all, old all, payments, shares, i)
-
     edit merged = all[payments[i]]
     merged.balanced += candidates.balanced
     merged.mistyped += candidates.mistyped

@@ -6,11 +6,7 @@ pub inline fn within<T: Plain>(items: [T], start: Int, size: Size, key: fn(T) ->
   claim identical(result, items.filter(item => start <= key(item) < start + size))
 
   first = items.partition_point(item => key(item) < start)
-  prove every at, item in items { (at < first) == (key(item) < start) }
   end = first + items[first..].partition_point(item => key(item) < start + size)
-  prove end == first or key(items[end - 1]) < start + size
-  prove end == items.size or key(items[end]) >= start + size
-  prove every at, item in items { (at < end) == (key(item) < start + size) }
   proof stretch_is_filter(items, first, end, item => start <= key(item) < start + size)
   items[first..end]
 }
@@ -22,8 +18,4 @@ pub proof fn stretch_is_filter<T: Exact>(items: [T], first: Int, end: Int, is_ke
 
   filter_none(items[..first], is_kept)
   filter_all(items[first..end], is_kept)
-  filter_none(items[end..], is_kept)
-  filter_join(items[..first], items[first..end], is_kept)
-  filter_join(items[..first] + items[first..end], items[end..], is_kept)
-  prove identical(items, items[..first] + items[first..end] + items[end..])
 }

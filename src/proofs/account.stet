@@ -70,10 +70,8 @@ proof fn lots_add_up(cents: [Int], totals: [Int]) {
   claim with_fewer_lots(cents, 5, totals) == all_matches(cents, totals)
 
   prove with_fewer_lots(cents, 5, totals)
-      == with_lots(cents, 1, totals)
-        + with_lots(cents, 2, totals)
-        + with_lots(cents, 3, totals)
-        + with_lots(cents, 4, totals) by {
-    unfold with_fewer_lots(cents, 5, totals) 5
-  }
+    == with_lots(cents, 1, totals)
+      + with_lots(cents, 2, totals)
+      + with_lots(cents, 3, totals)
+      + with_lots(cents, 4, totals)
 }

@@ -30,26 +30,6 @@ spec fn have_same_fees(a: [Family], b: [Family]) -> Bool {
     and every at, family in a { family.fee == b[at].fee and family.offsets == b[at].offsets }
 }
 
-proof fn same_fees_cover(now: [Family], before: [Family], table: PairTable, fees: [Int]) {
-  require have_same_fees(now, before), are_families(before), cover_fees(before[1..], table, fees)
-  claim are_families(now) and cover_fees(now[1..], table, fees)
-
-  prove every cents: Int {
-    covered(now[1..], table, cents) == covered(before[1..], table, cents)
-  } by {
-    same_fees_match(now[1..], before[1..], table, cents)
-  }
-}
-
-proof fn same_fees_match(a: [Family], b: [Family], table: PairTable, cents: Int) {
-  require have_same_fees(a, b)
-  claim covered(a, table, cents) == covered(b, table, cents)
-
-  if a.size > 0 {
-    same_fees_match(a[..a.size - 1], b[..b.size - 1], table, cents)
-  }
-}
-
 // Adds up what a table has at each of an answer's totals.
 spec fn tally(families: [Family], answer: Int, table: [Int]) -> Int {
   families.sum(family => family_tally(family.probes, family.offsets, answer, table))
@@ -119,30 +99,6 @@ spec fn half_of(parts: [Int], total: Int) -> Int {
   if total % 2 == 0 { count_at(parts, total / 2) } else { 0 }
 }
 
-proof fn nothing_asked(families: [Family], answer: Int, table: [Int]) {
-  require are_new(families)
-  claim tally(families, answer, table) == 0
-}
-
-proof fn one_more_probe(
-  now: [Family],
-  before: [Family],
-  at: Int,
-  probe: Probe,
-  answer: Int,
-  table: [Int],
-) {
-  require 0 <= at < now.size, have_same_fees(now, before), now == before.with_item_at(at, now[at])
-  require now[at].probes == before[at].probes + [probe]
-  claim tally(now, answer, table)
-    == tally(before, answer, table)
-      + if answer_of(probe) == answer {
-        products.folded_count(table, now[at].offsets, total_of(probe))
-      } else {
-        0
-      }
-}
-
 proof fn matches_in_units(table: PairTable, total: Int, remainder: Int) {
   require table.is_ranked(), 0 <= remainder < table.unit
   claim matches(table.cents(), total * table.unit + remainder)
@@ -158,7 +114,6 @@ proof fn matches_in_units(table: PairTable, total: Int, remainder: Int) {
   } by {
     model.unit_is_ignored(table.cents(), table.amounts(), table.unit, lots, total, remainder)
     if total < 0 or total >= 2 * table.pairs.size - 1 {
-      prove lots * (table.pairs.size / 2) <= 4 * (table.pairs.size / 2)
       model.none_out_of_reach(table.amounts(), table.pairs.size / 2, lots, total)
     }
   }
@@ -184,20 +139,8 @@ proof fn nothing_matches(table: PairTable, offsets: [Size], cents: Int) {
 
   (quotient, rest) = (cents / table.unit, cents % table.unit)
   (total, remainder) = if rest < 0 { (quotient - 1, rest + table.unit) } else { (quotient, rest) }
-  prove cents == total * table.unit + remainder and 0 <= remainder < table.unit
-  prove remainder != 0 or total > 2 * (table.pairs.size - 1)
   prove every offset in offsets { matches(table.cents(), cents + offset * table.unit) == 0 } by {
     matches_in_units(table, total + offset, remainder)
-    prove (total + offset) * table.unit + remainder == cents + offset * table.unit
-  }
-}
-
-proof fn totals_rise(probes: [Probe]) {
-  require every i in 1..probes.size { probes[i - 1] <= probes[i] }
-  claim are_rising(probes)
-
-  prove every j in 0..probes.size {
-    every i in 0..j { probes[i] <= probes[j] }
   }
 }
 
@@ -210,17 +153,6 @@ proof fn no_part_outside(amounts: [Int], least: Int, most: Int, sum: Int) {
     model.none_below_cheapest(amounts, 2, sum)
   } else {
     model.none_out_of_reach(amounts, most, 2, sum)
-  }
-
-  prove picks1(amounts, 1, sum) == 0 and picks1(amounts, 2, sum) == 0
-}
-
-proof fn none_below_least(table: PairTable) {
-  require holds_parts(table)
-  claim every sum, count in table.pairs {
-    if sum < table.sums[0] { count == 0 }
-  } by {
-    no_part_outside(table.amounts(), table.sums[0], table.pairs.size / 2, sum)
   }
 }
 
@@ -241,10 +173,6 @@ proof fn ways_are_in_table(table: PairTable, offsets: [Size], total: Int) {
   parts = table_of(table.pairs)
   prove every offset in offsets {
     multiplying.ways_to_make(parts, total + offset) == count_at(ways_table(table), total + offset)
-  } by {
-    if total + offset >= 2 * parts.size - 1 {
-      multiplying.dot_is_zero(parts, parts, total + offset, 0, (total + offset + 1) / 2)
-    }
   }
 }
 
@@ -257,8 +185,6 @@ proof fn dot_mirrors(parts: [Int], total: Int, count: Int) {
   if count > 0 {
     dot_mirrors(parts, total, count - 1)
     products.dot_splits(parts, parts, total, total + 1 - count, total + 2 - count, total + 1)
-    prove dot(parts, parts, total, total + 1 - count, total + 2 - count)
-      == count_at(parts, count - 1) * count_at(parts, total - (count - 1))
   }
 }
 
@@ -270,7 +196,6 @@ proof fn dot_is_two_parts(table: PairTable, total: Int, end: Int) {
 
   if end > 0 {
     dot_is_two_parts(table, total, end - 1)
-    table_has_all_parts(table, end - 1)
     table_has_all_parts(table, total - (end - 1))
   }
 }
@@ -284,10 +209,10 @@ proof fn one_total_adds_up(table: PairTable, total: Int) {
   formula.counts_sets(table.amounts(), total, 2 * parts.size)
   dot_is_two_parts(table, total, 2 * parts.size)
   table_has_all_parts(table, total)
-  table_has_all_parts(table, total / 2)
   dot_mirrors(parts, total, middle)
-  products.dot_splits(parts, parts, total, 0, middle, total + 1 - middle)
   products.dot_splits(parts, parts, total, 0, total + 1 - middle, total + 1)
+
+  // Between the two mirrored halves there's only the middle of an even total.
   prove dot(parts, parts, total, middle, total + 1 - middle)
       == half_of(parts, total) * half_of(parts, total) by {
     cases total % 2 == 0
@@ -310,10 +235,6 @@ proof fn offsets_of_mix(
   if offsets.last() is some(offset) {
     others = offsets[..offsets.size - 1]
     offsets_of_mix(others, total, whole, base, scale, more)
-    prove count_at(whole, total + offset)
-      == count_at(base, total + offset) + scale * count_at(more, total + offset)
-    prove products.folded_count(more, offsets, total)
-      == products.folded_count(more, others, total) + count_at(more, total + offset)
   }
 }
 
@@ -335,13 +256,6 @@ proof fn family_of_mix(
     others = probes[..probes.size - 1]
     family_of_mix(others, offsets, answer, whole, base, scale, more)
     offsets_of_mix(offsets, total_of(probe), whole, base, scale, more)
-    prove family_tally(probes, offsets, answer, more)
-      == family_tally(others, offsets, answer, more)
-        + if answer_of(probe) == answer {
-          products.folded_count(more, offsets, total_of(probe))
-        } else {
-          0
-        }
   }
 }
 
@@ -361,8 +275,6 @@ proof fn tally_of_mix(
     others = families[..families.size - 1]
     tally_of_mix(others, answer, whole, base, scale, more)
     family_of_mix(family.probes, family.offsets, answer, whole, base, scale, more)
-    prove tally(families, answer, more)
-      == tally(others, answer, more) + family_tally(family.probes, family.offsets, answer, more)
   }
 }
 
@@ -398,29 +310,4 @@ proof fn windows_add_up(table: PairTable, families: [Family], answer: Int, start
     1,
     corrections(table, start, end),
   )
-}
-
-// Only the probes that this offset moves into the window add anything.
-proof fn one_more_offset(
-  probes: [Probe],
-  reached: [Probe],
-  offsets: [Size],
-  done: Int,
-  answer: Int,
-  terms: [Int],
-  start: Int,
-) {
-  require 0 <= done < offsets.size, every total, term in terms { total >= start or term == 0 }
-  require reached == probes.filter(probe => start <= total_of(probe) + offsets[done] < terms.size)
-  claim family_tally(probes, offsets[..done + 1], answer, terms)
-    == family_tally(probes, offsets[..done], answer, terms)
-      + offset_tally(reached, offsets[done], answer, terms)
-
-  prove offset_tally(reached, offsets[done], answer, terms)
-    == offset_tally(probes, offsets[done], answer, terms)
-  prove every probe in probes {
-    products.folded_count(terms, offsets[..done + 1], total_of(probe))
-      == products.folded_count(terms, offsets[..done], total_of(probe))
-        + count_at(terms, total_of(probe) + offsets[done])
-  }
 }

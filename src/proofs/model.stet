@@ -10,9 +10,6 @@ proof fn take_out(cents: [Int], at: Int, lots: Int, total: Int) {
   if at > 0 {
     take_out(cents[1..], at - 1, lots, total)
     take_out(cents[1..], at - 1, lots - 1, total - cents[0])
-    prove cents.without(at)[1..] == cents[1..].without(at - 1)
-  } else {
-    prove cents.without(0) == cents[1..]
   }
 }
 
@@ -21,7 +18,6 @@ pub proof fn order_is_ignored(a: [Int], b: [Int], lots: Int, total: Int) {
   claim sets(a, lots, total) == sets(b, lots, total)
 
   if a.size > 0 {
-    prove b.has(a[0])
     if b.find(a[0]) is some(at) {
       take_out(b, at, lots, total)
       order_is_ignored(a[1..], b.without(at), lots, total)
@@ -58,8 +54,6 @@ pub proof fn unit_is_ignored(
   if lots > 0 and cents.size > 0 {
     unit_is_ignored(cents[1..], amounts[1..], unit, lots, total, remainder)
     unit_is_ignored(cents[1..], amounts[1..], unit, lots - 1, total - amounts[0], remainder)
-  } else {
-    prove (total * unit + remainder == 0) == (total == 0 and remainder == 0) by { cases total < 0 }
   }
 }
 
@@ -94,11 +88,7 @@ pub proof fn counts_ignore_order(a: [Int], b: [Int], received: Int, fees: [Int])
   prove every fee in fees {
     all_matches(a, mistyped_totals(received, fee)) == all_matches(b, mistyped_totals(received, fee))
   } by {
-    prove every total in mistyped_totals(received, fee) {
-      matches(a, total) == matches(b, total)
-    } by {
-      matches_ignore_order(a, b, total)
-    }
+    prove every total in mistyped_totals(received, fee) { matches(a, total) == matches(b, total) }
   }
 }
 

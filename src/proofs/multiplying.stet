@@ -33,35 +33,6 @@ spec fn high_total(highs: [(Int, High)]) -> [Int] {
   mix(high_total(highs[..highs.size - 1]), scale, high.table())
 }
 
-proof fn one_low(low: Low, whole: [Int]) {
-  require agree(low.table(), whole)
-  claim agree(low_total([(1, low)]), whole)
-
-  prove low_total([(1, low)]) == mix([], 1, low.table())
-}
-
-proof fn one_high(high: High, whole: [Int]) {
-  require agree(high.table(), whole)
-  claim agree(high_total([(1, high)]), whole)
-
-  prove high_total([(1, high)]) == mix([], 1, high.table())
-}
-
-proof fn two_lows(low: Low, upper: Low, whole: [Int]) {
-  require is_mix(whole, low.table(), 128, upper.table())
-  claim agree(low_total([(1, low), (128, upper)]), whole)
-
-  prove low_total([(1, low), (128, upper)]) == mix(mix([], 1, low.table()), 128, upper.table())
-}
-
-proof fn two_highs(high: High, carries: High, whole: [Int]) {
-  require is_mix(whole, high.table(), 256, carries.table())
-  claim agree(high_total([(1, high), (256, carries)]), whole)
-
-  prove high_total([(1, high), (256, carries)])
-    == mix(mix([], 1, high.table()), 256, carries.table())
-}
-
 spec fn Sums.lowest(self, total: Int) -> Int { max(@least, total - @top) }
 
 // What `add_halves` adds.
@@ -137,9 +108,6 @@ proof fn dot_of_mix(
 
   if start < end {
     dot_of_mix(whole, base, scale, more, other, total, start, end - 1)
-    (up, down) = (end - 1, total - (end - 1))
-    prove count_at(whole, up) == count_at(base, up) + scale * count_at(more, up)
-    prove count_at(whole, down) == count_at(base, down) + scale * count_at(more, down)
   }
 }
 
@@ -157,11 +125,6 @@ proof fn three_stretches(
     == dot(low, high, total, first, min(start, last))
       + dot(low, high, total, start, end)
       + dot(low, high, total, end, last)
-
-  if end <= last {
-    products.dot_splits(low, high, total, first, start, end)
-    products.dot_splits(low, high, total, first, end, last)
-  }
 }
 
 proof fn shares_add_up(lows: [(Int, Low)], high: [Int], sums: Sums, total: Int) {
@@ -181,8 +144,6 @@ proof fn shares_add_up(lows: [(Int, Low)], high: [Int], sums: Sums, total: Int) 
       sums.lowest(total),
       (total + 1) / 2,
     )
-  } else {
-    dot_is_zero([], high, total, sums.lowest(total), (total + 1) / 2)
   }
 }
 
@@ -209,10 +170,6 @@ proof fn middles_of_mix(
     (start, end) = (max((total + 1) / 2, sums.lowest(moved)), (moved + 1) / 2)
     middles_of_mix(whole, base, scale, more, other, sums, others, total)
     dot_of_mix(whole, base, scale, more, other, moved, start, end)
-    prove middles(more, other, sums, offsets, total)
-      == middles(more, other, sums, others, total) + dot(more, other, moved, start, end)
-    prove middles(other, more, sums, offsets, total)
-      == middles(other, more, sums, others, total) + dot(other, more, moved, start, end)
   }
 }
 
@@ -236,8 +193,6 @@ proof fn shifted_of_mix(
     others = offsets[..offsets.size - 1]
     shifted_of_mix(whole, base, scale, more, low, others, total, start, end)
     dot_of_mix(whole, base, scale, more, low, total + offset, start, end)
-    prove shifted(low, more, offsets, total, start, end)
-      == shifted(low, more, others, total, start, end) + dot(low, more, total + offset, start, end)
   }
 }
 
@@ -296,8 +251,6 @@ proof fn shift_one_more(
   if offsets.last() is some(offset) {
     others = offsets[..offsets.size - 1]
     shift_one_more(low, high, others, total, start, sum)
-    prove products.folded_count(high, offsets, total - sum)
-      == products.folded_count(high, others, total - sum) + count_at(high, total - sum + offset)
   }
 }
 
@@ -331,11 +284,7 @@ proof fn agreeing_dots(low: [Int], high: [Int], parts: [Int], total: Int, start:
   decreases max(end - start, 0)
   claim dot(low, high, total, start, end) == dot(parts, parts, total, start, end)
 
-  if start < end {
-    agreeing_dots(low, high, parts, total, start, end - 1)
-    prove count_at(low, end - 1) == count_at(parts, end - 1)
-    prove count_at(high, total - (end - 1)) == count_at(parts, total - (end - 1))
-  }
+  if start < end { agreeing_dots(low, high, parts, total, start, end - 1) }
 }
 
 // The sums that are skipped have no part, or none to go with them.
@@ -349,11 +298,7 @@ proof fn nothing_is_skipped(parts: [Int], sums: Sums, total: Int, moved: Int, en
     == dot(parts, parts, moved, sums.lowest(total), min(middle, end))
       + dot(parts, parts, moved, max(middle, sums.lowest(moved)), end)
 
-  if end > 0 {
-    nothing_is_skipped(parts, sums, total, moved, end - 1)
-    prove end > sums.lowest(moved)
-      or count_at(parts, end - 1) * count_at(parts, moved - (end - 1)) == 0
-  }
+  if end > 0 { nothing_is_skipped(parts, sums, total, moved, end - 1) }
 }
 
 proof fn digits_give_ways(

@@ -46,18 +46,8 @@ pub proof fn sum_by_runs(
       run = all[single.first..single.first + single.size]
       sum_bounds(run, term, term(single.sum), term(single.sum))
       sum_join(all[..single.first], run, term)
-      prove all[..single.first] + run == all[..rank_after(singles, n)]
     }
   }
-
-  prove singles[..singles.size] == singles and all[..all.size] == all
-}
-
-proof fn divides_multiple(amount: Int, unit: Int, smaller: Int) {
-  require amount > 0, unit > 0, smaller > 0, amount % unit == 0, unit % smaller == 0
-  claim amount % smaller == 0
-
-  prove amount == amount / unit * (unit / smaller) * smaller
 }
 
 proof fn division_keeps_order(cents: [Int], unit: Int, dearest: Int) {
@@ -75,10 +65,7 @@ proof fn division_keeps_order(cents: [Int], unit: Int, dearest: Int) {
 pub proof fn singles_are_counted(sums: [u32], total: Int) {
   claim sets(numbers(sums), 1, total) == sums.count(place => place == total)
 
-  if sums.size > 0 {
-    singles_are_counted(sums[1..], total)
-    prove numbers(sums)[1..] == numbers(sums[1..])
-  }
+  if sums.size > 0 { singles_are_counted(sums[1..], total) }
 }
 
 // A pair has two invoices from a run of equal ones, or one, or none.
@@ -95,8 +82,5 @@ proof fn pairs_of_run(amounts: [Int], first: Int, size: Int, amount: Int, total:
       + 2 * size * sets(dearer, 1, total - amount)
       + if total == 2 * amount { size * (size - 1) } else { 0 }
 
-  if size > 0 {
-    pairs_of_run(amounts, first + 1, size - 1, amount, total)
-    prove amounts[first..][1..] == amounts[first + 1..]
-  }
+  if size > 0 { pairs_of_run(amounts, first + 1, size - 1, amount, total) }
 }

@@ -30,25 +30,13 @@ proof fn one_more_invoice(invoices: [Invoice], at: Int) {
       == model.owed(invoices[..at], key)
         + if key == invoice.buyer.key { [invoice.amount.units] } else { [] }
   }
-
-  prove invoices[..at + 1][..at] == invoices[..at]
-  prove invoices[..at + 1] == invoices[..at] + [invoice]
 }
 
 proof fn stranger_owes_nothing(invoices: [Invoice], key: Text) {
   claim model.buyers(invoices).has(key) or model.owed(invoices, key).size == 0
   claim model.buyers(invoices).count(other => other == key) == Int(model.buyers(invoices).has(key))
 
-  if invoices.size > 0 {
-    stranger_owes_nothing(invoices[..invoices.size - 1], key)
-    one_more_invoice(invoices, invoices.size - 1)
-    prove invoices[..invoices.size] == invoices
-  }
-}
-
-proof fn sum_of_one(positions: [Size], at: Int, count: Int) {
-  claim positions.sum(asked => if asked == at { count } else { 0 })
-    == positions.count(other => other == at) * count
+  if invoices.size > 0 { stranger_owes_nothing(invoices[..invoices.size - 1], key) }
 }
 
 proof fn shares_add_up(plan: Plan, books: Ledger, at: Int, is_mistyped: Bool) {
@@ -72,7 +60,6 @@ proof fn shares_add_up(plan: Plan, books: Ledger, at: Int, is_mistyped: Bool) {
     plan.share(number, at, is_mistyped)
       == if is_asked { model.from_buyer(books, key, payment, is_mistyped) } else { 0 }
   } by {
-    sum_of_one(plan.asked(number), at, model.from_buyer(books, key, payment, is_mistyped))
     prove plan.asked(number).count(other => other == at)
       == Int(payment.buyer is none or payment.buyer?.key == key)
   }
@@ -83,22 +70,10 @@ proof fn shares_add_up(plan: Plan, books: Ledger, at: Int, is_mistyped: Bool) {
     prove every n in 0..=keys.size {
       range_list(0, n).sum(debtor => plan.share(debtor, at, is_mistyped))
         == keys[..n].count(other => other == buyer.key) * own
-    } by {
-      if n > 0 {
-        prove keys[..n].count(other => other == buyer.key)
-          == keys[..n - 1].count(other => other == buyer.key) + Int(keys[n - 1] == buyer.key)
-      }
     }
 
     nothing_explains([], payment.amount.units, model.possible_fees(books.fees), is_mistyped)
-  } else {
-    prove every n in 0..=keys.size {
-      range_list(0, n).sum(debtor => plan.share(debtor, at, is_mistyped))
-        == keys[..n].sum(key => model.from_buyer(books, key, payment, is_mistyped))
-    }
   }
-
-  prove keys[..keys.size] == keys
 }
 
 proof fn nothing_explains(cents: [Int], received: Int, fees: [Int], is_mistyped: Bool) {

@@ -41,8 +41,6 @@ proof fn next_row(
     rows.products(counts, bytes, n) - scale * rows.products(counts, biases, n)
       == scale * dot(low, high, total, start, from + min(n, size))
         - scale * dot(low, high, total, start, from)
-  } by {
-    cases scale == 1
   }
 }
 
@@ -72,7 +70,6 @@ proof fn look_up_one_more(sums: [u32], high: [Int], total: Int, start: Int, end:
 
   if sums.last() is some(last) {
     look_up_one_more(sums[..sums.size - 1], high, total, start, end)
-    prove repeats_of(sums, end) == repeats_of(sums[..sums.size - 1], end) + Int(last == end)
   }
 }
 
@@ -94,8 +91,6 @@ proof fn look_ups_give_dot(
     look_ups_give_dot(listed, low, high, total, start, end - 1)
     look_up_one_more(listed.added, high, total, start, end - 1)
     look_up_one_more(listed.removed, high, total, start, end - 1)
-    prove count_at(low.table(), end - 1)
-      == repeats_of(listed.added, end - 1) - repeats_of(listed.removed, end - 1)
   }
 }
 
@@ -127,8 +122,5 @@ proof fn halves_of_row(high: High, sum: Int, both: [u8; row], near: [u8; row], f
   claim every k in 0..row { near[k] == count_at(high.table(), sum - k) + high.bias }
   claim every k in 0..row {
     far[k] == 16 * (count_at(high.table(), sum - row - k) + high.bias)
-  } by {
-    prove far[k] == 16 * (both[k] / 16)
-    prove both[k] / 16 == high.biased[high.top - sum + k + row] % 16
   }
 }

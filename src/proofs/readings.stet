@@ -14,9 +14,6 @@ proof fn next_place(typed: Int, place: Int, digits: Int, known: [Int]) {
       + new_changes(typed, 10 * place, known)
 
   prove typed / place == digits
-  prove (typed < 10 * place) == (digits < 10)
-  prove (typed < 100 * place) == (digits < 100)
-  prove (change == 0) == (digits % 10 == digits / 10 % 10)
   prove swaps(typed, place)
     == (if is_swap { [typed + change] } else { [] }) + swaps(typed, 10 * place)
 }
@@ -31,8 +28,6 @@ proof fn filter_by_change(totals: [Int], sent: Int, changes: [Int], known: [Int]
 
   if totals.last() is some(last) {
     filter_by_change(totals[..totals.size - 1], sent, changes, known)
-    prove known.has(last) == changes.has(last - sent)
-    prove totals == totals[..totals.size - 1] + [last]
   }
 }
 

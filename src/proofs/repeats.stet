@@ -49,8 +49,6 @@ proof fn only_some_reach(table: PairTable, reaching: [u32], low: Int, high: Int,
   prove every sum in table.sums {
     low <= 3 * sum < high or picks1(table.amounts(), 1, total - 3 * sum) == 0
   }
-
-  prove tripled(reaching, table.amounts(), total) == tripled(table.sums, table.amounts(), total)
 }
 
 proof fn stretch_has_all(sums: [u32], first: Int, end: Int, total: Int) {
@@ -58,9 +56,6 @@ proof fn stretch_has_all(sums: [u32], first: Int, end: Int, total: Int) {
   require every rank, sum in sums { sum != total or first <= rank < end }
   claim sums[first..end].count(sum => sum == total) == picks1(pair_table.numbers(sums), 1, total)
 
-  pair_table.singles_are_counted(sums, total)
-  formula.sets_of_one(pair_table.numbers(sums), total)
-  prove sums == sums[..first] + sums[first..end] + sums[end..]
   prove sums[..first].count(sum => sum == total) == 0
     and sums[end..].count(sum => sum == total) == 0
 }

@@ -76,19 +76,6 @@ proof fn gain_is_share(plan: Plan, job: Job, found: [Candidates], at: Int, is_mi
   spec payments = plan.asked(job.debtor)
   claim gain(payments, found, payments.size, at, is_mistyped)
     == plan.share(job.debtor, at, is_mistyped)
-
-  count = model.explained(
-    model.in_cents(plan.debtors[job.debtor].amounts),
-    plan.received[at].units,
-    model.units(plan.fees),
-    is_mistyped,
-  )
-  prove every n in 0..=payments.size {
-    gain(payments, found, n, at, is_mistyped)
-      == payments[..n].sum(asked => if asked == at { count } else { 0 })
-  }
-
-  prove payments[..payments.size] == payments
 }
 
 proof fn one_more_debtor(
@@ -131,9 +118,4 @@ proof fn none_is_left(plan: Plan, is_finished: [Bool], at: Int, is_mistyped: Boo
   }
 
   claim finished_shares(plan, is_finished, at, is_mistyped) == plan.all_shares(at, is_mistyped)
-
-  prove every debtor in range_list(0, plan.debtors.size) {
-    finished_share(plan, is_finished, debtor, at, is_mistyped)
-      == plan.share(debtor, at, is_mistyped)
-  }
 }
