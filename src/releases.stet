@@ -125,6 +125,11 @@ fn lots_released(verdict: Verdict) -> Size {
 }
 
 pub fn laid_out(take rows: List<List<Text>>) -> Text {
+  // The table has the headings, and then just these rows.
+  claim before unicode.format_table(shown, _) { shown == [headings] + old rows }
+  claim (old rows).is_empty()
+    or (last unicode.format_table returned table and result.ends_with(table))
+
   title = "RELEASE: {rows.size.with_noun("lot", "lots")}\n"
   if rows.is_empty() { return title }
 
