@@ -56,18 +56,46 @@ It exits with 0 after a report, 1 for a mistake on a line of a file, 2 for a wro
 unreadable file, and 3 if the report couldn't be written.
 
 ## What's proved, and what's tested
-Proved, in src/verdicts.stet, whatever the search finds:
+The proofs start from the invoices, payments and fees as they were read. src/model.stet says
+what a plain search counts, and is the place to check that they mean the right thing.
+
+Proved:
+- Each payment's counts of exact and of mistyped explanations are a plain search's. That covers the
+  table, the sorted lists, their vector code, every fee and swap, and every buyer, in whatever order
+  their searches finish (`find_candidates` in src/search.stet).
+- So a payment releases tea only if a plain search finds one exact explanation and none with swapped
+  digits. It's left unexplained just when a plain search finds none (`decide` in src/verdicts.stet).
 - No invoice is settled twice in a run.
-- A payment releases nothing if the search counted several explanations, or any with swapped digits.
-- If the search found one exact explanation for a named buyer's payment and no other, the tea is
-  released, unless that's also so of another payment (named or not) and the two share an invoice.
+- No two invoices that were read have the same id or the same lot, and no two payments the same id
+  (src/ledger.stet). That those which differ only in case count as the same is only tested.
+- If a named buyer's payment has one exact explanation and no other, the tea is released, unless
+  that's also so of another payment (named or not) and the sets listed for the two share an invoice.
+- The report begins with the release list. Each of its rows shows a lot that those rules release,
+  with its buyer, invoice and payment. Every released lot has a row, and no two rows have the same
+  lot or invoice (src/releases.stet, and `run` in src/main.stet). The proof stops at the table's
+  cells: its title, how an amount is written and how the columns are lined up are only tested.
 
-Checked on every release: the invoices are the payer's own, and equal the payment plus at most one
-listed fee, to the cent. It's proved that no release skips this check, which would stop the run.
+Checked on every run, which stops with no report if a check fails:
+- A release's invoices are the payer's own, and equal the payment plus at most one listed fee, to
+  the cent. It's proved that no release skips this.
+- Each buyer that a payment could be from was searched once, with the right amounts. The proof of
+  the counts relies on this, since it can't see inside the library that hands out the searches.
+- Each listed explanation adds up to its total, and a payment lists as many as were counted, up to
+  `--show`.
 
-Only tested: that the search finds and counts the same explanations as a plain search, and the
-reading of the files and writing of the report. test/large.py also audits a sale of 6,800 lots, and
-test/fortnight.py checks the whole report for 10,000.
+Only tested:
+- That the explanations which are listed are a plain search's, with none twice and the simplest
+  first.
+- The writing of the HOLD and UNEXPLAINED lists.
+- The reading of the files' cells and amounts.
+- That a run ends, and that no check stops it.
+
+The tests compare the search with a plain one on sales of up to 14 buyers, with up to 400 lots for
+one. test/audit.py checks each line of the built program's report against a model in Python.
+test/large.py audits a sale of 6,800 lots, and test/fortnight.py checks the whole report for 10,000.
+
+The lemmas are in src/proofs/ and src/formula.stet. `stet doc FILE --code` prints a module without
+its claims and proofs.
 
 ## How it searches
 src/readings.stet lists the totals that a payment could be for. Each buyer's singles and pairs are
@@ -77,8 +105,8 @@ src/account.stet chooses for each buyer, and several buyers are searched at once
 
 - **A table,** if the sums are close together, as they are for lots of tea. src/pair_table.stet says
   how many pairs make each sum. src/counting.stet counts a total's sets without visiting them, by
-  walking up that table and down it, 64 sums at a time (src/products.stet). src/listing.stet then
-  finds the few that are shown.
+  walking up that table and down it, 64 sums at a time (src/multiplying.stet and
+  src/products.stet). src/listing.stet then finds the few that are shown.
 - **Sorted lists,** if the buyer has few lots, amounts that are far apart, or hundreds of equal ones.
   src/combinations.stet merges them, 16 sums with 16 at a time (src/complements.stet). Their time
   and memory grow with the square of one buyer's lots.
