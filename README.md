@@ -75,7 +75,7 @@ Proved:
   lot or invoice (src/releases.stet, and `run` in src/main.stet). The proof stops at the table's
   cells: its title, how an amount is written and how the columns are lined up are only tested.
 
-Checked on every run, which stops with no report if a check fails:
+Checked on every run, which exits with 101 and no report if a check fails:
 - A release's invoices are the payer's own, and equal the payment plus at most one listed fee, to
   the cent. It's proved that no release skips this.
 - Each buyer that a payment could be from was searched once, with the right amounts. The proof of
@@ -122,4 +122,5 @@ On four cores with AVX-512:
 | 10,000, all one buyer's | 10 | 3 | 0.14 s | 20 MB |
 | 9,100, with up to 4,500 for a buyer, at up to a billion each | 12 | 2 | 1 s | 270 MB |
 
-The first row is test/fortnight.py's, which takes 23 ms with AVX2 alone.
+The first row is test/fortnight.py's, which takes 23 ms with AVX2 alone. These times are from before
+the checks on the search were added. On another machine, those cost up to about 5%.
