@@ -78,3 +78,21 @@ test "trouble with the invoices is reported before any with the payments" with s
     }
   })
 }
+
+test "an invoice that's listed again with an invisible mark isn't settled twice" with scenarios {
+  with_tool(() => {
+    write_file("invoices", "invoice,buyer,lot,amount\nA,ann,1,100\nA\u{200e},ann,1\u{200e},100\n")
+    write_file("payments", "payment,buyer,amount\nP,ann,200\n")
+    result = run_command("invoices payments")
+    expect result.exit_code == 1 and result.stdout == ""
+    expect result.stderr.ends_with(" is already on line 2\n")
+  })
+}
+
+test "a no-break space in a buyer's name doesn't hide a competing explanation" with scenarios {
+  with_tool(() => {
+    write_file("invoices", "invoice,buyer,lot,amount\nA,Nile Tea,1,77\nB,Nile\u{a0}Tea,2,77\n")
+    write_file("payments", "payment,buyer,amount\nP,Nile Tea,77\n")
+    expect run_command("invoices payments").stdout.starts_with("RELEASE: 0 lots\n\nHOLD: 1 ")
+  })
+}
