@@ -1,3 +1,5 @@
+import sim
+
 const header = "invoice,buyer,lot,amount\n"
 
 test "reads a spreadsheet's export, with its columns in any order" {
@@ -72,5 +74,73 @@ test "a repeat is found after many rows, however they end" {
   expect read_payments("payment,buyer,amount{rows}{ending}PAYMENT NUMBER 7,x,5") fails BadLine {
     line: 302,
     problem: "payment PAYMENT NUMBER 7 is already on line 9",
+  }
+}
+
+// Every character that has one of these Unicode properties.
+fn chars_with(properties: [Str]) -> List<Char> {
+  var chars = List<Char>()
+  for property in properties {
+    ranges = unicode.property_ranges(property) else panic("Unicode has that property")
+    for range in ranges.chunks(2) {
+      for code in range[0]..=range[1] {
+        chars.push(Char.of(u32(code)) else panic("none of them is a surrogate"))
+      }
+    }
+  }
+
+  chars
+}
+
+const spaces = chars_with(["White_Space"])
+
+const unseen =
+  chars_with(["Default_Ignorable_Code_Point", "Cc"]).filter(char => not char.is_space())
+
+// Returns a quoted cell that a clerk would read as `name`.
+fn disguised(name: Str) -> Text {
+  var cell = ""
+  for char in " {name} ".chars {
+    if char == ' ' {
+      for _ in 0..=Sim.below(2) { cell.push_char(sim.one_of([' ', sim.one_of(spaces)])) }
+    } else {
+      cell.push_char(sim.one_of([char, unicode.upper_char(char)]))
+    }
+
+    // Most of `unseen` is one block of reserved characters, at its end.
+    if Sim.below(8) == 0 {
+      cell.push_char(unseen[Sim.below(sim.one_of([128, unseen.size]))])
+    }
+  }
+
+  "\"{cell}\""
+}
+
+const names: List<Text> = ["a1", "1 23", "12 3", "123", "the", "th\u{e9}", "kilindini tea packers"]
+
+test "two names are the same just when they read the same" (_round: u16) {
+  (first, second) = (sim.one_of(names), sim.one_of(names))
+  (a, b) = (disguised(first), disguised(second))
+  is_same = first == second
+
+  invoices = read_invoices("{header}A,{a},1,5\nB,{b},2,5\n")
+  payments = read_payments("payment,buyer,amount\nP,{b},5\n")
+  expect (invoices[0].buyer.key == invoices[1].buyer.key) == is_same
+  expect payments[0].buyer?.key == invoices[1].buyer.key
+
+  expect (read_invoices("{header}{a},x,1,5\n{b},x,2,5\n") catch _ { [] }).is_empty() == is_same
+  expect (read_invoices("{header}A,x,{a},5\nB,x,{b},5\n") catch _ { [] }).is_empty() == is_same
+  expect (read_payments("payment,buyer,amount\n{a},x,5\n{b},x,5\n") catch _ { [] }).is_empty()
+    == is_same
+}
+
+test "a cell with nothing to see is blank" {
+  for char in spaces + unseen {
+    expect read_invoices("{header}A,\"{char}\",1,5") fails BadLine {
+      line: 2,
+      problem: "the buyer is blank",
+    }
+
+    expect read_payments("payment,buyer,amount\nP,\"{char}\",5")[0].buyer is none
   }
 }
