@@ -39,7 +39,8 @@ Where the spec is silent, the program takes the answer that holds tea back.
 - An explanation never mixes buyers. A payment with no name is tried against each buyer.
 - Explanations are listed with the exact ones first, and then by fewest lots. Payments keep their
   file's order.
-- Names, ids and lots are compared without regard to case or surrounding spaces.
+- Names, ids and lots are compared without regard to case, surrounding spaces, or invisible and control
+  characters. Any run of spaces, of any kind, counts as one. A name with nothing to see is blank.
 - An invoice covers one lot. A repeated invoice, lot or payment id is a mistake, so lots from different
   sales need different names, such as 02/4012.
 - A mistake in any file stops the run with no report, since the bad line might hold a rival explanation.

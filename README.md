@@ -67,7 +67,8 @@ Proved:
   digits. It's left unexplained just when a plain search finds none (`decide` in src/verdicts.stet).
 - No invoice is settled twice in a run.
 - No two invoices that were read have the same id or the same lot, and no two payments the same id
-  (src/ledger.stet). That those which differ only in case count as the same is only tested.
+  (src/ledger.stet). That those which differ only in case, spacing or invisible characters count as
+  the same is only tested (src/names.stet).
 - If a named buyer's payment has one exact explanation and no other, the tea is released, unless
   that's also so of another payment (named or not) and the sets listed for the two share an invoice.
 - The report begins with the release list. Each of its rows shows a lot that those rules release,

@@ -1,5 +1,5 @@
 // Text such as an invoice's id. Most of those are short and ASCII, and take no memory of their own.
-import unicode
+import ./names
 
 const max_short = 14
 type ShortSize = u8 where it <= max_short
@@ -24,9 +24,11 @@ pub inline fn Label.str(self) -> Str {
   }
 }
 
-// Returns the same label for texts that differ only in case. They mustn't have spaces around them.
+// Returns `names.key` as a label, without allocating for a short one.
 pub fn key_of(text: Str) -> Label {
-  :short(chars, size) = Label(text) else return Label(unicode.name_key(text))
+  :short(chars, size) = Label(text) else return Label(names.key(text))
+  if not names.is_tidy_ascii(text) { return Label(names.key(text)) }
+
   var lower = chars
   for edit char in lower {
     char = if char is 'A'..='Z' { Ascii(char + 32) } else { char }

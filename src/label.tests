@@ -1,13 +1,12 @@
-test "a label has its text, and the key that the library gives" (text: Text) {
+test "a label has its text, and the key that any name has" (text: Text) {
   expect Label(text).str() == text
-  trimmed = unicode.trim(text)
-  expect key_of(trimmed) == Label(unicode.name_key(trimmed))
+  expect key_of(text) == Label(names.key(text))
 }
 
 test "that holds for every ASCII character, in a short label or a long one" {
   text = "{"A".repeat(each(1, max_short - 2, max_short - 1))}{Char(u8(each(0..128)))}z"
   expect Label(text).str() == text
-  expect key_of(text) == Label(unicode.name_key(text))
+  expect key_of(text) == Label(names.key(text))
 }
 
 test "the Kelvin sign is a K" { expect key_of("\u{212a}1") == key_of("K1") }

@@ -4,13 +4,12 @@ import csv
 import unicode
 import ./label { Label, Seen, key_of }
 import ./money { Amount }
+import ./names
 
-// `key` is the same for names that differ only in case.
+// `key` is the same for names that differ only in case, spacing or invisible characters.
 pub data Buyer { name: Text, key: Text }
 
-pub fn Buyer.named(name: Str) -> Frozen<Buyer> {
-  Frozen.of(Buyer { name, key: unicode.name_key(name) })
-}
+pub fn Buyer.named(name: Str) -> Frozen<Buyer> { Frozen.of(Buyer { name, key: names.key(name) }) }
 
 pub data Invoice { id: Label, buyer: Frozen<Buyer>, lot: Label, amount: Amount }
 
@@ -88,7 +87,7 @@ pub fn read_payments(text: Str) -> List<Payment> {
     name = sheet.cell(buyer)
     payments.push(Payment {
       id: sheet.unique(id, edit ids),
-      buyer: if name.is_empty() { none } else { shared_buyer(name, edit buyers) },
+      buyer: if names.is_blank(name) { none } else { shared_buyer(name, edit buyers) },
       amount: sheet.amount(amount),
       reference: Label(if reference is some(column) { sheet.cell(column) } else { "" }),
     })
@@ -129,7 +128,7 @@ fn bad_csv(error: csv.ParseError) -> BadLine {
 
 fn Sheet.new(text: Str) -> Sheet {
   var reader = csv.named_reader(text, ',') catch e { fail bad_csv(e) }
-  reader.rename_columns(name => unicode.name_key(name)) catch e { fail bad_csv(e) }
+  reader.rename_columns(name => names.key(name)) catch e { fail bad_csv(e) }
   Sheet { text, reader }
 }
 
@@ -154,7 +153,7 @@ fn Sheet.cell(self, column: Column) -> Str { unicode.trim(@reader.row[column.at]
 
 fn Sheet.filled(self, column: Column) -> Str {
   cell = @cell(column)
-  if cell.is_empty() { fail @bad_line("the {column.name} is blank") }
+  if names.is_blank(cell) { fail @bad_line("the {column.name} is blank") }
   cell
 }
 

@@ -116,10 +116,18 @@ fn disguised(name: Str) -> Text {
   "\"{cell}\""
 }
 
-const names: List<Text> = ["a1", "1 23", "12 3", "123", "the", "th\u{e9}", "kilindini tea packers"]
+const sample_names: List<Text> = [
+  "a1",
+  "1 23",
+  "12 3",
+  "123",
+  "the",
+  "th\u{e9}",
+  "kilindini tea packers",
+]
 
 test "two names are the same just when they read the same" (_round: u16) {
-  (first, second) = (sim.one_of(names), sim.one_of(names))
+  (first, second) = (sim.one_of(sample_names), sim.one_of(sample_names))
   (a, b) = (disguised(first), disguised(second))
   is_same = first == second
 

@@ -1,0 +1,31 @@
+// When two names, ids or lots are the same: if a clerk would read them as the same.
+import unicode
+
+// Returns the same text for names that differ only in case, spacing or invisible characters.
+pub fn key(name: Str) -> Text {
+  if is_tidy_ascii(name) { return name.lower_ascii() }
+
+  var visible = ""
+  for char in name.chars {
+    if not is_invisible(char) { visible.push_char(char) }
+  }
+
+  unicode.name_key(unicode.words(visible).join(" "))
+}
+
+pub fn is_blank(name: Str) -> Bool {
+  name.chars.all(char => char.is_space() or is_invisible(char))
+}
+
+const printable = ascii_set_where(c => c is ' '..='~')
+
+// Whether the name's key is just the name in lower case, as most are.
+pub fn is_tidy_ascii(name: Str) -> Bool {
+  name.bytes.skip(0, printable) == name.size
+    and name.trim().size == name.size
+    and not name.contains("  ")
+}
+
+fn is_invisible(char: Char) -> Bool {
+  not char.is_space() and (char.is_unsafe_to_print() or unicode.is_default_ignorable(char))
+}
