@@ -96,3 +96,13 @@ test "a no-break space in a buyer's name doesn't hide a competing explanation" w
     expect run_command("invoices payments").stdout.starts_with("RELEASE: 0 lots\n\nHOLD: 1 ")
   })
 }
+
+test "a second --fees doesn't silently replace the first" with scenarios {
+  with_tool(() => {
+    write_file("invoices", "invoice,buyer,lot,amount\nA,ann,1,100\nB,ann,2,75\n")
+    write_file("more", "amount\n10\n")
+    result = run_command("invoices payments --fees fees --fees more")
+    expect result.stdout == "" and result.exit_code == 2
+    expect result.stderr.contains("--fees was given twice")
+  })
+}
