@@ -43,6 +43,7 @@ Where the spec is silent, the program takes the answer that holds tea back.
   characters. Any run of spaces, of any kind, counts as one. A name with nothing to see is blank.
 - An invoice covers one lot. A repeated invoice, lot or payment id is a mistake, so lots from different
   sales need different names, such as 02/4012.
+- An option can be given only once, so all the fees go in one file.
 - A mistake in any file stops the run with no report, since the bad line might hold a rival explanation.
 - An amount is from 0.01 to 999,999,999,999,999.99, and is never rounded. A fee may also be 0. Credit
   notes and refunds are refused.

@@ -100,7 +100,7 @@ fn print_others(books: Ledger, candidates: [Candidates], decided: [Verdict]) fai
 }
 
 fn main() -> u8 {
-  options = cli.read<Options>("paidlots") catch e { return cli.report(e) }
+  options = cli.read<Options>("paidlots", reject_repeats: true) catch e { return cli.report(e) }
   run(options) catch e {
     return io.report(e.trouble.exit_code, "paidlots: {system.unquoted_line(e.message)}")
   }
