@@ -67,6 +67,11 @@ test "two amount columns are refused" {
   }
 }
 
+test "columns that aren't used may have the same name" {
+  expect read_payments("Date,Date,payment,buyer,amount\n7 Jan,8 Jan,P,,5\n")
+    == [Payment { id: Label("P"), buyer: none, amount: 5 }]
+}
+
 test "a repeat is found after many rows, however they end" {
   ending = each("\n", "\r\n")
   rows = List.filled_by(300, n => "{ending}Payment number {n},x,5").join("")
