@@ -1,4 +1,5 @@
 import sim
+import ./samples { Prices, any_ledger }
 
 const header = "invoice,buyer,lot,amount\n"
 
@@ -155,5 +156,73 @@ test "a cell with nothing to see is blank" {
     }
 
     expect read_payments("payment,buyer,amount\nP,\"{char}\",5")[0].buyer is none
+  }
+}
+
+// Returns the rows with their columns in any order, and with other columns and empty rows among
+// them. The first row is the header.
+fn laid_out_anyhow(rows: [List<Text>]) -> List<List<Text>> {
+  var sheet = List.filled(rows.size, List<Text>())
+  for column in 0..rows[0].size {
+    at = Sim.below(column + 1)
+    for i, row in rows { sheet[i].insert(at, row[column]) }
+  }
+
+  others: List<Text> = ["", " ", "Date", "DATE", "amount due", "1,200.50", "a \"b\"\nc"]
+  for _ in 0..Sim.below(4) {
+    at = Sim.below(sheet[0].size + 1)
+    for edit row in sheet { row.insert(at, sim.one_of(others)) }
+  }
+
+  for _ in 0..Sim.below(3) {
+    sheet.insert(1 + Sim.below(sheet.size), List<Text>.filled(sheet[0].size, ""))
+  }
+
+  sheet
+}
+
+fn csv_of(rows: [List<Text>]) -> Text {
+  var writer = csv.Writer.for_programs(',', sim.one_of(csv.LineEnding.all))
+  for row in rows { writer.write_row(row) }
+  writer.take_text()
+}
+
+test "every row is read as it was written, whatever else the file has" (
+  prices: Prices,
+  _round: u16,
+) {
+  books = any_ledger(prices)
+  var invoices: List<List<Text>> = [["invoice", "buyer", "lot", "amount"]]
+  for row in books.invoices {
+    invoices.push([row.id.str(), row.buyer.name, row.lot.str(), money.format(row.amount)])
+  }
+
+  var payments: List<List<Text>> = [["payment", "buyer", "amount"]]
+  for row in books.payments {
+    payments.push([
+      row.id.str(),
+      if row.buyer is some(buyer) { buyer.name } else { "" },
+      money.format(row.amount),
+    ])
+  }
+
+  var fees: List<List<Text>> = [["amount"]]
+  for fee in books.fees { fees.push([money.format(fee)]) }
+
+  expect read_invoices(csv_of(laid_out_anyhow(invoices))) == books.invoices
+  expect read_payments(csv_of(laid_out_anyhow(payments))) == books.payments
+  expect read_fees(csv_of(laid_out_anyhow(fees))) == books.fees
+}
+
+test "a column that's used can't come twice" {
+  name = each("Payment", "buyer", "amount ", "reference")
+  expect read_payments("payment,buyer,amount,reference,{name}\n") fails BadLine { line: 1, .. }
+}
+
+test "a row can't be shorter or longer than the header" {
+  row = each("P,x", "P,x,5", "P,x,5,,", ",,")
+  expect read_payments("payment,buyer,amount,note\n{row}\n") fails BadLine {
+    line: 2,
+    problem: "a row has a different number of cells than the header",
   }
 }
