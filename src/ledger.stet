@@ -120,19 +120,27 @@ fn shared_buyer(name: Str, edit buyers: Buyers) -> Frozen<Buyer> {
 data Column { name: Text, at: Int }
 
 // A CSV file with a header, read a row at a time.
-type Sheet { text: Str, reader: csv.Reader }
+type Sheet { text: Str, reader: csv.Reader, headings: List<Text> }
 
 fn bad_csv(error: csv.ParseError) -> BadLine {
   BadLine { line: error.line, problem: "{error.kind.message()}" }
 }
 
+// `csv.named_reader` would refuse a heading that comes twice, even if it isn't used.
 fn Sheet.new(text: Str) -> Sheet {
-  var reader = csv.named_reader(text, ',') catch e { fail bad_csv(e) }
-  reader.rename_columns(name => names.key(name)) catch e { fail bad_csv(e) }
-  Sheet { text, reader }
+  var reader = csv.reader(text, ',')
+  _ = reader.next() catch e { fail bad_csv(e) }
+  headings = reader.row.map(heading => names.key(heading))
+  Sheet { text, reader, headings }
 }
 
-fn Sheet.column(self, name: Str) -> Column? { Column { name, at: try @reader.names.find(name) } }
+fn Sheet.column(self, name: Str) -> Column? {
+  if @headings.count(heading => heading == name) > 1 {
+    fail @bad_line("two columns are named {name}")
+  }
+
+  Column { name, at: try @headings.find(name) }
+}
 
 fn Sheet.required(self, name: Str) -> Column {
   @column(name) else fail @bad_line("there is no {name} column")
@@ -143,6 +151,10 @@ fn Sheet.next_row(edit self) -> Bool {
   loop {
     has_row = @reader.next() catch e { fail bad_csv(e) }
     if not has_row { return false }
+    if @reader.row.size != @headings.size {
+      fail @bad_line("a row has a different number of cells than the header")
+    }
+
     if @reader.row.any(cell => not cell.is_blank()) { return true }
   }
 }
