@@ -70,6 +70,14 @@ fn run(options: Options) {
     last read_books returned books and identical(listed, books)
   }
 
+  // It has the verdicts that a plain search's counts give, so no release is withheld.
+  claim before print_releases(listed, shown) {
+    last verdicts.decide(judged, counts) returned made
+      and identical(judged, listed)
+      and search.have_plain_counts(counts, listed)
+      and identical(shown, made)
+  }
+
   claim before print_others(_, _, _) { print_releases returned _ }
   claim never uses Stdout except [print_releases, print_others]
 
