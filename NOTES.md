@@ -1,7 +1,21 @@
 # Notes
 
 ## Open questions
-Where the spec is silent, the program takes the answer that holds tea back.
+In these four cases the program may release tea that a stricter rule would hold.
+
+- **Should 01500.00, or 1500.00, be suspected of being 10500.00?** It isn't, since a swap never puts a
+  0 in front. So that slip is left unexplained, or releases another lot if one costs just 1,500.00.
+  Trying it would add a total for each fee, and hold a few more correct payments.
+- **Should a payment that was held stay held in later runs?** It doesn't, since nothing is remembered.
+  Once the invoices in its other explanations are settled and taken out, it has just one, and is
+  released. To stop that, the clerk has to take it out too.
+- **Are "Pwani Tea" and "Pwani Tea Ltd" one buyer?** No. If one buyer's invoices are under two names,
+  the explanations under the other are missed. Joining them would take a list of buyers or their codes.
+- **Should a cell with a line break be refused?** It isn't, since a bank's reference may have several
+  lines. But CSV reads two stray quotes, such as ditto marks in a file that's typed by hand, as one such
+  cell, and the rows between them are then lost with no warning.
+
+In the rest, it takes the answer that holds tea back.
 
 - **Is a payment released if it balances in one way, and swapped digits would explain it in
   another?** No. That counts as several explanations. The more a buyer owes, the more fits arise by
@@ -35,12 +49,14 @@ Where the spec is silent, the program takes the answer that holds tea back.
 - The same lots count as two explanations if the fee differs, as when a shortfall of 9.00 could be a
   listed fee or a swap.
 - A payment with several explanations or a suspected typing error contests nothing. Nor is it released
-  because other payments rule out all its explanations but one. Their invoices are marked as settled.
+  because other payments in the run rule out all its explanations but one. Their invoices are marked as
+  settled.
 - An explanation never mixes buyers. A payment with no name is tried against each buyer.
 - Explanations are listed with the exact ones first, and then by fewest lots. Payments keep their
   file's order.
 - Names, ids and lots are compared without regard to case, surrounding spaces, or invisible and control
   characters. Any run of spaces, of any kind, counts as one. A name with nothing to see is blank.
+  Letters that only look alike, such as a Latin and a Cyrillic A, still differ.
 - An invoice covers one lot. A repeated invoice, lot or payment id is a mistake, so lots from different
   sales need different names, such as 02/4012.
 - An option can be given only once, so all the fees go in one file.

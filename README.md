@@ -47,13 +47,15 @@ Each file is UTF-8 CSV with a header. Columns can be in any order, and others ar
 | `--fees`, if any | `amount` |
 
 Write amounts as `1234.50` or `"1,234.50"`, all in one currency. A held payment lists its ten
-simplest explanations and counts the rest. `--show N` lists up to N.
+simplest explanations and counts the rest. `--show N` lists up to N. Those are all kept
+in memory, and a buyer with hundreds of lots can have millions for each payment.
 
 The program changes no file and remembers nothing, so **take the released invoices and their
 payments out of the files before the next run.**
 
-It exits with 0 after a report, 1 for a mistake on a line of a file, 2 for a wrong command line or an
-unreadable file, and 3 if the report couldn't be written.
+It exits with 0 after a report, 1 for a mistake on a line of a file, 2 for a wrong command line or a
+file that's unreadable or isn't UTF-8, and 3 if the report couldn't be written. If its reader stops
+early, as `head` does, it exits with 141.
 
 ## What's proved, and what's tested
 The proofs start from the invoices, payments and fees as they were read. src/model.stet says
@@ -110,7 +112,9 @@ src/account.stet chooses for each buyer, and several buyers are searched at once
   src/products.stet). src/listing.stet then finds the few that are shown.
 - **Sorted lists,** if the buyer has few lots, amounts that are far apart, or hundreds of equal ones.
   src/combinations.stet merges them, 16 sums with 16 at a time (src/complements.stet). Their time
-  and memory grow with the square of one buyer's lots.
+  and memory grow with the square of one buyer's lots, and that time is spent for each payment. So
+  700 payments on one buyer's 2,100 lots take over 10 s, and not 10 ms, if 256 of the lots cost the
+  same or one costs 100,000,000.
 
 On four cores with AVX-512:
 

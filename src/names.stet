@@ -1,4 +1,4 @@
-// When two names, ids or lots are the same: if a clerk would read them as the same.
+// Says when two names, ids or lots are the same.
 import unicode
 
 // Returns the same text for names that differ only in case, spacing or invisible characters.
