@@ -106,3 +106,81 @@ test "a second --fees doesn't silently replace the first" with scenarios {
     expect result.stderr.contains("--fees was given twice")
   })
 }
+
+// The result of a run that stops at a row whose quotes may hide others.
+fn stray_quote_at(file: Str, line: Int) -> CommandResult {
+  problem = "a stray quote may be hiding rows in a cell that has several lines"
+  CommandResult { exit_code: 1, stderr: "paidlots: {file}: line {line}: {problem}\n" }
+}
+
+const two_lots = """
+  invoice,buyer,lot,amount
+  A1,Pwani Tea,4012,6182.40
+  A2,Pwani Tea,4013,5100.00
+  """
+
+test "ditto marks don't hide a competing invoice" with scenarios {
+  invoices = """
+    invoice,buyer,lot,amount
+    A1,Pwani Tea,4012,6720.00
+    A2,",4013,6720.00
+    A3,",4014,5100.00
+
+    """
+  with_tool(() => {
+    write_file("invoices", invoices)
+    write_file("payments", "payment,buyer,amount,reference\nP1,Pwani Tea,6720.00,\n")
+    expect run_command("invoices payments") == stray_quote_at("invoices", 3)
+  })
+}
+
+test "ditto marks don't hide a payment" with scenarios {
+  payments = """
+    payment,buyer,amount,reference
+    P1,Pwani Tea,6182.40,SALE 2
+    P2,Pwani Tea,5100.00,"
+    P3,Pwani Tea,6182.40,"
+
+    """
+  with_tool(() => {
+    write_file("invoices", two_lots)
+    write_file("payments", payments)
+    expect run_command("invoices payments") == stray_quote_at("payments", 3)
+  })
+}
+
+test "ditto marks in a column that isn't used don't hide a fee" with scenarios {
+  with_tool(() => {
+    write_file("invoices", two_lots)
+    write_file("payments", "payment,buyer,amount,reference\nP1,Pwani Tea,5085.00,\n")
+    write_file("fees", "amount,bank\r\n10.00,KCB\r\n25.00,\"\r\n15.00,\"\r\n")
+    expect run_command("invoices payments --fees fees") == stray_quote_at("fees", 3)
+  })
+}
+
+test "a reference may have several lines and few commas, or one line and many" with scenarios {
+  payments = """
+    payment,buyer,amount,reference
+    P1,Pwani Tea,11282.40,"SALE 2
+    LOTS 4012, 4013, IN FULL"
+    P2,Pwani Tea,3000.00,"ON ACCOUNT, SALES 1, 2, 3"
+
+    """
+  expected = """
+    RELEASE: 2 lots
+    Buyer      Lot   Invoice    Amount  Payment   Received   Fee
+    Pwani Tea  4012  A1       6,182.40  P1       11,282.40  0.00
+    Pwani Tea  4013  A2       5,100.00  P1
+
+    HOLD: 0 payments
+
+    UNEXPLAINED: 1 payment
+    P2: 3,000.00 from Pwani Tea, marked "ON ACCOUNT, SALES 1, 2, 3"
+
+    """
+  with_tool(() => {
+    write_file("invoices", two_lots)
+    write_file("payments", payments)
+    expect run_command("invoices payments") == CommandResult { stdout: expected }
+  })
+}
