@@ -226,3 +226,91 @@ test "a row can't be shorter or longer than the header" {
     problem: "a row has a different number of cells than the header",
   }
 }
+
+table FileKind | headings: Str {
+  invoices     | "invoice,buyer,lot,amount"
+  payments     | "payment,buyer,amount,reference"
+  fees         | "amount"
+}
+
+// Returns a header and `count` rows. A row's number serves for each of its cells.
+fn FileKind.sheet(self, count: Size) -> List<List<Text>> {
+  var sheet: List<List<Text>> = [@headings.split(',').map(heading => copy heading)]
+  for number in 1..=count { sheet.push(List.filled(sheet[0].size, "{number}")) }
+  sheet
+}
+
+fn FileKind.count_rows(self, text: Str) -> Size {
+  match self {
+    :invoices => read_invoices(text).size
+    :payments => read_payments(text).size
+    :fees => read_fees(text).size
+  }
+}
+
+type FewRows = Int where 1 <= it <= 3
+
+test "two stray quotes never make a row disappear" (kind: FileKind, count: FewRows, _round: u16) {
+  text = csv_of(laid_out_anyhow(kind.sheet(count)))
+  expect kind.count_rows(text) == count
+
+  for second in 0..=text.size {
+    for first in 0..=second {
+      damaged = "{text[..first]}\"{text[first..second]}\"{text[second..]}"
+      found = kind.count_rows(damaged) catch _ { continue }
+      expect (damaged, found) == (damaged, count)
+    }
+  }
+}
+
+const stray_quote = "a stray quote may be hiding rows in a cell that has several lines"
+
+test "a cell is refused just when it has a line break and a row's commas" (
+  kind: FileKind,
+  count: FewRows,
+  _round: u16,
+) {
+  var sheet = kind.sheet(count)
+  column = Sim.below(sheet[0].size + 1)
+  for edit row in sheet { row.insert(column, "") }
+
+  (columns, at) = (sheet[0].size, Sim.below(sheet.size))
+  for commas in 0..=columns {
+    for gap in ["\n", "\r\n", "\r", " "] {
+      var cell = ",".repeat(commas)
+      cell.insert(Sim.below(commas + 1), gap)
+      sheet[at][column] = cell
+      if gap != " " and commas >= columns - 1 {
+        expect kind.count_rows(csv_of(sheet)) fails BadLine { line: at + 1, problem: stray_quote }
+      } else {
+        expect kind.count_rows(csv_of(sheet)) == count
+      }
+    }
+  }
+}
+
+test "no cell has a line break in a file of one column, even if it's blank" {
+  expect read_fees("\"amount\n\"\n25\n") fails BadLine { line: 1, problem: stray_quote }
+  expect read_fees(each("amount\n\"25\n\"\n", "amount\n\"\n\"\n25\n")) fails BadLine {
+    line: 2,
+    problem: stray_quote,
+  }
+}
+
+test "a stray quote is reported on the line where its row begins" {
+  rows = "P,x,5,\"a\nb\"\n\nQ,\"x\ny\",5,\"\nR,x,5,\"\n"
+  expect read_payments("payment,buyer,amount,reference\n{rows}") fails BadLine {
+    line: 5,
+    problem: stray_quote,
+  }
+}
+
+test "a quote in the header doesn't turn all the rows into headings" {
+  expect read_fees(
+    each("amount,\"bank\n25.00\",KCB\n", "amount,a,\"b\n10,c,d\n25\",e,f\n")
+  ) fails BadLine { line: 1, problem: stray_quote }
+}
+
+test "a file with no rows may have a heading of two lines" {
+  expect read_payments("payment,buyer,amount,\"Value\ndate\"\n").is_empty()
+}
