@@ -1,7 +1,7 @@
 # Notes
 
 ## Open questions
-In these four cases the program may release tea that a stricter rule would hold.
+In these three cases the program may release tea that a stricter rule would hold.
 
 - **Should 01500.00, or 1500.00, be suspected of being 10500.00?** It isn't, since a swap never puts a
   0 in front. So that slip is left unexplained, or releases another lot if one costs just 1,500.00.
@@ -11,9 +11,6 @@ In these four cases the program may release tea that a stricter rule would hold.
   released. To stop that, the clerk has to take it out too.
 - **Are "Pwani Tea" and "Pwani Tea Ltd" one buyer?** No. If one buyer's invoices are under two names,
   the explanations under the other are missed. Joining them would take a list of buyers or their codes.
-- **Should a cell with a line break be refused?** It isn't, since a bank's reference may have several
-  lines. But CSV reads two stray quotes, such as ditto marks in a file that's typed by hand, as one such
-  cell, and the rows between them are then lost with no warning.
 
 In the rest, it takes the answer that holds tea back.
 
@@ -39,6 +36,7 @@ In the rest, it takes the answer that holds tea back.
    up to four at a time, would find.
 6. A named buyer's payment with one explanation, which balances and which no other payment contests,
    does release its tea.
+7. Two stray quotes never make a row of any file disappear. The run is refused instead.
 
 ## Other rules
 - A fee comes off a payment: the warehouse receives less than the invoices, never more. Any listed
@@ -61,5 +59,9 @@ In the rest, it takes the answer that holds tea back.
   sales need different names, such as 02/4012.
 - An option can be given only once, so all the fees go in one file.
 - A mistake in any file stops the run with no report, since the bad line might hold a rival explanation.
+- A line break in a cell is an LF or a CR.
+- In a file with no rows, a heading with a line break is refused if its commas are at least the
+  difference between the numbers of headings before and after it. Rule 7 needs this, since a quote that
+  joins the header to the last row also changes the number of columns.
 - An amount is from 0.01 to 999,999,999,999,999.99, and is never rounded. A fee may also be 0. Credit
   notes and refunds are refused.

@@ -50,6 +50,13 @@ Write amounts as `1234.50` or `"1,234.50"`, all in one currency. A held payment 
 simplest explanations and counts the rest. `--show N` lists up to N. Those are all kept
 in memory, and a buyer with hundreds of lots can have millions for each payment.
 
+Two stray quotes, such as ditto marks, make CSV read all that's between them as one cell. So **a cell
+with a line break is refused if it has enough commas to hide a row,** which is at least the number of
+its file's columns, less one. In a file of four columns, it may have two commas, and not three. This
+goes for every cell of all three files, including headings and unused columns. An honest reference
+can be refused by this rule: put it on one line, where it may have any number of commas. A file that's
+all header is refused too, if a heading's line break could be what parts a shorter header from a row.
+
 The program changes no file and remembers nothing, so **take the released invoices and their
 payments out of the files before the next run.**
 
@@ -90,7 +97,7 @@ Only tested:
 - That the explanations which are listed are a plain search's, with none twice and the simplest
   first.
 - The writing of the HOLD and UNEXPLAINED lists.
-- The reading of the files' cells and amounts.
+- The reading of the files' cells and amounts, and that two stray quotes never hide a row.
 - That a run ends, and that no check stops it.
 
 The tests compare the search with a plain one on sales of up to 14 buyers, with up to 400 lots for

@@ -130,8 +130,38 @@ fn bad_csv(error: csv.ParseError) -> BadLine {
 fn Sheet.new(text: Str) -> Sheet {
   var reader = csv.reader(text, ',')
   _ = reader.next() catch e { fail bad_csv(e) }
+  if may_hide_row(reader.row, reader.row.size) or may_hide_every_row(reader) {
+    fail stray_quote_on(reader.line)
+  }
+
   headings = reader.row.map(heading => names.key(heading))
   Sheet { text, reader, headings }
+}
+
+fn stray_quote_on(line: Size) -> BadLine {
+  BadLine { line, problem: "a stray quote may be hiding rows in a cell that has several lines" }
+}
+
+fn has_line_break(cell: Str) -> Bool { cell.has('\n') or cell.has('\r') }
+
+// CSV reads all that's between two stray quotes as one cell. If they're on different rows and the
+// joined row has the right length, that cell has a whole row's commas.
+fn may_hide_row(cells: [Text], columns: Size) -> Bool {
+  cells.any(cell => has_line_break(cell) and cell.count(",") >= columns - 1)
+}
+
+// If no row follows the header, nothing checks its length. So it could be a shorter header that a
+// quote has joined to the last row, if the joining cell's commas can make the two equally long.
+fn may_hide_every_row(header: csv.Reader) -> Bool {
+  for before, heading in header.row {
+    after = header.row.size - 1 - before
+    if has_line_break(heading) and heading.count(",") >= (before - after).abs() {
+      var rest = copy header
+      return not (rest.next() catch _ { true })
+    }
+  }
+
+  false
 }
 
 fn Sheet.column(self, name: Str) -> Column? {
@@ -151,6 +181,7 @@ fn Sheet.next_row(edit self) -> Bool {
   loop {
     has_row = @reader.next() catch e { fail bad_csv(e) }
     if not has_row { return false }
+    if may_hide_row(@reader.row, @headings.size) { fail stray_quote_on(@reader.line) }
     if @reader.row.size != @headings.size {
       fail @bad_line("a row has a different number of cells than the header")
     }

@@ -174,8 +174,11 @@ fn laid_out_anyhow(rows: [List<Text>]) -> List<List<Text>> {
     for edit row in sheet { row.insert(at, sim.one_of(others)) }
   }
 
-  for _ in 0..Sim.below(3) {
-    sheet.insert(1 + Sim.below(sheet.size), List<Text>.filled(sheet[0].size, ""))
+  // A lone header that breaks in the middle is refused, since it could be a header and a row.
+  columns = sheet[0].size
+  needs_row = sheet.size == 1 and columns % 2 == 1 and sheet[0][columns / 2].has('\n')
+  for _ in 0..max(Sim.below(3), Int(needs_row)) {
+    sheet.insert(1 + Sim.below(sheet.size), List<Text>.filled(columns, ""))
   }
 
   sheet
@@ -311,6 +314,8 @@ test "a quote in the header doesn't turn all the rows into headings" {
   ) fails BadLine { line: 1, problem: stray_quote }
 }
 
-test "a file with no rows may have a heading of two lines" {
+test "a heading of two lines is refused only if the file could be a header and a row" {
   expect read_payments("payment,buyer,amount,\"Value\ndate\"\n").is_empty()
+  expect read_fees("amount,\"Value\ndate\",bank\n25,,\n") == [25]
+  expect read_fees("amount,\"Value\ndate\",bank\n") fails BadLine { line: 1, problem: stray_quote }
 }
