@@ -7,6 +7,11 @@ pub type Amount = Money where 0 < it < 1_000_000_000_000_000
 
 // Reads a number such as 1234.5 or 1,234.50. Nothing is rounded or guessed: 12,50 is refused.
 pub fn parse(text: Str) -> Money? {
+  // A 0 in front may be a swapped digit, so it's only ever read as the whole of the whole part.
+  claim if result is some(amount) and text.starts_with("0") {
+    amount < 1 and (text.size == 1 or text[1] == '.')
+  }
+
   (written, fraction) = text.cut('.')
   whole = if written.has(',') {
     number = try written.replace(",", "").parse_digits(10)

@@ -13,6 +13,18 @@ test "neighboring digits are swapped, unless they're equal or a 0 would lead" {
   expect meant(0.50) == [0.05, 5.00]
 }
 
+test "a swap in a typed amount is refused or suspected" (amount: Amount) {
+  written = money.format(amount)
+  text = each(written, written.replace(",", ""), written.replace(",", "").trim_suffix(".00"))
+  digits = List.filled_by(text.size, at => at).filter(at => text[at].is_digit())
+  for i in 1..digits.size {
+    var keys = copy text.bytes
+    keys.swap(digits[i - 1], digits[i])
+    typed = money.parse(keys.utf8_lossy()) else continue
+    expect typed == amount or meant(typed).has(amount)
+  }
+}
+
 test "a swap in the amount that was sent is found behind its fee" {
   // The buyer owed 1,230.00 and sent 1,203.00, of which 1,178.00 arrived.
   reading = Reading { total: 1230, fee: 25, slip: :in_sent }
