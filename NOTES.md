@@ -3,9 +3,7 @@
 ## Open questions
 In these three cases the program may release tea that a stricter rule would hold.
 
-- **Should 01500.00, or 1500.00, be suspected of being 10500.00?** It isn't, since a swap never puts a
-  0 in front. So that slip is left unexplained, or releases another lot if one costs just 1,500.00.
-  Trying it would add a total for each fee, and hold a few more correct payments.
+- **Should 1500.00 be suspected of being 10500.00?** It isn't, since a swap never puts a 0 in front.
 - **Should a payment that was held stay held in later runs?** It doesn't, since nothing is remembered.
   Once the invoices in its other explanations are settled and taken out, it has just one, and is
   released. To stop that, the clerk has to take it out too.
@@ -37,6 +35,7 @@ In the rest, it takes the answer that holds tea back.
 6. A named buyer's payment with one explanation, which balances and which no other payment contests,
    does release its tea.
 7. Two stray quotes never make a row of any file disappear. The run is refused instead.
+8. An amount with a needless 0 in front never releases tea.
 
 ## Other rules
 - A fee comes off a payment: the warehouse receives less than the invoices, never more. Any listed
@@ -64,4 +63,5 @@ In the rest, it takes the answer that holds tea back.
   difference between the numbers of headings before and after it. Rule 7 needs this, since a quote that
   joins the header to the last row also changes the number of columns.
 - An amount is from 0.01 to 999,999,999,999,999.99, and is never rounded. A fee may also be 0. Credit
-  notes and refunds are refused.
+  notes and refunds are refused, and so is any amount whose whole part has two or more digits and
+  begins with 0, even a fee of 00.

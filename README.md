@@ -46,7 +46,8 @@ Each file is UTF-8 CSV with a header. Columns can be in any order, and others ar
 | Payments | `payment`, `buyer` (blank if unknown), `amount` as received, and optionally `reference` |
 | `--fees`, if any | `amount` |
 
-Write amounts as `1234.50` or `"1,234.50"`, all in one currency. A held payment lists its ten
+Write amounts as `1234.50` or `"1,234.50"`, all in one currency. A needless 0 in front, as in
+`01500.00`, is refused, since it may be a swapped digit. A held payment lists its ten
 simplest explanations and counts the rest. `--show N` lists up to N. Those are all kept
 in memory, and a buyer with hundreds of lots can have millions for each payment.
 
@@ -65,8 +66,9 @@ file that's unreadable or isn't UTF-8, and 3 if the report couldn't be written. 
 early, as `head` does, it exits with 141.
 
 ## What's proved, and what's tested
-The proofs start from the invoices, payments and fees as they were read. src/model.stet says
-what a plain search counts, and is the place to check that they mean the right thing.
+The proofs of the search start from the invoices, payments and fees as they were read.
+src/model.stet says what a plain search counts, and is the place to check that they mean the right
+thing.
 
 Proved:
 - Each payment's counts of exact and of mistyped explanations are a plain search's. That covers the
@@ -78,6 +80,8 @@ Proved:
 - No two invoices that were read have the same id or the same lot, and no two payments the same id
   (src/ledger.stet). That those which differ only in case, spacing or invisible characters count as
   the same is only tested (src/names.stet).
+- The reader of amounts (`parse` in src/money.stet) accepts none with a needless 0 in front. That each
+  file's amounts go through it is only tested.
 - If a named buyer's payment has one exact explanation and no other, the tea is released, unless
   that's also so of another payment (named or not) and the sets listed for the two share an invoice.
 - The report begins with the release list. Each of its rows shows a lot that those rules release,
@@ -97,7 +101,7 @@ Only tested:
 - That the explanations which are listed are a plain search's, with none twice and the simplest
   first.
 - The writing of the HOLD and UNEXPLAINED lists.
-- The reading of the files' cells and amounts, and that two stray quotes never hide a row.
+- The rest of the reading of the files' cells and amounts, and that two stray quotes never hide a row.
 - That a run ends, and that no check stops it.
 
 The tests compare the search with a plain one on sales of up to 14 buyers, with up to 400 lots for

@@ -7,12 +7,13 @@ pub type Amount = Money where 0 < it < 1_000_000_000_000_000
 
 // Reads a number such as 1234.5 or 1,234.50. Nothing is rounded or guessed: 12,50 is refused.
 pub fn parse(text: Str) -> Money? {
-  // A 0 in front may be a swapped digit, so it's only ever read as the whole of the whole part.
+  // A 0 in front may be a swapped digit, as in 01500.00, so it's only read where it's needed.
   claim if result is some(amount) and text.starts_with("0") {
     amount < 1 and (text.size == 1 or text[1] == '.')
   }
 
   (written, fraction) = text.cut('.')
+  if written.size > 1 and written[0] == '0' { return none }
   whole = if written.has(',') {
     number = try written.replace(",", "").parse_digits(10)
     if written != number.with_commas() { return none }
