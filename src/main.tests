@@ -237,3 +237,12 @@ test "0, 0.00 and 0.50 are fees" with scenarios {
       == CommandResult { stdout: expected }
   })
 }
+
+test "--show is refused above 10,000, and the message and the help say so" with scenarios {
+  with_tool(() => {
+    result = run_command("invoices payments --show {each("10001", "999999", "9".repeat(30))}")
+    expect result.exit_code == 2 and result.stdout == ""
+    expect result.stderr.contains("--show") and result.stderr.contains("1 to 10000")
+    expect run_command("--help").stdout.contains("1 to 10000")
+  })
+}
