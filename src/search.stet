@@ -79,6 +79,7 @@ const many_pairs = 1 << 23
 // tried against every buyer.
 pub fn find_candidates(books: Ledger, limit: ListLimit) -> List<Candidates> {
   claim have_plain_counts(result, books)
+  claim every candidates in result { candidates.listed.size <= 10_000 }  // They're all in memory.
 
   search = Search.new(Plan(books), limit)
   waiting = List
@@ -198,6 +199,7 @@ fn Search.place_in_list(self, explanation: Explanation) -> (Int, Int) {
 // The work ends as soon as no job is running and none is offered, even if some are still waiting.
 fn Search.results(self, take agenda: Agenda) -> List<Candidates> {
   claim result.size == @plan.received.size
+  claim every candidates in result { candidates.listed.size <= @limit }
   claim every at, candidates in result {
     candidates.balanced == @plan.all_shares(at, false)
       and candidates.mistyped == @plan.all_shares(at, true)
