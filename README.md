@@ -47,9 +47,7 @@ Each file is UTF-8 CSV with a header. Columns can be in any order, and others ar
 | `--fees`, if any | `amount` |
 
 Write amounts as `1234.50` or `"1,234.50"`, all in one currency. A needless 0 in front, as in
-`01500.00`, is refused, since it may be a swapped digit. A held payment lists its ten
-simplest explanations and counts the rest. `--show N` lists up to N. Those are all kept
-in memory, and a buyer with hundreds of lots can have millions for each payment.
+`01500.00`, is refused, since it may be a swapped digit.
 
 Two stray quotes, such as ditto marks, make CSV read all that's between them as one cell. So **a cell
 with a line break is refused if it has enough commas to hide a row,** which is at least the number of
@@ -57,6 +55,10 @@ its file's columns, less one. In a file of four columns, it may have two commas,
 goes for every cell of all three files, including headings and unused columns. An honest reference
 can be refused by this rule: put it on one line, where it may have any number of commas. A file that's
 all header is refused too, if a heading's line break could be what parts a shorter header from a row.
+
+A held payment lists its ten simplest explanations and counts the rest. `--show N` lists up to N, from
+1 to 10,000. The counts are exact however large they are. The lists are all kept in memory, so on a
+sale of 10,000 lots, `--show 10000` takes over 1 GB.
 
 The program changes no file and remembers nothing, so **take the released invoices and their
 payments out of the files before the next run.**
@@ -95,7 +97,7 @@ Checked on every run, which exits with 101 and no report if a check fails:
 - Each buyer that a payment could be from was searched once, with the right amounts. The proof of
   the counts relies on this, since it can't see inside the library that hands out the searches.
 - Each listed explanation adds up to its total, and a payment lists as many as were counted, up to
-  `--show`.
+  `--show`. It's proved that the search returns no list of more than 10,000.
 
 Only tested:
 - That the explanations which are listed are a plain search's, with none twice and the simplest

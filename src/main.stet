@@ -107,8 +107,17 @@ fn print_others(books: Ledger, candidates: [Candidates], decided: [Verdict]) fai
   io.with_stdout(_ => report.write(books, candidates, decided, piece => Stdout.write(piece)))
 }
 
+// The library's message leaves out the limit if the number is too large for an Int.
+fn with_limit(take error: cli.Error) -> cli.Error {
+  if error.reason is not :invalid or not "{error.name}".starts_with("--show") { return error }
+  cli.invalid("paidlots", "--show must be 1 to {search.max_listed}")
+}
+
 fn main() -> u8 {
-  options = cli.read<Options>("paidlots", reject_repeats: true) catch e { return cli.report(e) }
+  options = cli.read<Options>("paidlots", reject_repeats: true) catch e {
+    return cli.report(with_limit(e))
+  }
+
   run(options) catch e {
     return io.report(e.trouble.exit_code, "paidlots: {system.unquoted_line(e.message)}")
   }

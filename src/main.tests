@@ -246,3 +246,14 @@ test "--show is refused above 10,000, and the message and the help say so" with 
     expect run_command("--help").stdout.contains("1 to 10000")
   })
 }
+
+test "--show 10000 lists that many explanations, and counts them all" with scenarios {
+  rows = List.filled_by(30, n => "I{n},ann,{n},11\n").join("")
+  with_tool(() => {
+    write_file("invoices", "invoice,buyer,lot,amount\n{rows}")
+    write_file("payments", "payment,buyer,amount\nP,ann,44\n")
+    printed = run_command("invoices payments --show 10000").stdout
+    expect printed.contains("Competing explanations: 27,405 exact")  // Any four of the 30 fit.
+    expect printed.count("\n  - ") == 10_000 and printed.contains("\n  and 17,405 more")
+  })
+}

@@ -41,7 +41,10 @@ pub data Candidates {
   listed: List<Explanation> = [],  // the simplest: those that balance, and then by fewest lots
 }
 
-pub type ListLimit = Int where it >= 1
+// The lists are all kept in memory, so a longer one can't be asked for.
+pub const max_listed = 10_000
+
+pub type ListLimit = Int where 1 <= it <= max_listed
 
 // Each payment has the counts that a plain search of the ledger gives.
 pub spec fn have_plain_counts(all: [Candidates], books: Ledger) -> Bool {
@@ -79,7 +82,7 @@ const many_pairs = 1 << 23
 // tried against every buyer.
 pub fn find_candidates(books: Ledger, limit: ListLimit) -> List<Candidates> {
   claim have_plain_counts(result, books)
-  claim every candidates in result { candidates.listed.size <= 10_000 }  // They're all in memory.
+  claim every candidates in result { candidates.listed.size <= 10_000 }
 
   search = Search.new(Plan(books), limit)
   waiting = List

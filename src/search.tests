@@ -4,7 +4,7 @@ import ./ledger { Payment }
 import ./plain
 import ./samples { Prices, Trade, any_ledger, any_sale, ledger_of, positions }
 
-const no_limit = 1 << 40
+const no_limit = max_listed  // No small ledger has so many explanations.
 
 test "the candidates equal those from a plain search" (prices: Prices, _round: u16) {
   books = any_ledger(prices)
