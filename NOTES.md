@@ -1,29 +1,5 @@
 # Notes
 
-## Open questions
-In these three cases the program may release tea that a stricter rule would hold.
-
-- **Should 1500.00 be suspected of being 10500.00?** It isn't, since a swap never puts a 0 in front.
-- **Should a payment that was held stay held in later runs?** It doesn't, since nothing is remembered.
-  Once the invoices in its other explanations are settled and taken out, it has just one, and is
-  released. To stop that, the clerk has to take it out too.
-- **Are "Pwani Tea" and "Pwani Tea Ltd" one buyer?** No. If one buyer's invoices are under two names,
-  the explanations under the other are missed. Joining them would take a list of buyers or their codes.
-
-In the rest, it takes the answer that holds tea back.
-
-- **Is a payment released if it balances in one way, and swapped digits would explain it in
-  another?** No. That counts as several explanations. The more a buyer owes, the more fits arise by
-  chance, exact or swapped. Of generated, correct payments, with three fees listed, 0.5% were held at
-  10 unpaid lots for each buyer, 5% at 20, 23% at 30 and 64% at 60.
-- **Should a reference that names invoices choose among explanations?** It doesn't. It's only shown
-  to the clerk.
-- **Is a payment with no buyer's name released if just one set of lots fits it?** No. The fit may be
-  chance, and the tea would go to someone who hasn't paid. The clerk fills in the name and runs
-  again.
-- **Which of two payments wins if each one's only explanation balances and needs the same invoice?**
-  Neither. Both are held.
-
 ## Rules that must always hold
 1. Tea is released only if its buyer's payment, plus at most one listed fee, equals its invoices to
    the cent.
@@ -42,7 +18,14 @@ In the rest, it takes the answer that holds tea back.
   fee may apply to any payment, and so may none.
 - A swap is of one pair of neighboring digits, even across the decimal point, and never puts a 0 in
   front of the whole number. It may be in the amount received or in the amount sent, before the fee.
-  Invoices' amounts are trusted.
+  So a plain 1500.00 isn't suspected of being 10500.00. Invoices' amounts are trusted.
+- A payment that balances in one way, and that swapped digits would explain in another, has several
+  explanations, and is held.
+- A payment with no buyer's name is held, even if just one set of lots fits it.
+- If two payments' only explanations both balance and need the same invoice, both are held.
+- A reference is only shown to the clerk, and never chooses among explanations.
+- Each run judges only the files that it's given, so a held payment may be released once its rival
+  invoices are settled and taken out.
 - The same lots count as two explanations if the fee differs, as when a shortfall of 9.00 could be a
   listed fee or a swap.
 - A payment with several explanations or a suspected typing error contests nothing. Nor is it released
@@ -53,7 +36,8 @@ In the rest, it takes the answer that holds tea back.
   file's order.
 - Names, ids and lots are compared without regard to case, surrounding spaces, or invisible and control
   characters. Any run of spaces, of any kind, counts as one. A name with nothing to see is blank.
-  Letters that only look alike, such as a Latin and a Cyrillic A, still differ.
+  Letters that only look alike, such as a Latin and a Cyrillic A, still differ. "Pwani Tea" and
+  "Pwani Tea Ltd" are two buyers.
 - An invoice covers one lot. A repeated invoice, lot or payment id is a mistake, so lots from different
   sales need different names, such as 02/4012.
 - An option can be given only once, so all the fees go in one file.
