@@ -103,7 +103,8 @@ Only tested:
 - That the explanations which are listed are a plain search's, with none twice and the simplest
   first.
 - The writing of the HOLD and UNEXPLAINED lists.
-- The rest of the reading of the files' cells and amounts, and that two stray quotes never hide a row.
+- The rest of the reading of the files' cells and amounts, and that two stray quotes never hide a
+  row that has all its cells. One that's also short of cells can pass for an honest reference.
 - That a run ends, and that no check stops it.
 
 The tests compare the search with a plain one on sales of up to 14 buyers, with up to 400 lots for
