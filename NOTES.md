@@ -1,17 +1,23 @@
 # Notes
 
 ## Rules that must always hold
-1. Tea is released only if its buyer's payment, plus at most one listed fee, equals its invoices to
-   the cent.
-2. No invoice is settled twice.
-3. A payment with several explanations never releases tea.
-4. A payment with a suspected typing error never releases tea.
+1. Every release, chosen or not, is one buyer's, who is the payer if one is named. The payment, plus
+   at most one listed fee, equals its invoices to the cent.
+2. No invoice or lot is released twice, and no payment is spent twice, in one run or across all the
+   runs that save to one record.
+3. A payment with several explanations never releases tea automatically.
+4. A payment with a suspected typing error never releases tea automatically. Swapped digits never
+   make a choice balance.
 5. No explanation is missed or made up: they are those that a plain search of one buyer's invoices,
-   up to four at a time, would find.
+   up to four at a time, would find. Recorded and chosen payments and invoices are left out first.
 6. A named buyer's payment with one explanation, which balances and which no other payment contests,
-   does release its tea.
+   does release its tea. So does a choice that isn't refused or already recorded.
 7. Two stray quotes never make a row of any file disappear. The run is refused instead.
 8. An amount with a needless 0 in front never releases tea.
+9. With `--save`, every lot that's printed for release is already in the record. No earlier row is
+   ever lost or changed, and whatever is saved can be read again.
+10. A save is all or nothing, and two at once act as one after the other. A run that's refused, or
+    that has no `--save`, writes nothing.
 
 ## Other rules
 - A fee comes off a payment: the warehouse receives less than the invoices, never more. Any listed
@@ -21,11 +27,11 @@
   So a plain 1500.00 isn't suspected of being 10500.00. Invoices' amounts are trusted.
 - A payment that balances in one way, and that swapped digits would explain in another, has several
   explanations, and is held.
-- A payment with no buyer's name is held, even if just one set of lots fits it.
+- A payment with no buyer's name is held unless it's chosen, even if just one set of lots fits it.
 - If two payments' only explanations both balance and need the same invoice, both are held.
 - A reference is only shown to the clerk, and never chooses among explanations.
 - Each run judges only the files that it's given, so a held payment may be released once its rival
-  invoices are settled and taken out.
+  invoices are recorded, chosen or taken out.
 - The same lots count as two explanations if the fee differs, as when a shortfall of 9.00 could be a
   listed fee or a swap.
 - A payment with several explanations or a suspected typing error contests nothing. Nor is it released
@@ -49,3 +55,12 @@
 - An amount is from 0.01 to 999,999,999,999,999.99, and is never rounded. A fee may also be 0. Credit
   notes and refunds are refused, and so is any amount whose whole part has two or more digits and
   begins with 0, even a fee of 00.
+- The record's seven columns may be in any order, and new rows follow that order and the file's line
+  endings. Any other column is refused. A file with only empty lines or a byte-order mark is empty.
+- A payment's rows needn't be together, in the record or in the choices. In the record, its first row
+  needs both `received` and `fee`, even a fee of 0.00, and its other rows may have neither.
+- A recorded payment whose buyer is now blank doesn't name another buyer.
+- A line break in a name is saved as a space, which is the same name. Nothing else in it is changed.
+- A save that adds no rows leaves the record's bytes as they were, even if it's empty.
+- A choices file that has an invoice on two rows is refused, even if the record has that choice.
+- A payment or a choice that doesn't balance is reported on its first row's line.
