@@ -1,5 +1,8 @@
+import csv
 import sim
+import unicode
 import ./samples { Prices, any_ledger }
+import ./sheets { BadLine }
 
 const header = "invoice,buyer,lot,amount\n"
 

@@ -3,10 +3,11 @@ import cli
 import io
 import parallel
 import system
-import ./ledger { BadLine, Ledger }
+import ./ledger { Ledger }
 import ./releases
 import ./report
 import ./search { Candidates }
+import ./sheets { BadLine }
 import ./verdicts { Verdict }
 
 // Matches tea buyers' payments to their unpaid lots, and lists the tea that can be released.

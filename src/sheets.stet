@@ -1,0 +1,118 @@
+// The rules for CSV that all of the program's files follow.
+import csv
+import unicode
+import ./label { Label, Seen, key_of }
+import ./money { Amount }
+import ./names
+
+pub data BadLine { line: Size, problem: Text }
+
+data Column { name: Text, at: Int }
+
+// A CSV file with a header, read a row at a time.
+pub type Sheet { text: Str, reader: csv.Reader, headings: List<Text> }
+
+fn bad_csv(error: csv.ParseError) -> BadLine {
+  BadLine { line: error.line, problem: "{error.kind.message()}" }
+}
+
+// `csv.named_reader` would refuse a heading that comes twice, even if it isn't used.
+pub fn Sheet.new(text: Str) -> Sheet {
+  var reader = csv.reader(text, ',')
+  _ = reader.next() catch e { fail bad_csv(e) }
+  if may_hide_row(reader.row, reader.row.size) or may_hide_every_row(reader) {
+    fail stray_quote_on(reader.line)
+  }
+
+  headings = reader.row.map(heading => names.key(heading))
+  Sheet { text, reader, headings }
+}
+
+fn stray_quote_on(line: Size) -> BadLine {
+  BadLine { line, problem: "a stray quote may be hiding rows in a cell that has several lines" }
+}
+
+fn has_line_break(cell: Str) -> Bool { cell.has('\n') or cell.has('\r') }
+
+// CSV reads all that's between two stray quotes as one cell. If they're on different rows and the
+// joined row has the right length, that cell has a whole row's commas.
+fn may_hide_row(cells: [Text], columns: Size) -> Bool {
+  cells.any(cell => has_line_break(cell) and cell.count(",") >= columns - 1)
+}
+
+// If no row follows the header, nothing checks its length. So it could be a shorter header that a
+// quote has joined to the last row, if the joining cell's commas can make the two equally long.
+fn may_hide_every_row(header: csv.Reader) -> Bool {
+  for before, heading in header.row {
+    after = header.row.size - 1 - before
+    if has_line_break(heading) and heading.count(",") >= (before - after).abs() {
+      var rest = copy header
+      return not (rest.next() catch _ { true })
+    }
+  }
+
+  false
+}
+
+pub fn Sheet.column(self, name: Str) -> Column? {
+  if @headings.count(heading => heading == name) > 1 {
+    fail @bad_line("two columns are named {name}")
+  }
+
+  Column { name, at: try @headings.find(name) }
+}
+
+pub fn Sheet.required(self, name: Str) -> Column {
+  @column(name) else fail @bad_line("there is no {name} column")
+}
+
+// Passes over the rows of empty cells that a spreadsheet leaves behind.
+pub fn Sheet.next_row(edit self) -> Bool {
+  loop {
+    has_row = @reader.next() catch e { fail bad_csv(e) }
+    if not has_row { return false }
+    if may_hide_row(@reader.row, @headings.size) { fail stray_quote_on(@reader.line) }
+    if @reader.row.size != @headings.size {
+      fail @bad_line("a row has a different number of cells than the header")
+    }
+
+    if @reader.row.any(cell => not cell.is_blank()) { return true }
+  }
+}
+
+fn Sheet.bad_line(self, take problem: Text) -> BadLine { BadLine { line: @reader.line, problem } }
+
+pub fn Sheet.cell(self, column: Column) -> Str { unicode.trim(@reader.row[column.at]) }
+
+pub fn Sheet.filled(self, column: Column) -> Str {
+  cell = @cell(column)
+  if names.is_blank(cell) { fail @bad_line("the {column.name} is blank") }
+  cell
+}
+
+pub fn Sheet.unique(self, column: Column, edit seen: Seen) -> Label {
+  claim if succeeds {
+    seen.keys == old seen.keys + [key_of(result.str())]
+      and not (old seen.keys).has(key_of(result.str()))
+  }
+
+  cell = @filled(column)
+  if seen.add(key_of(cell)) is some(row) {
+    fail @bad_line("{column.name} {cell} is already on line {@line_of(row)}")
+  }
+
+  Label(cell)
+}
+
+// Reads the file again, to find the line of an earlier row. The rows are numbered from 0.
+fn Sheet.line_of(self, row: Size) -> Size {
+  var again = Sheet.new(@text)
+  for _ in 0..=row { _ = again.next_row() }
+  again.reader.line
+}
+
+pub fn Sheet.amount(self, column: Column) -> Amount {
+  cell = @filled(column)
+  number = money.parse(cell) else fail @bad_line("{cell} isn't an amount such as 1234.50")
+  Amount.of(number) else fail @bad_line("an amount has to be from 0.01 to 999,999,999,999,999.99")
+}
