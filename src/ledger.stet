@@ -27,6 +27,15 @@ pub spec fn are_distinct(invoices: [Invoice]) -> Bool {
   }
 }
 
+// No invoice, lot or payment is listed twice.
+pub spec fn Ledger.has_no_repeats(self) -> Bool {
+  are_distinct(@invoices) and every j in 0..@payments.size {
+    every i in 0..j {
+      key_of(@payments[i].id.str()) != key_of(@payments[j].id.str())
+    }
+  }
+}
+
 pub fn read_invoices(text: Str) -> List<Invoice> {
   claim if succeeds { are_distinct(result) }
 

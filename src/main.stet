@@ -7,6 +7,7 @@ import ./ledger { Ledger }
 import ./releases
 import ./report
 import ./search { Candidates }
+import ./settlements { Settlement }
 import ./sheets { BadLine }
 import ./verdicts { Verdict }
 
@@ -42,7 +43,7 @@ fn parse_file<T: Owned>(file: cli.File, text: Str, parse: fn(Str) -> T fails Bad
 
 // The two long files are parsed side by side, but any trouble with the invoices is reported first.
 fn read_books(options: Options) -> Ledger {
-  claim if succeeds { ledger.are_distinct(result.invoices) }
+  claim if succeeds { result.has_no_repeats() }
 
   invoice_text = read_file(options.invoices)
   payment_text = read_file(options.payments) catch e {
@@ -67,12 +68,15 @@ fn read_books(options: Options) -> Ledger {
 fn run(options: Options) {
   // There's one release list, it's for the books that were read, and it comes first.
   claim if succeeds { print_releases.calls.size == 1 }
-  claim before print_releases(listed, _) {
-    last read_books returned books and identical(listed, books)
+  claim before print_releases(shown) {
+    last releases.automatic(listed, _) returned released
+      and identical(shown, released)
+      and last read_books returned books
+      and identical(listed, books)
   }
 
   // It has the verdicts that a plain search's counts give, so no release is withheld.
-  claim before print_releases(listed, shown) {
+  claim before releases.automatic(listed, shown) {
     last verdicts.decide(judged, counts) returned made
       and identical(judged, listed)
       and search.have_plain_counts(counts, listed)
@@ -85,21 +89,22 @@ fn run(options: Options) {
   books = read_books(options)
   candidates = search.find_candidates(books, options.show)
   decided = verdicts.decide(books, candidates)
+  released = releases.automatic(books, decided)
   {
-    print_releases(books, decided)
+    print_releases(released)
     print_others(books, candidates, decided)
   } catch e {
     fail Failure { trouble: :lost_output, message: "the report is incomplete: {e.text()}" }
   }
 }
 
-fn print_releases(books: Ledger, decided: [Verdict]) fails io.Error {
-  proved require verdicts.are_safe(books, decided), ledger.are_distinct(books.invoices)
+fn print_releases(released: [Settlement]) fails io.Error {
+  proved require settlements.are_sound(released)
   claim if succeeds {
-    io.printed() == releases.laid_out(releases.rows_of(books, decided)).bytes
+    io.printed() == releases.laid_out(releases.rows_of(released)).bytes
   }
 
-  list = releases.laid_out(releases.rows_of(books, decided))
+  list = releases.laid_out(releases.rows_of(released))
   io.with_stdout(add => add(list))
 }
 

@@ -5,33 +5,76 @@ import unicode
 import ./ledger { Ledger, Payment }
 import ./money
 import ./search { Explanation }
+import ./settlements { Settlement }
 import ./verdicts { Verdict }
 
-const headings: List<Text> = ["Buyer", "Lot", "Invoice", "Amount", "Payment", "Received", "Fee"]
+// Returns what the search's verdicts release, in the payments' order.
+pub fn automatic(books: Ledger, decided: [Verdict]) -> List<Settlement> {
+  proved require verdicts.are_safe(books, decided), books.has_no_repeats()
+  claim settlements.are_sound(result) and every release in result { release.is_from(books) }
 
-// A row is for a payment, and for the invoice that has this place in its explanation.
-data Entry { payment: Size, place: Size }
-
-pub fn rows_of(books: Ledger, decided: [Verdict]) -> List<List<Text>> {
-  proved require verdicts.are_safe(books, decided), ledger.are_distinct(books.invoices)
-
-  // Each row shows a lot that a payment may release, and that payment.
-  claim every row in result {
+  // Each is for a payment that may release tea, and has just the lots that it may release.
+  claim every release in result {
     any at, verdict in decided {
       verdict is :released(accepted)
         and verdicts.may_release(books, books.payments[at], accepted)
-        and any place in 0..accepted.invoices().size {
-          shows(row, books, books.payments[at], accepted, place)
-        }
+        and is_for(release, books, books.payments[at], accepted)
+    }
+  }
+
+  // None is left out.
+  claim every at, verdict in decided {
+    if verdict is :released(accepted) {
+      any release in result { is_for(release, books, books.payments[at], accepted) }
+    }
+  }
+
+  var released = List<Settlement>()
+  for at, verdict in decided {
+    :released(accepted) = verdict else continue
+    released.push(Settlement {
+      payment: books.payments[at],
+      invoices: accepted.invoices().map(position => books.invoices[position]),
+      fee: accepted.reading.fee,
+    })
+  }
+
+  released
+}
+
+pub spec fn is_for(
+  release: Settlement,
+  books: Ledger,
+  payment: Payment,
+  accepted: Explanation,
+) -> Bool {
+  release.payment == payment
+    and release.fee == accepted.reading.fee
+    and release.invoices.size == accepted.invoices().size
+    and every place, position in accepted.invoices() {
+      position < books.invoices.size and release.invoices[place] == books.invoices[position]
+    }
+}
+
+const headings: List<Text> = ["Buyer", "Lot", "Invoice", "Amount", "Payment", "Received", "Fee"]
+
+// A row is for a release, and for the invoice that has this place in it.
+data Entry { release: Size, place: Size }
+
+pub fn rows_of(released: [Settlement]) -> List<List<Text>> {
+  proved require settlements.are_sound(released)
+
+  // Each row shows a released lot, and its payment.
+  claim every row in result {
+    any release in released {
+      any place in 0..release.invoices.size { shows(row, release, place) }
     }
   }
 
   // Each released lot has a row.
-  claim every at, verdict in decided {
-    if verdict is :released(accepted) {
-      every place in 0..accepted.invoices().size {
-        any row in result { shows(row, books, books.payments[at], accepted, place) }
-      }
+  claim every release in released {
+    every place in 0..release.invoices.size {
+      any row in result { shows(row, release, place) }
     }
   }
 
@@ -42,14 +85,12 @@ pub fn rows_of(books: Ledger, decided: [Verdict]) -> List<List<Text>> {
     }
   }
 
-  entries = entries_of(decided)
+  entries = entries_of(released)
   var rows = List<List<Text>>()
   for done, entry in entries {
-    invariant rows.size == done
-      and every i, row in rows { is_row_for(row, entries[i], books, decided) }
+    invariant rows.size == done and every i, row in rows { is_row_for(row, entries[i], released) }
 
-    :released(accepted) = decided[entry.payment] else panic("an entry is for a release")
-    rows.push(row_of(books, books.payments[entry.payment], accepted, entry.place))
+    rows.push(row_of(released[entry.release], entry.place))
   }
 
   prove every j in 0..rows.size {
@@ -57,71 +98,60 @@ pub fn rows_of(books: Ledger, decided: [Verdict]) -> List<List<Text>> {
       rows[i].get(1) != rows[j].get(1) and rows[i].get(2) != rows[j].get(2)
     }
   } by {
-    rows_differ(rows[i], entries[i], rows[j], entries[j], books, decided)
+    rows_differ(rows[i], entries[i], rows[j], entries[j], released)
   }
 
-  prove every at, verdict in decided {
-    every place in 0..lots_released(verdict) { entries.has(Entry { payment: at, place }) }
+  prove every at, release in released {
+    every place in 0..release.invoices.size { entries.has(Entry { release: at, place }) }
   }
 
   rows
 }
 
 // A payment's money is on its first row alone, so that the columns add up.
-pub spec fn shows(
-  row: [Text],
-  books: Ledger,
-  payment: Payment,
-  accepted: Explanation,
-  place: Int,
-) -> Bool {
-  position = accepted.invoices().get(place) else return false
-  invoice = books.invoices.get(position) else return false
+pub spec fn shows(row: [Text], release: Settlement, place: Int) -> Bool {
+  invoice = release.invoices.get(place) else return false
   row.size == (if place == 0 { 7 } else { 5 })
     and row[0] == invoice.buyer.name
     and row[1] == invoice.lot.str()
     and row[2] == invoice.id.str()
     and row[3] == money.format(invoice.amount)
-    and row[4] == payment.id.str()
+    and row[4] == release.payment.id.str()
     and (place > 0
-      or (row[5] == money.format(payment.amount) and row[6] == money.format(accepted.reading.fee)))
+      or (row[5] == money.format(release.payment.amount) and row[6] == money.format(release.fee)))
 }
 
-fn row_of(books: Ledger, payment: Payment, accepted: Explanation, place: Size) -> List<Text> {
-  claim shows(result, books, payment, accepted, place)
+fn row_of(release: Settlement, place: Size) -> List<Text> {
+  claim shows(result, release, place)
 
-  invoice = books.invoices[accepted.invoices()[place]]
+  invoice = release.invoices[place]
   var row: List<Text> = [
     invoice.buyer.name,
     invoice.lot.str(),
     invoice.id.str(),
     money.format(invoice.amount),
-    payment.id.str(),
+    release.payment.id.str(),
   ]
   if place == 0 {
-    row.extend([money.format(payment.amount), money.format(accepted.reading.fee)])
+    row.extend([money.format(release.payment.amount), money.format(release.fee)])
   }
 
   row
 }
 
-fn entries_of(decided: [Verdict]) -> List<Entry> {
-  claim are_entries_before(result, decided, decided.size, 0)
+fn entries_of(released: [Settlement]) -> List<Entry> {
+  claim are_entries_before(result, released, released.size, 0)
 
   var entries = List<Entry>()
-  for payment, verdict in decided {
-    for place in 0..lots_released(verdict) {
-      invariant are_entries_before(entries, decided, payment, place)
+  for at, release in released {
+    for place in 0..release.invoices.size {
+      invariant are_entries_before(entries, released, at, place)
 
-      entries.push(Entry { payment, place })
+      entries.push(Entry { release: at, place })
     }
   }
 
   entries
-}
-
-fn lots_released(verdict: Verdict) -> Size {
-  if verdict is :released(accepted) { accepted.invoices().size } else { 0 }
 }
 
 pub fn laid_out(take rows: List<List<Text>>) -> Text {

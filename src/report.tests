@@ -6,7 +6,7 @@ import ./samples { ledger_of }
 fn report_of(books: Ledger, limit: search.ListLimit = 10) -> Text {
   all = search.find_candidates(books, limit)
   decided = verdicts.decide(books, all)
-  var report = releases.laid_out(releases.rows_of(books, decided)).into_bytes()
+  var report = releases.laid_out(releases.rows_of(releases.automatic(books, decided))).into_bytes()
   write(books, all, decided, piece => report.extend(piece))
   report.into_text() else panic("a report is text")
 }

@@ -1,27 +1,31 @@
 // Why each released lot has just one row.
 part of releases
 
-spec fn Entry.is_before(self, payment: Int, place: Int) -> Bool {
-  @payment < payment or (@payment == payment and @place < place)
+spec fn Entry.is_before(self, release: Int, place: Int) -> Bool {
+  @release < release or (@release == release and @place < place)
 }
 
-// These are all the entries that come before this place of this payment, in order.
-spec fn are_entries_before(entries: [Entry], decided: [Verdict], payment: Int, place: Int) -> Bool {
+// These are all the entries that come before this place of this release, in order.
+spec fn are_entries_before(
+  entries: [Entry],
+  released: [Settlement],
+  release: Int,
+  place: Int,
+) -> Bool {
   (every entry: Entry {
     entries.has(entry)
-      == (entry.is_before(payment, place)
-        and entry.payment < decided.size
-        and entry.place < lots_released(decided[entry.payment]))
+      == (entry.is_before(release, place)
+        and entry.release < released.size
+        and entry.place < released[entry.release].invoices.size)
   })
     and every j in 0..entries.size {
-      every i in 0..j { entries[i].is_before(entries[j].payment, entries[j].place) }
+      every i in 0..j { entries[i].is_before(entries[j].release, entries[j].place) }
     }
 }
 
-spec fn is_row_for(row: [Text], entry: Entry, books: Ledger, decided: [Verdict]) -> Bool {
-  some(:released(accepted)) = decided.get(entry.payment) else return false
-  payment = books.payments.get(entry.payment) else return false
-  shows(row, books, payment, accepted, entry.place)
+spec fn is_row_for(row: [Text], entry: Entry, released: [Settlement]) -> Bool {
+  release = released.get(entry.release) else return false
+  shows(row, release, entry.place)
 }
 
 proof fn rows_differ(
@@ -29,18 +33,10 @@ proof fn rows_differ(
   entry: Entry,
   later_row: [Text],
   later: Entry,
-  books: Ledger,
-  decided: [Verdict],
+  released: [Settlement],
 ) {
-  require verdicts.are_safe(books, decided), ledger.are_distinct(books.invoices)
-  require is_row_for(row, entry, books, decided), is_row_for(later_row, later, books, decided)
-  require entry.is_before(later.payment, later.place)
+  require settlements.are_sound(released)
+  require is_row_for(row, entry, released), is_row_for(later_row, later, released)
+  require entry.is_before(later.release, later.place)
   claim row.get(1) != later_row.get(1) and row.get(2) != later_row.get(2)
-
-  if decided[entry.payment] is :released(first) and decided[later.payment] is :released(second) {
-    (a, b) = (first.invoices()[entry.place], second.invoices()[later.place])
-
-    // One payment's invoices all differ, and two payments share none.
-    prove a != b
-  }
 }

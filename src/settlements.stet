@@ -1,0 +1,41 @@
+// A payment and the lots that it pays for, and the rules that every release follows.
+import ./label { key_of }
+import ./ledger { Invoice, Ledger, Payment }
+import ./money { Money }
+
+pub data Settlement { payment: Payment, invoices: List<Invoice>, fee: Money }
+
+// The invoices are one buyer's, who is the payer if one is named, and equal the payment plus the
+// fee.
+pub spec fn Settlement.balances(self) -> Bool {
+  first = @invoices.first() else return false
+  (every invoice in @invoices { invoice.buyer.key == first.buyer.key })
+    and (if @payment.buyer is some(payer) { payer.key == first.buyer.key })
+    and @invoices.sum(invoice => invoice.amount.units) == @payment.amount.units + @fee.units
+}
+
+// The payment, the invoices and any fee are listed in the books.
+pub spec fn Settlement.is_from(self, books: Ledger) -> Bool {
+  books.payments.has(@payment)
+    and (every invoice in @invoices { books.invoices.has(invoice) })
+    and (@fee == 0 or books.fees.any(listed => listed == @fee))
+}
+
+// The two share no payment, invoice or lot.
+pub spec fn are_apart(first: Settlement, second: Settlement) -> Bool {
+  key_of(first.payment.id.str()) != key_of(second.payment.id.str()) and every a in first.invoices {
+    every b in second.invoices {
+      key_of(a.id.str()) != key_of(b.id.str()) and key_of(a.lot.str()) != key_of(b.lot.str())
+    }
+  }
+}
+
+// Each balances, and no payment, invoice or lot comes twice.
+pub spec fn are_sound(all: [Settlement]) -> Bool {
+  (every settlement in all {
+    settlement.balances() and ledger.are_distinct(settlement.invoices)
+  })
+    and every j in 0..all.size {
+      every i in 0..j { are_apart(all[i], all[j]) }
+    }
+}
