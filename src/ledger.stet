@@ -107,7 +107,7 @@ pub fn read_fees(text: Str) -> List<Amount> {
   var fees = List<Amount>(), sheet = Sheet.new(text)
   amount = sheet.required("amount")
   while sheet.next_row() {
-    if money.parse(sheet.cell(amount)) != 0 { fees.push(sheet.amount(amount)) }
+    if Amount.of(sheet.fee(amount)) is some(fee) { fees.push(fee) }
   }
 
   fees
@@ -117,8 +117,8 @@ pub fn read_fees(text: Str) -> List<Amount> {
 fn max_rows(text: Str) -> Size { text.count("\n") }
 
 // The buyers so far, by their names as written.
-type Buyers = Map<Text, Frozen<Buyer>>
+pub type Buyers = Map<Text, Frozen<Buyer>>
 
-fn shared_buyer(name: Str, edit buyers: Buyers) -> Frozen<Buyer> {
+pub fn shared_buyer(name: Str, edit buyers: Buyers) -> Frozen<Buyer> {
   buyers.get_or_insert_by(name, () => Buyer.named(name))
 }

@@ -1,9 +1,10 @@
-// paidlots INVOICES PAYMENTS [--fees FILE] [--show N]
+// paidlots INVOICES PAYMENTS [--fees FILE] [--show N] [--record FILE]
 import cli
 import io
 import parallel
 import system
 import ./ledger { Ledger }
+import ./record { Record }
 import ./releases
 import ./report
 import ./search { Candidates }
@@ -17,6 +18,7 @@ data Options {
   payments: cli.File,  // CSV of money received: payment, buyer, amount, and perhaps reference
   fees: cli.File?,  // CSV of transfer fees that a bank may have kept: amount
   show: search.ListLimit = 10,  // list up to N explanations for each held payment
+  record: cli.File?,  // CSV of the lots that are already settled, or an empty file to start one
 }
 
 Options is cli.Cli { invoices as "INVOICES", payments as "PAYMENTS" }
@@ -65,6 +67,20 @@ fn read_books(options: Options) -> Ledger {
   Ledger { invoices, payments, fees }
 }
 
+// Returns the record, and what it leaves of the books.
+fn parse_record(file: cli.File, text: Str, books: Ledger) -> (Record, Ledger) {
+  parse_file(file, text, contents => {
+    recorded = record.read(contents)
+    unsettled = recorded.unsettled(books)
+    (recorded, unsettled)
+  })
+}
+
+fn record_summary(options: Options, recorded: Record) -> Text {
+  if options.record is none { return "" }
+  "\nRECORD: {recorded.lot_count().with_noun("lot", "lots")} before, not saved\n"
+}
+
 fn run(options: Options) {
   // There's one release list, it's for the books that were read, and it comes first.
   claim if succeeds { print_releases.calls.size == 1 }
@@ -83,16 +99,22 @@ fn run(options: Options) {
       and identical(shown, made)
   }
 
-  claim before print_others(_, _, _) { print_releases returned _ }
+  claim before print_others(_, _, _, _) { print_releases returned _ }
   claim never uses Stdout except [print_releases, print_others]
 
-  books = read_books(options)
+  listed = read_books(options)
+  (recorded, books) = if options.record is some(file) {
+    parse_record(file, read_file(file), listed)
+  } else {
+    (Record(), listed)
+  }
+
   candidates = search.find_candidates(books, options.show)
   decided = verdicts.decide(books, candidates)
   released = releases.automatic(books, decided)
   {
     print_releases(released)
-    print_others(books, candidates, decided)
+    print_others(books, candidates, decided, record_summary(options, recorded))
   } catch e {
     fail Failure { trouble: :lost_output, message: "the report is incomplete: {e.text()}" }
   }
@@ -108,9 +130,13 @@ fn print_releases(released: [Settlement]) fails io.Error {
   io.with_stdout(add => add(list))
 }
 
-fn print_others(books: Ledger, candidates: [Candidates], decided: [Verdict]) fails io.Error {
+fn print_others(books: Ledger, candidates: [Candidates], decided: [Verdict], ending: Str)
+    fails io.Error {
   // This fails if any output is lost. Its own function can't be called beside a parallel loop.
-  io.with_stdout(_ => report.write(books, candidates, decided, piece => Stdout.write(piece)))
+  io.with_stdout(_ => {
+    report.write(books, candidates, decided, piece => Stdout.write(piece))
+    Stdout.write(ending)
+  })
 }
 
 // The library's message leaves out the limit if the number is too large for an Int.

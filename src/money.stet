@@ -35,6 +35,20 @@ pub fn format(amount: Money) -> Text {
   text
 }
 
+// Like `format`, for a sum of any number of amounts, which may be too large to be Money.
+pub fn format_total(cents: i128) -> Text {
+  require cents >= 0
+
+  var text = "{cents / 100}.{Int(cents % 100).zero_pad(2)}"
+  var at = text.size - "000.00".size
+  while at > 0 {
+    text.insert(at, ",")
+    at -= 3
+  }
+
+  text
+}
+
 pub fn add(edit text: Text, amount: Money) {
   require amount >= 0
 

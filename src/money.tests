@@ -47,3 +47,7 @@ test "reads what the library does at the largest numbers" {
   text = "{each("92233720368547758", "92233720368547759")}{each("", ".0", ".07", ".08", ".1")}"
   expect parse(text) == plain_parse(text)
 }
+
+test "a total is written as an amount is" (cents: Size) {
+  expect format_total(cents) == format(Money.units(cents))
+}

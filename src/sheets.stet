@@ -2,7 +2,7 @@
 import csv
 import unicode
 import ./label { Label, Seen, key_of }
-import ./money { Amount }
+import ./money { Amount, Money }
 import ./names
 
 pub data BadLine { line: Size, problem: Text }
@@ -10,7 +10,7 @@ pub data BadLine { line: Size, problem: Text }
 data Column { name: Text, at: Int }
 
 // A CSV file with a header, read a row at a time.
-pub type Sheet { text: Str, reader: csv.Reader, headings: List<Text> }
+pub type Sheet { text: Str, reader: csv.Reader, pub readonly headings: List<Text> }
 
 fn bad_csv(error: csv.ParseError) -> BadLine {
   BadLine { line: error.line, problem: "{error.kind.message()}" }
@@ -80,7 +80,11 @@ pub fn Sheet.next_row(edit self) -> Bool {
   }
 }
 
-fn Sheet.bad_line(self, take problem: Text) -> BadLine { BadLine { line: @reader.line, problem } }
+pub fn Sheet.line(self) -> Size { @reader.line }
+
+pub fn Sheet.bad_line(self, take problem: Text) -> BadLine {
+  BadLine { line: @reader.line, problem }
+}
 
 pub fn Sheet.cell(self, column: Column) -> Str { unicode.trim(@reader.row[column.at]) }
 
@@ -115,4 +119,10 @@ pub fn Sheet.amount(self, column: Column) -> Amount {
   cell = @filled(column)
   number = money.parse(cell) else fail @bad_line("{cell} isn't an amount such as 1234.50")
   Amount.of(number) else fail @bad_line("an amount has to be from 0.01 to 999,999,999,999,999.99")
+}
+
+// A fee is an amount, or 0.
+pub fn Sheet.fee(self, column: Column) -> Money {
+  if money.parse(@cell(column)) == 0 { return 0 }
+  @amount(column)
 }
