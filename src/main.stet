@@ -1,5 +1,6 @@
-// paidlots INVOICES PAYMENTS [--fees FILE] [--show N] [--record FILE]
+// paidlots INVOICES PAYMENTS [--fees FILE] [--show N] [--record FILE [--save]]
 import cli
+import file_changes { Snapshot }
 import io
 import parallel
 import system
@@ -19,7 +20,8 @@ data Options {
   fees: cli.File?,  // CSV of transfer fees that a bank may have kept: amount
   show: search.ListLimit = 10,  // list up to N explanations for each held payment
   record: cli.File?,  // CSV of the lots that are already settled, or an empty file to start one
-}
+  save: Bool,  // add the released lots to the record
+} where not save or record is not none, "--save needs --record"
 
 Options is cli.Cli { invoices as "INVOICES", payments as "PAYMENTS" }
 
@@ -27,20 +29,25 @@ table Trouble | exit_code: u8 {
   bad_line    | 1
   unreadable  | 2
   lost_output | 3
+  not_saved   | 3
 }
 
 data Failure { trouble: Trouble, message: Text }
 
+fn unreadable(error: io.Error) -> Failure {
+  Failure { trouble: :unreadable, message: error.unquoted() }
+}
+
+fn bad_line(file: cli.File, error: BadLine) -> Failure {
+  Failure { trouble: :bad_line, message: "{file}: line {error.line}: {error.problem}" }
+}
+
 fn read_file(file: cli.File) -> Text {
-  io.read_text(file.path()) catch e {
-    fail Failure { trouble: :unreadable, message: "{e.unquoted()}" }
-  }
+  io.read_text(file.path()) catch e { fail unreadable(e) }
 }
 
 fn parse_file<T: Owned>(file: cli.File, text: Str, parse: fn(Str) -> T fails BadLine) -> T {
-  parse(text) catch e {
-    fail Failure { trouble: :bad_line, message: "{file}: line {e.line}: {e.problem}" }
-  }
+  parse(text) catch e { fail bad_line(file, e) }
 }
 
 // The two long files are parsed side by side, but any trouble with the invoices is reported first.
@@ -67,57 +74,83 @@ fn read_books(options: Options) -> Ledger {
   Ledger { invoices, payments, fees }
 }
 
-// Returns the record, and what it leaves of the books.
-fn parse_record(file: cli.File, text: Str, books: Ledger) -> (Record, Ledger) {
-  parse_file(file, text, contents => {
-    recorded = record.read(contents)
-    unsettled = recorded.unsettled(books)
-    (recorded, unsettled)
-  })
+// The record, and its file as this run found it.
+data RecordFile { file: cli.File, seen: Snapshot, recorded: Record }
+
+fn read_record(file: cli.File) -> RecordFile {
+  seen = file_changes.snapshot(file.path()) catch e { fail unreadable(e) }
+  bytes = seen.bytes else fail unreadable(io.error(file.path(), :missing))
+  text = bytes.utf8() else fail unreadable(io.error(file.path(), :not_utf8))
+  recorded = parse_file(file, text, record.read)
+  RecordFile { file, seen, recorded }
 }
 
-fn record_summary(options: Options, recorded: Record) -> Text {
-  if options.record is none { return "" }
-  "\nRECORD: {recorded.lot_count().with_noun("lot", "lots")} before, not saved\n"
+// Returns false, and saves nothing, if the file has changed since it was read.
+fn RecordFile.save(self, released: [Settlement]) -> Bool {
+  @seen.replace_if_unchanged(@file.path(), @recorded.text_with(released)) catch e {
+    if e.reason is :changed { return false }
+    fail Failure { trouble: :not_saved, message: "the record couldn't be saved: {e.unquoted()}" }
+  }
+
+  true
+}
+
+fn record_summary(recorded: Record, released: [Settlement], is_saved: Bool) -> Text {
+  added = released.sum(release => release.invoices.size)
+  outcome = if is_saved { "{added.with_commas()} added" } else { "not saved" }
+  "\nRECORD: {recorded.lot_count().with_noun("lot", "lots")} before, {outcome}\n"
 }
 
 fn run(options: Options) {
-  // There's one release list, it's for the books that were read, and it comes first.
-  claim if succeeds { print_releases.calls.size == 1 }
+  listed = read_books(options)
+
+  // If another run saves first, this one starts again from the record that it left.
+  while not settle(options, listed) {}
+}
+
+// Returns false, having saved and printed nothing, if the record changed meanwhile.
+fn settle(options: Options, listed: Ledger) -> Bool {
+  // There's one release list, and it comes first.
+  claim if succeeds { print_releases.calls.size == Int(result) }
   claim before print_releases(shown) {
-    last releases.automatic(listed, _) returned released
-      and identical(shown, released)
-      and last read_books returned books
-      and identical(listed, books)
+    last releases.automatic returned released and identical(shown, released)
   }
 
   // It has the verdicts that a plain search's counts give, so no release is withheld.
-  claim before releases.automatic(listed, shown) {
+  claim before releases.automatic(searched, shown) {
     last verdicts.decide(judged, counts) returned made
-      and identical(judged, listed)
-      and search.have_plain_counts(counts, listed)
+      and identical(judged, searched)
+      and search.have_plain_counts(counts, searched)
       and identical(shown, made)
   }
 
   claim before print_others(_, _, _, _) { print_releases returned _ }
   claim never uses Stdout except [print_releases, print_others]
 
-  listed = read_books(options)
-  (recorded, books) = if options.record is some(file) {
-    parse_record(file, read_file(file), listed)
-  } else {
-    (Record(), listed)
+  kept: RecordFile? = if options.record is some(file) { read_record(file) } else { none }
+  var books = copy listed
+  if kept is some(found) {
+    books = found.recorded.unsettled(books) catch e { fail bad_line(found.file, e) }
   }
 
   candidates = search.find_candidates(books, options.show)
   decided = verdicts.decide(books, candidates)
   released = releases.automatic(books, decided)
+  var ending = ""
+  if kept is some(found) {
+    if options.save and not found.save(released) { return false }
+    ending = record_summary(found.recorded, released, options.save)
+  }
+
   {
     print_releases(released)
-    print_others(books, candidates, decided, record_summary(options, recorded))
+    print_others(books, candidates, decided, ending)
   } catch e {
-    fail Failure { trouble: :lost_output, message: "the report is incomplete: {e.text()}" }
+    note = if options.save { ". Any lots that it released are the record's last rows" } else { "" }
+    fail Failure { trouble: :lost_output, message: "the report is incomplete: {e.text()}{note}" }
   }
+
+  true
 }
 
 fn print_releases(released: [Settlement]) fails io.Error {

@@ -295,11 +295,72 @@ test "a recorded lot isn't released again on a new invoice" with scenarios {
     write_file("invoices", "invoice,buyer,lot,amount\nA1-R,Pwani Tea,4012,6182.40\n")
     write_file("payments", "payment,buyer,amount,reference\nP2,Pwani Tea,6182.40,\n")
     write_file("record", before)
-    expect run_command("invoices payments --record record") == CommandResult {
+    expect run_command("invoices payments --record record --save") == CommandResult {
       exit_code: 1,
       stderr: "paidlots: record: line 2: lot 4012 now has another invoice, A1-R\n",
     }
 
     expect scenarios.read_file("record") == before
+  })
+}
+
+const saving = "invoices payments --fees fees --record record --save"
+const saved_row = "P,A,ann,1,100.00,75.00,25.00\n"
+
+test "a second run doesn't release what the first one saved" with scenarios {
+  with_tool(() => {
+    write_file("record", "")
+    expect run_command(saving).stdout.ends_with("\n\nRECORD: 0 lots before, 1 added\n")
+    again = run_command(saving).stdout
+    expect again.starts_with("RELEASE: 0 lots\n")
+    expect again.ends_with("\n\nRECORD: 1 lot before, 0 added\n")
+    expect scenarios.read_file("record") == record_header + saved_row
+  })
+}
+
+test "--save needs a record that's there and is UTF-8" with scenarios {
+  with_tool(() => {
+    result = run_command("invoices payments --save")
+    expect result.exit_code == 2 and result.stderr.contains("--save needs --record")
+    expect run_command(saving).exit_code == 2 and scenarios.read_file("record") is none
+    write_file("record", [0xff])
+    expect run_command(saving).exit_code == 2
+  })
+}
+
+test "a save that fails exits with 3 and prints no report" with scenarios {
+  with_tool(() => {
+    write_file("record", record_header)
+    scenarios.main_host().edit_disk(disk => { disk.free_bytes = 0 })
+    result = run_command(saving)
+    expect result.exit_code == 3 and result.stdout == ""
+    expect result.stderr.starts_with("paidlots: the record couldn't be saved: record: ")
+    expect scenarios.read_file("record") == record_header
+  })
+}
+
+const earlier_record = "{record_header}O,Z,cy,9,5,5,0\n"
+
+test "a save is all or nothing" with scenarios {
+  with_tool(() => {
+    write_file("record", earlier_record)
+    scenarios.check_all_or_nothing(saving)
+  })
+}
+
+test "whatever fails, nothing is printed unless it's in the record" with scenarios {
+  with_tool(() => {
+    write_file("record", earlier_record)
+    result = simulate(() => run_command(saving))
+    expect result.stdout == "" or scenarios.read_file("record") == earlier_record + saved_row
+  })
+}
+
+test "two runs that save at once act as one after the other" with scenarios {
+  with_tool(() => {
+    // The second has the same payment, another for the same lot, or one for other lots.
+    write_file("others", "payment,buyer,amount\n{each("P,ann,75", "R,ann,100", "R,bo,154")}\n")
+    write_file("record", each("", earlier_record))
+    scenarios.check_concurrent(saving, saving.replace("payments", "others"))
   })
 }

@@ -1,8 +1,10 @@
 // The record of settlements, which has a row for each lot that an earlier run released.
+import csv
 import ./label { Label, key_of }
 import ./ledger { Buyers, Invoice, Ledger, Payment }
 import ./money { Amount, Money }
 import ./names
+import ./settlements { Settlement }
 import ./sheets { BadLine, Sheet }
 
 const headings: List<Text> = ["payment", "invoice", "buyer", "lot", "amount", "received", "fee"]
@@ -12,8 +14,10 @@ data Row { line: Size, payment: Label, invoice: Invoice }
 // A recorded payment. Its rows have this many `lots`, which come to this many `cents`.
 data Receipt { first: Row, received: Amount, fee: Money, lots: Size = 0, cents: i128 = 0 }
 
-// The maps are by `key_of` each name.
+// `columns` has the headings in the file's order. The maps are by `key_of` each name.
 pub type Record {
+  pub readonly text: Text = "",
+  columns: List<Text> = [],
   invoices: Map<Label, Row> = Map(),
   lots: Map<Label, Row> = Map(),
   payments: Map<Label, Receipt> = Map(),
@@ -24,7 +28,8 @@ pub fn Record.new() -> Record { Record {} }
 pub fn Record.lot_count(self) -> Size { @lots.size }
 
 pub fn read(text: Str) -> Record {
-  var sheet = Sheet(text), recorded = Record(), buyers = Buyers()
+  var sheet = Sheet(text), buyers = Buyers()
+  var recorded = Record { text, columns: sheet.headings }
   if sheet.headings.is_empty() { return recorded }
 
   payment = sheet.required("payment")
@@ -140,4 +145,78 @@ fn Record.check_payment(self, now: Payment) {
   if now.buyer is some(payer) and payer.key != receipt.first.invoice.buyer.key {
     fail receipt.first.bad_line("payment {id} now names another buyer, {payer.name}")
   }
+}
+
+// Returns the file's text, followed by a row for each released lot.
+pub fn Record.text_with(self, released: [Settlement]) -> Text {
+  if released.is_empty() { return @text }
+
+  // A record that can't be read would stop every later run, so it's read before it's saved.
+  text = @text + @new_rows(released)
+  saved = read(text) catch _ { panic("the new record can't be read") }
+  if not saved.keeps(self) or not released.all(release => saved.has(release)) {
+    panic("the new record lacks a settlement")
+  }
+
+  text
+}
+
+fn Record.new_rows(self, released: [Settlement]) -> Text {
+  has_crlf = @text.cut('\n').0.ends_with("\r")
+  var writer = csv.Writer.for_programs(',', if has_crlf { :crlf } else { :lf })
+  columns = if @columns.is_empty() { headings } else { @columns }
+  if @columns.is_empty() { writer.write_row(headings) }
+
+  order = columns.map(name => headings.find(name) else panic("a record has no other column"))
+  for release in released {
+    for place in 0..release.invoices.size {
+      cells = cells_of(release, place)
+      for at in order { writer.write_cell(on_one_line(cells[at])) }
+      writer.end_row()
+    }
+  }
+
+  is_mid_line = not @columns.is_empty() and not @text.ends_with("\n")
+  line_end = if not is_mid_line { "" } else if has_crlf { "\r\n" } else { "\n" }
+  line_end + writer.take_text()
+}
+
+// These are in the order of `headings`.
+fn cells_of(release: Settlement, place: Size) -> List<Text> {
+  invoice = release.invoices[place]
+  [
+    release.payment.id.str(),
+    invoice.id.str(),
+    invoice.buyer.name,
+    invoice.lot.str(),
+    "{invoice.amount}",
+    if place == 0 { "{release.payment.amount}" } else { "" },
+    if place == 0 { "{release.fee}" } else { "" },
+  ]
+}
+
+// A name from a wider file may have a line break and enough commas to look like a stray quote in
+// this one. With a space in its place, it's the same name.
+fn on_one_line(name: Str) -> Text { name.replace("\r", " ").replace("\n", " ") }
+
+// Whether this payment is recorded, with just these lots and this money.
+pub fn Record.has(self, settlement: Settlement) -> Bool {
+  payment = key_of(settlement.payment.id.str())
+  receipt = @payments.get(payment) else return false
+  receipt.received == settlement.payment.amount
+    and receipt.fee == settlement.fee
+    and receipt.lots == settlement.invoices.size
+    and settlement.invoices.all(invoice => {
+      @lots.has(key_of(invoice.lot.str()))
+        and @invoices.get(key_of(invoice.id.str())) is some(row)
+        and key_of(row.payment.str()) == payment
+        and difference(row.invoice, invoice) is none
+    })
+}
+
+// Whether all that was in `earlier` is still here, unchanged.
+pub fn Record.keeps(self, earlier: Record) -> Bool {
+  earlier.invoices.all((id, row) => @invoices.get(id) == row)
+    and earlier.lots.all((lot, row) => @lots.get(lot) == row)
+    and earlier.payments.all((id, receipt) => @payments.get(id) == receipt)
 }

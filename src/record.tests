@@ -1,3 +1,4 @@
+import sim
 import ./samples { ledger_of }
 
 const header = "payment,invoice,buyer,lot,amount,received,fee\n"
@@ -94,4 +95,57 @@ test "two stray quotes never make a recorded lot disappear" {
       expect (damaged, recorded.lot_count()) == (damaged, 4)
     }
   }
+}
+
+// The ledger's one payment settles all its invoices.
+fn settling(books: Ledger, fee: Money = 0) -> Settlement {
+  Settlement { payment: books.payments[0], invoices: books.invoices, fee }
+}
+
+test "a new record gets a header, and a payment's money is on its first row" {
+  release = settling(ledger_of([("Ann, Ltd", 1000), ("ann, ltd", 0.50)], [("", 975.50)]), 25)
+  rows = "P0,I0,\"Ann, Ltd\",L0,1000.00,975.50,25.00\nP0,I1,\"ann, ltd\",L1,0.50,,\n"
+  before = each("", "\u{feff}", "\n")
+  expect read(before).text_with([release]) == "{before}{header}{rows}"
+  expect read(before).text_with([]) == before
+}
+
+test "new rows follow the file's columns and line endings, even if its last line has none" {
+  ending = each("\n", "\r\n")
+  before = "\u{feff}Fee,lot,received,amount,buyer,payment,invoice{ending}0,L,5,5,x,P,I"
+  release = settling(ledger_of([("ann", 8)], [("ann", 7)]), 1)
+  expect read(before + each("", ending)).text_with([release])
+    == "{before}{ending}1.00,L0,7.00,8.00,ann,P0,I0{ending}"
+}
+
+fn odd_name(start: Str) -> Text {
+  pieces: List<Str> = [
+    "\n",
+    "\r",
+    "\r\n",
+    ",",
+    ",,,,,,",
+    "\"",
+    " ",
+    "=",
+    "\u{0}",
+    "\u{feff}",
+    "\u{301}",
+    "\u{3a3}",
+  ]
+  front = sim.one_of(pieces)
+  front + start + List.filled_by(Sim.below(6), _ => sim.one_of(pieces)).join("")
+}
+
+test "what's saved is left out of the next run, however odd its names" (word: Text, _round: u16) {
+  buyer = odd_name("b{word}")
+  var books = ledger_of([(buyer, 5), (buyer, 6)], [(buyer, 11)])
+  books.payments[0].id = Label(odd_name("p{word}"))
+  for edit invoice in books.invoices {
+    invoice.id = Label(odd_name(invoice.id.str()))
+    invoice.lot = Label(odd_name(invoice.lot.str()))
+  }
+
+  saved = read(read("").text_with([settling(books)]))
+  expect saved.unsettled(books) == ledger_of([], [])
 }
