@@ -116,6 +116,14 @@ pub fn Record.has_invoice(self, id: Label) -> Bool { @invoices.has(key_of(id.str
 
 pub fn Record.has_payment(self, id: Label) -> Bool { @payments.has(key_of(id.str())) }
 
+// Whether the payment is recorded with just these invoices, of which no two may be the same.
+pub fn Record.has_choice(self, payment: Label, invoices: [Label]) -> Bool {
+  key = key_of(payment.str())
+  @payments.get(key)?.lots == invoices.size and invoices.all(id => {
+    @invoices.get(key_of(id.str())) is some(row) and key_of(row.payment.str()) == key
+  })
+}
+
 fn Record.check_invoice(self, now: Invoice) {
   (id, lot) = (now.id.str(), now.lot.str())
   if @invoices.get(key_of(id)) is some(row) {
