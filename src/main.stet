@@ -1,9 +1,10 @@
-// paidlots INVOICES PAYMENTS [--fees FILE] [--show N] [--record FILE [--save]]
+// paidlots INVOICES PAYMENTS [--fees FILE] [--show N] [--record FILE [--save]] [--choices FILE]
 import cli
 import file_changes { Snapshot }
 import io
 import parallel
 import system
+import ./choices { Choices }
 import ./ledger { Ledger }
 import ./record { Record }
 import ./releases
@@ -21,6 +22,7 @@ data Options {
   show: search.ListLimit = 10,  // list up to N explanations for each held payment
   record: cli.File?,  // CSV of the lots that are already settled, or an empty file to start one
   save: Bool,  // add the released lots to the record
+  choices: cli.File?,  // CSV of the invoices that the clerk says a payment is for: payment, invoice
 } where not save or record is not none, "--save needs --record"
 
 Options is cli.Cli { invoices as "INVOICES", payments as "PAYMENTS" }
@@ -101,19 +103,40 @@ fn record_summary(recorded: Record, released: [Settlement], is_saved: Bool) -> T
   "\nRECORD: {recorded.lot_count().with_noun("lot", "lots")} before, {outcome}\n"
 }
 
+data ChoiceFile { file: cli.File, choices: Choices }
+
+// Returns what's newly chosen, and the books without anything that's recorded or chosen.
+fn set_aside(
+  take books: Ledger,
+  kept: RecordFile?,
+  picked: ChoiceFile?,
+) -> (List<Settlement>, Ledger) {
+  if kept is some(found) {
+    books = found.recorded.unsettled(books) catch e { fail bad_line(found.file, e) }
+  }
+
+  given = picked else return ([], books)
+  given.choices.apply(books, kept?.recorded else Record()) catch e { fail bad_line(given.file, e) }
+}
+
 fn run(options: Options) {
   listed = read_books(options)
+  picked: ChoiceFile? = if options.choices is some(file) {
+    ChoiceFile { file, choices: parse_file(file, read_file(file), choices.read) }
+  } else {
+    none
+  }
 
   // If another run saves first, this one starts again from the record that it left.
-  while not settle(options, listed) {}
+  while not settle(options, listed, picked) {}
 }
 
 // Returns false, having saved and printed nothing, if the record changed meanwhile.
-fn settle(options: Options, listed: Ledger) -> Bool {
+fn settle(options: Options, listed: Ledger, picked: ChoiceFile?) -> Bool {
   // There's one release list, and it comes first.
   claim if succeeds { print_releases.calls.size == Int(result) }
-  claim before print_releases(shown) {
-    last releases.automatic returned released and identical(shown, released)
+  claim before print_releases(shown, _) {
+    last releases.merged returned released and identical(shown, released)
   }
 
   // It has the verdicts that a plain search's counts give, so no release is withheld.
@@ -128,14 +151,10 @@ fn settle(options: Options, listed: Ledger) -> Bool {
   claim never uses Stdout except [print_releases, print_others]
 
   kept: RecordFile? = if options.record is some(file) { read_record(file) } else { none }
-  var books = copy listed
-  if kept is some(found) {
-    books = found.recorded.unsettled(books) catch e { fail bad_line(found.file, e) }
-  }
-
+  (chosen, books) = set_aside(listed, kept, picked)
   candidates = search.find_candidates(books, options.show)
   decided = verdicts.decide(books, candidates)
-  released = releases.automatic(books, decided)
+  released = releases.merged(chosen, releases.automatic(books, decided), listed.payments)
   var ending = ""
   if kept is some(found) {
     if options.save and not found.save(released) { return false }
@@ -143,7 +162,7 @@ fn settle(options: Options, listed: Ledger) -> Bool {
   }
 
   {
-    print_releases(released)
+    print_releases(released, releases.chosen_line(chosen))
     print_others(books, candidates, decided, ending)
   } catch e {
     note = if options.save { ". Any lots that it released are the record's last rows" } else { "" }
@@ -153,13 +172,13 @@ fn settle(options: Options, listed: Ledger) -> Bool {
   true
 }
 
-fn print_releases(released: [Settlement]) fails io.Error {
+fn print_releases(released: [Settlement], last_line: Str) fails io.Error {
   proved require settlements.are_sound(released)
   claim if succeeds {
-    io.printed() == releases.laid_out(releases.rows_of(released)).bytes
+    io.printed() == releases.laid_out(releases.rows_of(released)).bytes + last_line.bytes
   }
 
-  list = releases.laid_out(releases.rows_of(released))
+  list = releases.laid_out(releases.rows_of(released)) + last_line
   io.with_stdout(add => add(list))
 }
 

@@ -1,7 +1,9 @@
 // The release list, which is what the clerk acts on.
 part proofs/releases
 
+import printf
 import unicode
+import ./label { Label }
 import ./ledger { Ledger, Payment }
 import ./money
 import ./search { Explanation }
@@ -54,6 +56,21 @@ pub spec fn is_for(
     and every place, position in accepted.invoices() {
       position < books.invoices.size and release.invoices[place] == books.invoices[position]
     }
+}
+
+// Joins two lists that are each in the order of `payments`, and keeps that order.
+pub fn merged(
+  chosen: [Settlement],
+  take found: List<Settlement>,
+  payments: [Payment],
+) -> List<Settlement> {
+  if chosen.is_empty() { return found }
+
+  var positions = Map<Label, Size>()
+  for at, payment in payments { positions[payment.id] = at }
+  found.extend(chosen)
+  found.sort_by(release => positions.get(release.payment.id) else panic("each payment is listed"))
+  found
 }
 
 const headings: List<Text> = ["Buyer", "Lot", "Invoice", "Amount", "Payment", "Received", "Fee"]
@@ -165,4 +182,11 @@ pub fn laid_out(take rows: List<List<Text>>) -> Text {
 
   rows.insert(0, headings)
   title + unicode.format_table(rows, [:left, :left, :left, :right, :left, :right, :right])
+}
+
+// This goes directly under the table.
+pub fn chosen_line(chosen: [Settlement]) -> Text {
+  if chosen.is_empty() { return "" }
+  ids = chosen.map(release => release.payment.id.str()).join(", ")
+  "Chosen by the clerk: {printf.replace_control_chars(ids)}\n"
 }
