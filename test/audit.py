@@ -60,7 +60,7 @@ def make_sale(rng):
     return invoices, payments, fees
 
 
-def run_program(invoices, payments, fees):
+def run_program(invoices, payments, fees, *options):
     for name, header, rows in [
         ("invoices", "invoice,buyer,lot,amount",
          [f'{i.id},{i.buyer},L{i.id},"{written(i.cents)}"' for i in invoices]),
@@ -71,7 +71,7 @@ def run_program(invoices, payments, fees):
         with open(name, "w") as file:
             file.write("\n".join([header, *rows]))
 
-    command = [os.environ["PROGRAM"], "invoices", "payments", "--fees", "fees"]
+    command = [os.environ["PROGRAM"], "invoices", "payments", "--fees", "fees", *options]
     return subprocess.check_output(command, text=True)
 
 
@@ -98,7 +98,7 @@ class Model:
         self.settled_by = {i: p for p in self.released for i in self.only[p]}
 
     def buyers(self, payment):
-        return [payment.buyer] if payment.buyer else self.owed
+        return [buyer for buyer in self.owed if payment.buyer in (buyer, "")]
 
     def count_by_kind(self, payment):
         """Counts explanations by whether digits were swapped, and by their number of lots."""
@@ -145,15 +145,18 @@ def heading(payment):
     return f"{payment.id}: {written(payment.cents)}" + (payment.buyer and f" from {payment.buyer}")
 
 
-def check_release_list(model, text):
+def release_rows(paid):
+    """`paid` has each payment that releases tea, with its lots."""
     rows = []
-    for payment in model.released:
-        lots = model.only[payment]
+    for payment, lots in paid:
         money = [written(payment.cents), written(sum(i.cents for i in lots) - payment.cents)]
         for invoice in lots:
             rows.append([invoice.buyer, f"L{invoice.id}", invoice.id, written(invoice.cents),
                          payment.id, *(money if invoice == lots[0] else [])])
+    return rows
 
+
+def check_release_list(rows, text):
     lines = text.splitlines()
     assert lines[0] == title("RELEASE", len(rows), "lot"), lines[0]
     assert [line.split() for line in lines[2:]] == rows
@@ -194,16 +197,26 @@ def check_held_list(model, text):
         assert rest[10:] == ([f"  and {more:,} more (see --show)"] if more else []), entry
 
 
-sales, releases = int(sys.argv[1]) if sys.argv[1:] else 20, 0
-for seed in range(sales):
-    print(f"sale {seed}")
-    sale = make_sale(random.Random(seed))
-    release_list, held_list, unexplained_list = run_program(*sale).split("\n\n")
-    model = Model(*sale)
-    check_release_list(model, release_list)
-    check_held_list(model, held_list)
-    left = [heading(p) for p in model.payments if not any(model.counts(p))]
-    assert unexplained_list.splitlines() == [title("UNEXPLAINED", len(left), "payment"), *left]
-    releases += len(model.released)
+def check_unexplained_list(model, text):
+    left = [p for p in model.payments if not any(model.counts(p))]
+    lines = [title("UNEXPLAINED", len(left), "payment")]
+    for payment in left:
+        lines.append(heading(payment))
+        if payment.buyer and payment.buyer not in model.owed:
+            lines.append("  No unpaid invoice is in this name.")
+    assert text.splitlines() == lines
 
-assert releases > sales, "hardly anything was released"
+
+if __name__ == "__main__":
+    sales, releases = int(sys.argv[1]) if sys.argv[1:] else 20, 0
+    for seed in range(sales):
+        print(f"sale {seed}")
+        sale = make_sale(random.Random(seed))
+        release_list, held_list, unexplained_list = run_program(*sale).split("\n\n")
+        model = Model(*sale)
+        check_release_list(release_rows((p, model.only[p]) for p in model.released), release_list)
+        check_held_list(model, held_list)
+        check_unexplained_list(model, unexplained_list)
+        releases += len(model.released)
+
+    assert releases > sales, "hardly anything was released"
