@@ -1,4 +1,6 @@
 // The clerk's choices of which invoices a payment is for.
+part proofs/choices
+
 import ./label { Label, key_of }
 import ./ledger { Invoice, Ledger, Payment }
 import ./money { Amount, Money }
@@ -38,23 +40,114 @@ pub fn read(text: Str) -> Choices {
 // Returns what's chosen, in the payments' order, and the rest of the books. `books` has only what
 // isn't recorded, so a choice that the record already has is passed over.
 pub fn Choices.apply(self, books: Ledger, recorded: Record) -> (List<Settlement>, Ledger) {
-  @check_names(books, recorded)
+  proved require books.has_no_repeats()
 
-  by_payment = books.invoices.group_by(invoice => @payment_for(invoice))
-  var chosen = List<Settlement>()
-  for payment in books.payments {
-    invoices = by_payment.get(key_of(payment.id.str())) else continue
-    @check_buyer(payment, invoices)
-    chosen.push(Settlement { payment, invoices, fee: @fee_of(payment, invoices, books.fees) })
+  // Each choice balances, and nothing in it can be released again by the search.
+  claim if succeeds {
+    settlements.are_sound(result.0)
+      and every choice in result.0 { choice.is_from(books) and choice.is_outside(result.1) }
   }
 
-  rest = Ledger {
-    invoices: books.invoices.filter(invoice => @payment_for(invoice) is none),
-    payments: books.payments.filter(payment => not by_payment.has(key_of(payment.id.str()))),
-    fees: books.fees,
+  claim if succeeds { result.1.has_no_repeats() and result.1.is_part_of(books) }
+
+  // A choice has just the invoices that the clerk gave it.
+  claim if succeeds {
+    every choice in result.0 {
+      every invoice in books.invoices {
+        choice.invoices.has(invoice) == (@payment_for(invoice) == key_of(choice.payment.id.str()))
+      }
+    }
+  }
+
+  // No choice is dropped.
+  claim if succeeds {
+    every payment in books.payments {
+      every invoice in books.invoices {
+        if @payment_for(invoice) == key_of(payment.id.str()) {
+          any choice in result.0 { choice.payment == payment }
+        }
+      }
+    }
+  }
+
+  // Nothing else is kept from the search.
+  claim if succeeds {
+    every payment in books.payments {
+      result.1.payments.has(payment) or any choice in result.0 { choice.payment == payment }
+    }
+  }
+
+  claim if succeeds {
+    every invoice in books.invoices {
+      @payment_for(invoice) is not none or result.1.invoices.has(invoice)
+    }
+  }
+
+  @check_names(books, recorded)
+
+  by_payment = @by_payment(books.invoices)
+  chosen = @settle_each(by_payment, books)
+  rest = @unchosen(by_payment, books)
+  prove every choice in chosen { choice.is_outside(rest) } by {
+    no_lot_is_shared(choice.invoices, rest.invoices, books.invoices)
   }
 
   (chosen, rest)
+}
+
+// Invoices, by the key of the payment that they're chosen for, if any.
+type Groups = Map<Label?, List<Invoice>>
+
+fn Choices.by_payment(self, invoices: [Invoice]) -> Groups {
+  proved require ledger.are_distinct(invoices)
+  claim @are_groups(result, invoices)
+
+  invoices.group_by(invoice => @payment_for(invoice))
+}
+
+fn Choices.settle_each(self, groups: Groups, books: Ledger) -> List<Settlement> {
+  proved require books.has_no_repeats(), @are_groups(groups, books.invoices)
+  claim if succeeds {
+    settlements.are_sound(result)
+      and (every choice in result { choice.is_from(books) })
+      and are_for(result, groups, books.payments, books.payments.size)
+  }
+
+  var chosen = List<Settlement>()
+  for at, payment in books.payments {
+    invariant settlements.are_sound(chosen)
+      and (every choice in chosen { choice.is_from(books) })
+      and are_for(chosen, groups, books.payments, at)
+
+    invoices = groups.get(key_of(payment.id.str())) else continue
+    @check_buyer(payment, invoices)
+    next = Settlement { payment, invoices, fee: @fee_of(payment, invoices, books.fees) }
+    prove every choice in chosen { settlements.are_apart(choice, next) } by {
+      prove key_of(choice.payment.id.str()) != key_of(payment.id.str())
+      no_lot_is_shared(choice.invoices, invoices, books.invoices)
+    }
+
+    proof settlements.one_more(chosen, next)
+    chosen.push(next)
+  }
+
+  chosen
+}
+
+fn Choices.unchosen(self, groups: Groups, take books: Ledger) -> Ledger {
+  proved require books.has_no_repeats()
+  claim result.has_no_repeats() and result.is_part_of(old books)
+  claim every invoice in (old books).invoices {
+    result.invoices.has(invoice) == (@payment_for(invoice) is none)
+  }
+
+  claim every payment in (old books).payments {
+    result.payments.has(payment) != groups.has(key_of(payment.id.str()))
+  }
+
+  books.invoices.retain(invoice => @payment_for(invoice) is none)
+  books.payments.retain(payment => not groups.has(key_of(payment.id.str())))
+  books
 }
 
 // Returns the key of the payment that this invoice is chosen for.
@@ -91,6 +184,12 @@ fn Choices.line_of(self, invoice: Invoice) -> Size {
 }
 
 fn Choices.check_buyer(self, payment: Payment, invoices: [Invoice]) {
+  claim if succeeds {
+    invoices.size > 0
+      and (every invoice in invoices { invoice.buyer.key == invoices[0].buyer.key })
+      and if payment.buyer is some(payer) { payer.key == invoices[0].buyer.key }
+  }
+
   first = invoices.min_by(invoice => @line_of(invoice)) else panic("a choice has an invoice")
   buyer = payment.buyer else first.buyer
   other = invoices.first_where(invoice => invoice.buyer.key != buyer.key) else return
@@ -102,6 +201,11 @@ fn Choices.check_buyer(self, payment: Payment, invoices: [Invoice]) {
 
 // Returns the listed fee, or 0, with which the payment equals the invoices.
 fn Choices.fee_of(self, payment: Payment, invoices: [Invoice], fees: [Amount]) -> Money {
+  claim if succeeds {
+    invoices.sum(invoice => invoice.amount.units) == payment.amount.units + result.units
+      and (result == 0 or fees.any(listed => listed == result))
+  }
+
   var cents: i128 = 0
   for invoice in invoices { cents += invoice.amount.units }
   shortfall = cents - payment.amount.units

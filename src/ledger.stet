@@ -36,6 +36,13 @@ pub spec fn Ledger.has_no_repeats(self) -> Bool {
   }
 }
 
+// These books have the same fees as `whole`, and some of its invoices and payments.
+pub spec fn Ledger.is_part_of(self, whole: Ledger) -> Bool {
+  @fees == whole.fees
+    and (every invoice in @invoices { whole.invoices.has(invoice) })
+    and every payment in @payments { whole.payments.has(payment) }
+}
+
 pub fn read_invoices(text: Str) -> List<Invoice> {
   claim if succeeds { are_distinct(result) }
 

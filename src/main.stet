@@ -14,6 +14,13 @@ import ./settlements { Settlement }
 import ./sheets { BadLine }
 import ./verdicts { Verdict }
 
+// The only write is a save of the record, and that keeps every byte that was there.
+claim never uses files except [files.read, Snapshot.replace_if_unchanged]
+
+claim before Snapshot.replace_if_unchanged(seen, _, written) {
+  seen.bytes is some(earlier) and written.starts_with(earlier)
+}
+
 // Matches tea buyers' payments to their unpaid lots, and lists the tea that can be released.
 data Options {
   invoices: cli.File,  // CSV of unpaid lots: invoice, buyer, lot, amount
@@ -77,7 +84,8 @@ fn read_books(options: Options) -> Ledger {
 }
 
 // The record, and its file as this run found it.
-data RecordFile { file: cli.File, seen: Snapshot, recorded: Record }
+type RecordFile { file: cli.File, seen: Snapshot, recorded: Record }
+  claim @seen.bytes is some(bytes) and bytes == @recorded.text.bytes
 
 fn read_record(file: cli.File) -> RecordFile {
   seen = file_changes.snapshot(file.path()) catch e { fail unreadable(e) }
@@ -89,6 +97,14 @@ fn read_record(file: cli.File) -> RecordFile {
 
 // Returns false, and saves nothing, if the file has changed since it was read.
 fn RecordFile.save(self, released: [Settlement]) -> Bool {
+  claim if succeeds and result {
+    last Record.text_with(base, added) returned text
+      and identical(base, @recorded)
+      and identical(added, released)
+      and last Snapshot.replace_if_unchanged(_, _, written) returned _
+      and written == text.bytes
+  }
+
   @seen.replace_if_unchanged(@file.path(), @recorded.text_with(released)) catch e {
     if e.reason is :changed { return false }
     fail Failure { trouble: :not_saved, message: "the record couldn't be saved: {e.unquoted()}" }
@@ -111,6 +127,42 @@ fn set_aside(
   kept: RecordFile?,
   picked: ChoiceFile?,
 ) -> (List<Settlement>, Ledger) {
+  proved require books.has_no_repeats()
+  claim if succeeds {
+    settlements.are_sound(result.0)
+      and result.1.has_no_repeats()
+      and result.1.is_part_of(old books)
+      and every choice in result.0 { choice.is_from(old books) and choice.is_outside(result.1) }
+  }
+
+  // Nothing that's recorded is chosen, or left for the search to release.
+  claim if succeeds and kept is some(found) {
+    every release: Settlement {
+      if result.0.has(release) or release.is_from(result.1) { found.recorded.has_none_of(release) }
+    }
+  }
+
+  // Nothing else is left out, since it might be a rival.
+  claim if succeeds {
+    every payment in (old books).payments {
+      result.1.payments.has(payment)
+        or (kept is some(found) and found.recorded.has_payment(payment.id))
+        or any choice in result.0 { choice.payment == payment }
+    }
+  }
+
+  claim if succeeds {
+    every invoice in (old books).invoices {
+      result.1.invoices.has(invoice)
+        or (kept is some(found) and found.recorded.has_invoice(invoice.id))
+        or (picked is some(given) and given.choices.payment_for(invoice) is not none)
+    }
+  }
+
+  claim if kept is none and picked is none {
+    succeeds and result.0.is_empty() and identical(result.1, old books)
+  }
+
   if kept is some(found) {
     books = found.recorded.unsettled(books) catch e { fail bad_line(found.file, e) }
   }
@@ -120,6 +172,11 @@ fn set_aside(
 }
 
 fn run(options: Options) {
+  // There's one release list, and it's for the books that were read.
+  claim if succeeds { print_releases.calls.size == 1 }
+  claim before settle(_, given, _) { last read_books returned books and identical(given, books) }
+  claim never uses Stdout except [print_releases, print_others]
+
   listed = read_books(options)
   picked: ChoiceFile? = if options.choices is some(file) {
     ChoiceFile { file, choices: parse_file(file, read_file(file), choices.read) }
@@ -133,11 +190,24 @@ fn run(options: Options) {
 
 // Returns false, having saved and printed nothing, if the record changed meanwhile.
 fn settle(options: Options, listed: Ledger, picked: ChoiceFile?) -> Bool {
-  // There's one release list, and it comes first.
+  proved require listed.has_no_repeats()
+
+  // The release list comes first. It has what's chosen, and what the rest of the books release.
   claim if succeeds { print_releases.calls.size == Int(result) }
   claim before print_releases(shown, _) {
     last releases.merged returned released and identical(shown, released)
   }
+
+  claim before releases.merged(first, second, _) {
+    last set_aside returned parts
+      and identical(first, parts.0)
+      and last releases.automatic(searched, _) returned found
+      and identical(searched, parts.1)
+      and identical(second, found)
+  }
+
+  claim before set_aside(whole, _, _) { identical(whole, listed) }
+  claim before print_others(_, _, _, _) { print_releases returned _ }
 
   // It has the verdicts that a plain search's counts give, so no release is withheld.
   claim before releases.automatic(searched, shown) {
@@ -147,8 +217,21 @@ fn settle(options: Options, listed: Ledger, picked: ChoiceFile?) -> Bool {
       and identical(shown, made)
   }
 
-  claim before print_others(_, _, _, _) { print_releases returned _ }
-  claim never uses Stdout except [print_releases, print_others]
+  // All that's released is in the books, and none of it was in the record.
+  claim before print_releases(shown, _) {
+    every release in shown {
+      release.is_from(listed)
+        and (options.record is none
+          or (last read_record returned found and found.recorded.has_none_of(release)))
+    }
+  }
+
+  // With --save it's saved before it's printed, and without that nothing is written.
+  claim before print_releases(shown, _) {
+    not options.save or (last RecordFile.save(_, saved) returned true and identical(saved, shown))
+  }
+
+  claim options.save or Snapshot.replace_if_unchanged never called
 
   kept: RecordFile? = if options.record is some(file) { read_record(file) } else { none }
   (chosen, books) = set_aside(listed, kept, picked)

@@ -28,6 +28,8 @@ pub fn Record.new() -> Record { Record {} }
 pub fn Record.lot_count(self) -> Size { @lots.size }
 
 pub fn read(text: Str) -> Record {
+  claim if succeeds { result.text == text }
+
   var sheet = Sheet(text), buyers = Buyers()
   var recorded = Record { text, columns: sheet.headings }
   if sheet.headings.is_empty() { return recorded }
@@ -103,6 +105,18 @@ fn Receipt.check_balance(self) {
 // Returns the books without what's recorded. It fails, with a line of the record, if they disagree
 // with it.
 pub fn Record.unsettled(self, take books: Ledger) -> Ledger {
+  claim if succeeds {
+    result.invoices == (old books).invoices.filter(invoice => not @has_invoice(invoice.id))
+      and result.payments == (old books).payments.filter(payment => not @has_payment(payment.id))
+      and result.is_part_of(old books)
+      and (result.has_no_repeats() or not (old books).has_no_repeats())
+  }
+
+  // A recorded lot can't come back on another invoice.
+  claim if succeeds {
+    every invoice in result.invoices { not @has_lot(invoice.lot) }
+  }
+
   if @invoices.is_empty() and @lots.is_empty() and @payments.is_empty() { return books }
   for invoice in books.invoices { @check_invoice(invoice) }
   for payment in books.payments { @check_payment(payment) }
@@ -113,6 +127,8 @@ pub fn Record.unsettled(self, take books: Ledger) -> Ledger {
 }
 
 pub fn Record.has_invoice(self, id: Label) -> Bool { @invoices.has(key_of(id.str())) }
+
+pub spec fn Record.has_lot(self, lot: Label) -> Bool { @lots.has(key_of(lot.str())) }
 
 pub fn Record.has_payment(self, id: Label) -> Bool { @payments.has(key_of(id.str())) }
 
@@ -157,6 +173,13 @@ fn Record.check_payment(self, now: Payment) {
 
 // Returns the file's text, followed by a row for each released lot.
 pub fn Record.text_with(self, released: [Settlement]) -> Text {
+  claim result.bytes.starts_with(@text.bytes)
+  claim released.is_empty()
+    or (last read(written) returned saved
+      and written == result
+      and saved.keeps(self)
+      and every release in released { saved.has(release) })
+
   if released.is_empty() { return @text }
 
   // A record that can't be read would stop every later run, so it's read before it's saved.
@@ -227,4 +250,18 @@ pub fn Record.keeps(self, earlier: Record) -> Bool {
   earlier.invoices.all((id, row) => @invoices.get(id) == row)
     and earlier.lots.all((lot, row) => @lots.get(lot) == row)
     and earlier.payments.all((id, receipt) => @payments.get(id) == receipt)
+}
+
+// Neither the payment nor any of its invoices or lots is recorded.
+pub spec fn Record.has_none_of(self, settlement: Settlement) -> Bool {
+  not @has_payment(settlement.payment.id) and every invoice in settlement.invoices {
+    not @has_invoice(invoice.id) and not @has_lot(invoice.lot)
+  }
+}
+
+// What one run saves is in every later record, so no later run can release any of it.
+pub proof fn is_settled_once(first: Settlement, saved: Record, later: Record, second: Settlement) {
+  require saved.has(first), later.keeps(saved)
+  claim if later.has(first) returns is_there { is_there }
+  claim if later.has_none_of(second) { settlements.are_apart(first, second) }
 }

@@ -33,15 +33,37 @@ pub fn automatic(books: Ledger, decided: [Verdict]) -> List<Settlement> {
 
   var released = List<Settlement>()
   for at, verdict in decided {
+    invariant settlements.are_sound(released)
+      and every release in released { release.is_from(books) }
+    invariant every release in released {
+      any done in 0..at {
+        decided[done] is :released(accepted)
+          and is_for(release, books, books.payments[done], accepted)
+      }
+    }
+
     :released(accepted) = verdict else continue
-    released.push(Settlement {
-      payment: books.payments[at],
-      invoices: accepted.invoices().map(position => books.invoices[position]),
-      fee: accepted.reading.fee,
-    })
+    next = settlement_of(books, books.payments[at], accepted)
+    prove every release in released { settlements.are_apart(release, next) } by {
+      releases_are_apart(release, next, at, books, decided)
+    }
+
+    proof settlements.one_more(released, next)
+    released.push(next)
   }
 
   released
+}
+
+fn settlement_of(books: Ledger, payment: Payment, accepted: Explanation) -> Settlement {
+  proved require verdicts.pays_exactly(books, payment, accepted),
+    books.payments.has(payment),
+    ledger.are_distinct(books.invoices)
+  claim is_for(result, books, payment, accepted) and result.is_from(books)
+  claim result.balances() and ledger.are_distinct(result.invoices)
+
+  invoices = accepted.invoices().map(position => books.invoices[position])
+  Settlement { payment, invoices, fee: accepted.reading.fee }
 }
 
 pub spec fn is_for(
@@ -64,12 +86,21 @@ pub fn merged(
   take found: List<Settlement>,
   payments: [Payment],
 ) -> List<Settlement> {
+  proved require settlements.are_sound(chosen), settlements.are_sound(found)
+  proved require every choice in chosen {
+    every other in found { settlements.are_apart(choice, other) }
+  }
+
+  claim is_permutation(result, old found + chosen) and settlements.are_sound(result)
+
   if chosen.is_empty() { return found }
 
   var positions = Map<Label, Size>()
   for at, payment in payments { positions[payment.id] = at }
   found.extend(chosen)
+  spec unsorted = found
   found.sort_by(release => positions.get(release.payment.id) else panic("each payment is listed"))
+  proof settlements.order_is_ignored(found, unsorted)
   found
 }
 

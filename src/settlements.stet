@@ -1,4 +1,6 @@
 // A payment and the lots that it pays for, and the rules that every release follows.
+part proofs/settlements
+
 import ./label { key_of }
 import ./ledger { Invoice, Ledger, Payment }
 import ./money { Money }
@@ -21,13 +23,24 @@ pub spec fn Settlement.is_from(self, books: Ledger) -> Bool {
     and (@fee == 0 or books.fees.any(listed => listed == @fee))
 }
 
-// The two share no payment, invoice or lot.
-pub spec fn are_apart(first: Settlement, second: Settlement) -> Bool {
-  key_of(first.payment.id.str()) != key_of(second.payment.id.str()) and every a in first.invoices {
-    every b in second.invoices {
+// The books have neither this payment, nor any of these invoices or lots.
+pub spec fn Settlement.is_outside(self, books: Ledger) -> Bool {
+  share_no_lot(@invoices, books.invoices)
+    and every payment in books.payments { key_of(payment.id.str()) != key_of(@payment.id.str()) }
+}
+
+pub spec fn share_no_lot(first: [Invoice], second: [Invoice]) -> Bool {
+  every a in first {
+    every b in second {
       key_of(a.id.str()) != key_of(b.id.str()) and key_of(a.lot.str()) != key_of(b.lot.str())
     }
   }
+}
+
+// The two share no payment, invoice or lot.
+pub spec fn are_apart(first: Settlement, second: Settlement) -> Bool {
+  key_of(first.payment.id.str()) != key_of(second.payment.id.str())
+    and share_no_lot(first.invoices, second.invoices)
 }
 
 // Each balances, and no payment, invoice or lot comes twice.

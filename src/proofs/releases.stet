@@ -40,3 +40,19 @@ proof fn rows_differ(
   require entry.is_before(later.release, later.place)
   claim row.get(1) != later_row.get(1) and row.get(2) != later_row.get(2)
 }
+
+proof fn releases_are_apart(
+  earlier: Settlement,
+  next: Settlement,
+  at: Int,
+  books: Ledger,
+  decided: [Verdict],
+) {
+  require verdicts.are_safe(books, decided), books.has_no_repeats(), 0 <= at < decided.size
+  require any done in 0..at {
+    decided[done] is :released(accepted) and is_for(earlier, books, books.payments[done], accepted)
+  }
+
+  require decided[at] is :released(accepted) and is_for(next, books, books.payments[at], accepted)
+  claim settlements.are_apart(earlier, next)
+}

@@ -1,0 +1,15 @@
+// How a list of settlements stays sound.
+part of settlements
+
+pub proof fn one_more(all: [Settlement], next: Settlement) {
+  require are_sound(all), next.balances(), ledger.are_distinct(next.invoices)
+  require every earlier in all { are_apart(earlier, next) }
+  claim are_sound(all + [next])
+}
+
+pub proof fn order_is_ignored(sorted: [Settlement], unsorted: [Settlement]) {
+  require is_permutation(sorted, unsorted), are_sound(unsorted)
+  claim are_sound(sorted)
+
+  permutation_all_pairs(sorted, unsorted, (a, b) => are_apart(a, b))
+}
