@@ -160,8 +160,9 @@ fn all_pairs(cents: [Int]) -> List<Part> {
   claim are_all_parts(result, cents, 2) and result.sorted((a, b) => a.first < b.first)
 
   var pairs = List<Part>()
-  proof no_pairs_yet(cents)
+  proof no_pairs_yet(cents)  // No pair comes before the first two invoices.
   for first in 0..cents.size {
+    // Every pair that begins with an earlier invoice is listed.
     invariant are_pairs_before(pairs, cents, first, first + 1)
 
     for last in first + 1..cents.size {

@@ -101,8 +101,6 @@ fn first_family(table: PairTable, fees: [Int]) -> (Family, List<Int>) {
 
   var offsets: List<Size> = [0], others = List<Int>()
   for at in 1..fees.size {
-    invariant offsets.first() == 0
-
     if offsets.size < rows.max_rows and table.in_units(fees[at] - fees[0]) is some(offset) {
       offsets.push(offset)
     } else {

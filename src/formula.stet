@@ -212,7 +212,7 @@ proof fn parts_of_half(amounts: [Int], total: Int) {
     == picks2(amounts, 2, 2, total) + 2 * picks1(amounts, 2, total) - 3 * picks1(amounts, 4, total)
 
   sets_of_two(amounts, total / 2)
-  doubles_are_even(amounts, total)
+  doubles_are_even(amounts, total)  // So an odd total has none of these.
   prove every x in amounts {
     picks1(amounts, 2, total - 2 * x)
       == if total % 2 == 0 { picks1(amounts, 1, total / 2 - x) } else { 0 }

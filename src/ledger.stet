@@ -93,6 +93,8 @@ pub fn read_payments(text: Str) -> List<Payment> {
   while sheet.next_row() {
     invariant ids.keys.size == payments.size
       and every at, payment in payments { ids.keys[at] == key_of(payment.id.str()) }
+
+    // A key is added only if it's new.
     invariant every j in 0..payments.size {
       every i in 0..j { ids.keys[i] != ids.keys[j] }
     }

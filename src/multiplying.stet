@@ -426,8 +426,6 @@ simd fn add_middles(
       total = total_of(next) + offsets[done]
       start = max(half(total_of(next)), sums.first(total))
       found = products.for_total(low, high, total, start, half(total))
-      prove middles(low.table(), high.table(), sums, offsets[..done + 1], total_of(next))
-        == middles(low.table(), high.table(), sums, offsets[..done], total_of(next)) + found
       ways[at] += scale * found
     }
   }

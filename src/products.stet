@@ -72,7 +72,6 @@ simd fn list_sums(counts: [i8]) -> Listed? {
       }
 
       sum = start + masks.first_set_bit(filled)
-      prove listed.has_counts(counts, sum)
       push_repeats(edit listed.added, u32(sum), counts[sum])
       push_repeats(edit listed.removed, u32(sum), -Int(counts[sum]))
       spec next = sum + 1

@@ -83,10 +83,6 @@ pub inline fn with_row(lanes: Lanes, low: [i8; row], high: [u8; row], done: Size
     sums[k] = lanes[k] +% four
   }
 
-  prove every n in 0..=16 {
-    lane_sum(sums, n) == lane_sum(lanes, n) + products(low, high, 4 * n)
-  }
-
   sums
 }
 
@@ -154,11 +150,6 @@ simd fn bytes_of_sums(bytes: [u8], starts: [Size], size: Size, is_high: Bool) ->
     for i, start in starts {
       invariant every j in 0..4 {
         every k in 0..row { high[j][k] <= i }
-      }
-
-      prove every place: Int {
-        column(bytes, starts[..i + 1], place)
-          == column(bytes, starts[..i], place) + (bytes.get(start + place) else 0)
       }
 
       four = bytes[start + at..][..stretch]

@@ -214,9 +214,7 @@ proof fn one_total_adds_up(table: PairTable, total: Int) {
 
   // Between the two mirrored halves there's only the middle of an even total.
   prove dot(parts, parts, total, middle, total + 1 - middle)
-      == half_of(parts, total) * half_of(parts, total) by {
-    cases total % 2 == 0
-  }
+    == half_of(parts, total) * half_of(parts, total)
 }
 
 proof fn offsets_of_mix(

@@ -55,9 +55,6 @@ proof fn stretch_has_all(sums: [u32], first: Int, end: Int, total: Int) {
   require 0 <= first <= end <= sums.size
   require every rank, sum in sums { sum != total or first <= rank < end }
   claim sums[first..end].count(sum => sum == total) == picks1(pair_table.numbers(sums), 1, total)
-
-  prove sums[..first].count(sum => sum == total) == 0
-    and sums[end..].count(sum => sum == total) == 0
 }
 
 proof fn columns_are_tripled(
