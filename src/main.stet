@@ -107,10 +107,26 @@ fn RecordFile.save(self, released: [Settlement]) -> Bool {
 
   @seen.replace_if_unchanged(@file.path(), @recorded.text_with(released)) catch e {
     if e.reason is :changed { return false }
-    fail Failure { trouble: :not_saved, message: "the record couldn't be saved: {e.unquoted()}" }
+
+    // A disk can fail after the new file is in place, and then no later run would list these lots.
+    note = if @may_have_grown() {
+      ". Check its last rows for lots that weren't printed"
+    } else {
+      ""
+    }
+
+    fail Failure {
+      trouble: :not_saved,
+      message: "the record couldn't be saved: {e.unquoted()}{note}",
+    }
   }
 
   true
+}
+
+fn RecordFile.may_have_grown(self) -> Bool {
+  now = io.stat(@file.path()) catch _ { return true }
+  now is some(found) and found.size > @recorded.text.size
 }
 
 fn record_summary(recorded: Record, released: [Settlement], is_saved: Bool) -> Text {

@@ -356,6 +356,16 @@ test "whatever fails, nothing is printed unless it's in the record" with scenari
   })
 }
 
+test "if a run fails once its lots are in the record, it says where to find them" with scenarios {
+  with_tool(() => {
+    write_file("record", earlier_record)
+    result = simulate(() => run_command(saving))
+    if result.exit_code == 3 and scenarios.read_file("record") != earlier_record {
+      expect result.stderr.contains("last rows")
+    }
+  })
+}
+
 test "two runs that save at once act as one after the other" with scenarios {
   with_tool(() => {
     // The second has the same payment, another for the same lot, or one for other lots.
