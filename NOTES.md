@@ -1,5 +1,10 @@
 # Notes
 
+## Open questions
+- If a run is killed or its disk fails between saving and printing, its lots are recorded but were
+  never listed, and no later run lists them. The clerk has to read them from the record's last rows.
+  Should there be a way to print them again?
+
 ## Rules that must always hold
 1. Every release, chosen or not, is one buyer's, who is the payer if one is named. The payment, plus
    at most one listed fee, equals its invoices to the cent.
@@ -46,7 +51,7 @@
   "Pwani Tea Ltd" are two buyers.
 - An invoice covers one lot. A repeated invoice, lot or payment id is a mistake, so lots from different
   sales need different names, such as 02/4012.
-- An option can be given only once, so all the fees go in one file.
+- An option that takes a value can be given only once, so all the fees go in one file.
 - A mistake in any file stops the run with no report, since the bad line might hold a rival explanation.
 - A line break in a cell is an LF or a CR.
 - In a file with no rows, a heading with a line break is refused if its commas are at least the

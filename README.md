@@ -37,14 +37,81 @@ UNEXPLAINED: 1 payment
 P7: 3,000.00 from Pwani Tea, marked "ON ACCOUNT"
 ```
 
+## Two days, with a record and choices
+On the first day, start a record as an empty file, and save to it. Only make it once, since an empty
+record releases everything again.
+
+    touch tmp/record.csv
+    tmp/paidlots sample/invoices.csv sample/payments.csv --fees sample/fees.csv \
+      --record tmp/record.csv --save
+
+That prints the report above, and then `RECORD: 0 lots before, 4 added`. By the second day, the
+buyers have said which lots they meant, and the clerk has written that in sample/choices.csv:
+
+    payment,invoice
+    P2,A107
+    P5,A109
+    P6,A110
+
+Nothing has to be deleted from any file, and new invoices and payments can just be added.
+
+    tmp/paidlots sample/invoices.csv sample/payments.csv --fees sample/fees.csv \
+      --record tmp/record.csv --choices sample/choices.csv --save
+
+```
+RELEASE: 3 lots
+Buyer              Lot   Invoice    Amount  Payment  Received    Fee
+Nile Blenders      4034  A107     6,720.00  P2       6,720.00   0.00
+Kilindini Packers  4071  A109     5,293.12  P5       5,283.12  10.00
+Kilindini Packers  4202  A110     7,015.68  P6       7,015.68   0.00
+Chosen by the clerk: P2, P5, P6
+
+HOLD: 1 payment
+P3: 9,418.80 from Nile Blenders, marked "SALE 2"
+  Suspected typing error: it fits only if two digits were swapped.
+  - A108 (lot 4150) = 9,148.80, if 9,418.80 was typed for 9,148.80
+
+UNEXPLAINED: 2 payments
+P4: 5,293.12 from Kilindini Packers
+  No unpaid invoice is in this name.
+P7: 3,000.00 from Pwani Tea, marked "ON ACCOUNT"
+
+RECORD: 4 lots before, 3 added
+```
+
+The record now has a row for each settled lot:
+
+    payment,invoice,buyer,lot,amount,received,fee
+    P1,A101,Pwani Tea,4012,6182.40,27878.84,25.00
+    P1,A102,Pwani Tea,4019,7904.00,,
+    P1,A103,Pwani Tea,4107,5466.24,,
+    P1,A104,Pwani Tea,4230,8351.20,,
+    P2,A107,Nile Blenders,4034,6720.00,6720.00,0.00
+    P5,A109,Kilindini Packers,4071,5293.12,5283.12,10.00
+    P6,A110,Kilindini Packers,4202,7015.68,7015.68,0.00
+
+Recorded and chosen payments and invoices are left out of the search, so a second run may release
+more. A choice may have any number of lots. They have to be one buyer's (the payer's, if named), and
+equal the payment plus at most one listed fee, so correct any swapped digits first. A choice that the
+record already has is passed over. Any other that breaks a rule stops the run, and so does a record
+that contradicts itself, the invoices or the payments.
+
+**Without `--save` nothing is written or remembered,** so the next run lists the same tea again. With
+it, the record is saved before anything is printed. If a run is cut off between the two, no later
+run lists its lots, so read them from the record's last rows. Runs on one machine may save at the
+same time. A save replaces the file, so it needs permission to write in the record's folder.
+
 ## Input
-Each file is UTF-8 CSV with a header. Columns can be in any order, and others are ignored.
+Each file is UTF-8 CSV with a header. Columns can be in any order, and others are ignored,
+except that the record may have no others.
 
 | File | Columns |
 |-|-|
 | Unpaid invoices | `invoice`, `buyer`, `lot`, `amount` |
 | Payments | `payment`, `buyer` (blank if unknown), `amount` as received, and optionally `reference` |
 | `--fees`, if any | `amount` |
+| `--record`, if any | `payment`, `invoice`, `buyer`, `lot`, `amount`, and on a payment's first row `received` and `fee` |
+| `--choices`, if any | `payment`, `invoice` |
 
 Write amounts as `1234.50` or `"1,234.50"`, all in one currency. A needless 0 in front, as in
 `01500.00`, is refused, since it may be a swapped digit.
@@ -52,7 +119,7 @@ Write amounts as `1234.50` or `"1,234.50"`, all in one currency. A needless 0 in
 Two stray quotes, such as ditto marks, make CSV read all that's between them as one cell. So **a cell
 with a line break is refused if it has enough commas to hide a row,** which is at least the number of
 its file's columns, less one. In a file of four columns, it may have two commas, and not three. This
-goes for every cell of all three files, including headings and unused columns. An honest reference
+goes for every cell of all the files, including headings and unused columns. An honest reference
 can be refused by this rule: put it on one line, where it may have any number of commas. A file that's
 all header is refused too, if a heading's line break could be what parts a shorter header from a row.
 
@@ -60,15 +127,13 @@ A held payment lists its ten simplest explanations and counts the rest. `--show 
 1 to 10,000. The counts are exact however large they are. The lists are all kept in memory, so on a
 sale of 10,000 lots, `--show 10000` takes over 1 GB.
 
-The program changes no file and remembers nothing, so **take the released invoices and their
-payments out of the files before the next run.**
-
 It exits with 0 after a report, 1 for a mistake on a line of a file, 2 for a wrong command line or a
-file that's unreadable or isn't UTF-8, and 3 if the report couldn't be written. If its reader stops
-early, as `head` does, it exits with 141.
+file that's missing, unreadable or isn't UTF-8, and 3 if the record couldn't be saved or the report
+couldn't be written. If its reader stops early, as `head` does, it exits with 141.
 
 ## What's proved, and what's tested
-The proofs of the search start from the invoices, payments and fees as they were read.
+The proofs of the search start from the invoices, payments and fees as they were read, less
+what's recorded or chosen. It's proved that nothing else is left out (`set_aside` in src/main.stet).
 src/model.stet says what a plain search counts, and is the place to check that they mean the right
 thing.
 
@@ -78,7 +143,13 @@ Proved:
   their searches finish (`find_candidates` in src/search.stet).
 - So a payment releases tea only if a plain search finds one exact explanation and none with swapped
   digits. It's left unexplained just when a plain search finds none (`decide` in src/verdicts.stet).
-- No invoice is settled twice in a run.
+- No invoice, lot or payment is settled twice in a run, and none that's in the record as it was read
+  is released again (`settle` in src/main.stet).
+- A chosen release is one buyer's, who is the payer if one is named, and equals the payment plus at
+  most one listed fee, to the cent. Unless the run is refused, each listed payment that the clerk
+  gave unpaid invoices, and that isn't recorded, gets just those (`apply` in src/choices.stet).
+- A save keeps every byte of the record that it read, and only adds to the end. With `--save`, the
+  release list is printed only after it's been saved. Without it, nothing is written.
 - No two invoices that were read have the same id or the same lot, and no two payments the same id
   (src/ledger.stet). That those which differ only in case, spacing or invisible characters count as
   the same is only tested (src/names.stet).
@@ -92,8 +163,11 @@ Proved:
   cells: its title, how an amount is written and how the columns are lined up are only tested.
 
 Checked on every run, which exits with 101 and no report if a check fails:
-- A release's invoices are the payer's own, and equal the payment plus at most one listed fee, to
-  the cent. It's proved that no release skips this.
+- An automatic release's invoices are the payer's own, and equal the payment plus at most one listed
+  fee, to the cent. It's proved that no such release skips this.
+- What's about to be saved can be read back, with all that was recorded before and every new release.
+  It's proved that no save skips this, and that nothing in a record that keeps those can be released
+  by a later run (`text_with` and `is_settled_once` in src/record.stet).
 - Each buyer that a payment could be from was searched once, with the right amounts. The proof of
   the counts relies on this, since it can't see inside the library that hands out the searches.
 - Each listed explanation adds up to its total, and a payment lists as many as were counted, up to
@@ -102,7 +176,12 @@ Checked on every run, which exits with 101 and no report if a check fails:
 Only tested:
 - That the explanations which are listed are a plain search's, with none twice and the simplest
   first.
-- The writing of the HOLD and UNEXPLAINED lists.
+- The writing of the HOLD and UNEXPLAINED lists and of the `Chosen` and `RECORD` lines, and the order
+  of the release list and of the saved rows.
+- That every row of the record and of the choices is read, and just which of those files are refused,
+  such as a choice that also names an unknown invoice.
+- That a save is all or nothing, with a kill, a power cut or a failing disk at each step, and that
+  two at once act as one after the other.
 - The rest of the reading of the files' cells and amounts, and that two stray quotes never hide a
   row that has all its cells. One that's also short of cells can pass for an honest reference.
 - That a run ends, and that no check stops it.
@@ -110,6 +189,7 @@ Only tested:
 The tests compare the search with a plain one on sales of up to 14 buyers, with up to 400 lots for
 one. test/audit.py checks each line of the built program's report against a model in Python.
 test/large.py audits a sale of 6,800 lots, and test/fortnight.py checks the whole report for 10,000.
+test/days.py checks several days' reports and records against that model, and races eight real saves.
 
 The lemmas are in src/proofs/ and src/formula.stet. `stet doc FILE --code` prints a module without
 its claims and proofs.
@@ -143,3 +223,6 @@ On four cores with AVX-512:
 
 The first row is test/fortnight.py's, which takes 23 ms with AVX2 alone. These times are from before
 the checks on the search were added. On another machine, those cost up to about 5%.
+
+The whole record is read on each run, and again before a save. One of 100,000 lots adds about 0.3 s
+to a run that saves, and one of a million takes 3.5 s and 800 MB.
