@@ -175,6 +175,12 @@ fn set_aside(
     }
   }
 
+  claim if succeeds and picked is some(given) {
+    last Choices.apply(applied, _, _) returned parts
+      and identical(applied, given.choices)
+      and identical(result, parts)
+  }
+
   claim if kept is none and picked is none {
     succeeds and result.0.is_empty() and identical(result.1, old books)
   }
@@ -191,6 +197,7 @@ fn run(options: Options) {
   // There's one release list, and it's for the books that were read.
   claim if succeeds { print_releases.calls.size == 1 }
   claim before settle(_, given, _) { last read_books returned books and identical(given, books) }
+  claim before settle(_, _, given) { (given is none) == (options.choices is none) }
   claim never uses Stdout except [print_releases, print_others]
 
   listed = read_books(options)
@@ -222,7 +229,7 @@ fn settle(options: Options, listed: Ledger, picked: ChoiceFile?) -> Bool {
       and identical(second, found)
   }
 
-  claim before set_aside(whole, _, _) { identical(whole, listed) }
+  claim before set_aside(whole, _, given) { identical(whole, listed) and identical(given, picked) }
   claim before print_others(_, _, _, _) { print_releases returned _ }
 
   // It has the verdicts that a plain search's counts give, so no release is withheld.
