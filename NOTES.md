@@ -1,9 +1,9 @@
 # Notes
 
 ## Open questions
-- If a run is killed or its disk fails between saving and printing, its lots are recorded but were
-  never listed, and no later run lists them. The clerk has to read them from the record's last rows.
-  Should there be a way to print them again?
+- If one payment covers a stopped lot and others, may the others leave? For now they're all kept
+  back, though the ticket wants no other tea held up. A part of a payment doesn't balance (rule 1), and
+  a record that had one would be refused (rule 9). Letting them go needs new rules for both.
 
 ## Rules that must always hold
 1. Every release, chosen or not, is one buyer's, who is the payer if one is named. The payment, plus
@@ -16,13 +16,16 @@
 5. No explanation is missed or made up: they are those that a plain search of one buyer's invoices,
    up to four at a time, would find. Recorded and chosen payments and invoices are left out first.
 6. A named buyer's payment with one explanation, which balances and which no other payment contests,
-   does release its tea. So does a choice that isn't refused or already recorded.
+   does release its tea. So does a choice that isn't refused or already recorded. The one exception
+   is a payment that covers a stopped lot.
 7. Two stray quotes never make a row of any file disappear. The run is refused instead.
 8. An amount with a needless 0 in front never releases tea.
 9. With `--save`, every lot that's printed for release is already in the record. No earlier row is
    ever lost or changed, and whatever is saved can be read again.
 10. A save is all or nothing, and two at once act as one after the other. A run that's refused, or
     that has no `--save`, writes nothing.
+11. A stopped lot is never released or saved.
+12. A stop never releases tea that the same run wouldn't have released without it.
 
 ## Other rules
 - A fee comes off a payment: the warehouse receives less than the invoices, never more. Any listed
@@ -69,3 +72,14 @@
 - A save that adds no rows leaves the record's bytes as they were, even if it's empty.
 - A choices file that has an invoice on two rows is refused, even if the record has that choice.
 - A payment or a choice that doesn't balance is reported on its first row's line.
+- Recorded lots are never printed again. If a run is cut off between saving and printing, the clerk
+  reads them from the record's last rows.
+- A stop keeps back all the lots of the payment that covers it. The `Paid for but kept back` line names
+  each of them, stopped or not, and none is saved.
+- Stops apply after the search, so a stopped lot still competes and contests. HOLD marks a lot that's
+  kept back as settled by its payment, just as it would without the stop.
+- Nothing remembers a payment that was kept back. Each run judges it afresh, so new invoices or
+  payments may put it on hold.
+- A stop on a recorded or unknown lot is refused, on the first line that has one. Any mistake in the
+  record, or a choice that's refused, is reported before that.
+- A stop file with no header is refused, and so is a row that has a reason but no lot.
