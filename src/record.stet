@@ -128,7 +128,7 @@ pub fn Record.unsettled(self, take books: Ledger) -> Ledger {
 
 pub fn Record.has_invoice(self, id: Label) -> Bool { @invoices.has(key_of(id.str())) }
 
-pub spec fn Record.has_lot(self, lot: Label) -> Bool { @lots.has(key_of(lot.str())) }
+pub fn Record.has_lot(self, lot: Label) -> Bool { @lots.has(key_of(lot.str())) }
 
 pub fn Record.has_payment(self, id: Label) -> Bool { @payments.has(key_of(id.str())) }
 
