@@ -1,4 +1,5 @@
 // paidlots INVOICES PAYMENTS [--fees FILE] [--show N] [--record FILE [--save]] [--choices FILE]
+//   [--stop FILE]
 import cli
 import file_changes { Snapshot }
 import io
@@ -12,6 +13,7 @@ import ./report
 import ./search { Candidates }
 import ./settlements { Settlement }
 import ./sheets { BadLine }
+import ./stops { Stops }
 import ./verdicts { Verdict }
 
 // The only write is a save of the record, and that keeps every byte that was there.
@@ -30,6 +32,7 @@ data Options {
   record: cli.File?,  // CSV of the lots that are already settled, or an empty file to start one
   save: Bool,  // add the released lots to the record
   choices: cli.File?,  // CSV of the invoices that the clerk says a payment is for: payment, invoice
+  stop: cli.File?,  // CSV of the lots that mustn't leave, even if they're paid for: lot
 } where not save or record is not none, "--save needs --record"
 
 Options is cli.Cli { invoices as "INVOICES", payments as "PAYMENTS" }
@@ -193,11 +196,22 @@ fn set_aside(
   given.choices.apply(books, kept?.recorded else Record()) catch e { fail bad_line(given.file, e) }
 }
 
+data StopFile { file: cli.File, stops: Stops }
+
+fn checked_stops(stopped: StopFile?, listed: Ledger, kept: RecordFile?) -> Stops {
+  given = stopped else return Stops()
+  given.stops.check(listed.invoices, kept?.recorded else Record()) catch e {
+    fail bad_line(given.file, e)
+  }
+
+  given.stops
+}
+
 fn run(options: Options) {
   // There's one release list, and it's for the books that were read.
   claim if succeeds { print_releases.calls.size == 1 }
-  claim before settle(_, given, _) { last read_books returned books and identical(given, books) }
-  claim before settle(_, _, given) { (given is none) == (options.choices is none) }
+  claim before settle(_, given, _, _) { last read_books returned books and identical(given, books) }
+  claim before settle(_, _, given, _) { (given is none) == (options.choices is none) }
   claim never uses Stdout except [print_releases, print_others]
 
   listed = read_books(options)
@@ -207,12 +221,18 @@ fn run(options: Options) {
     none
   }
 
+  stopped: StopFile? = if options.stop is some(file) {
+    StopFile { file, stops: parse_file(file, read_file(file), stops.read) }
+  } else {
+    none
+  }
+
   // If another run saves first, this one starts again from the record that it left.
-  while not settle(options, listed, picked) {}
+  while not settle(options, listed, picked, stopped) {}
 }
 
 // Returns false, having saved and printed nothing, if the record changed meanwhile.
-fn settle(options: Options, listed: Ledger, picked: ChoiceFile?) -> Bool {
+fn settle(options: Options, listed: Ledger, picked: ChoiceFile?, stopped: StopFile?) -> Bool {
   proved require listed.has_no_repeats()
 
   // The release list comes first. It has what's chosen, and what the rest of the books release.
@@ -258,9 +278,14 @@ fn settle(options: Options, listed: Ledger, picked: ChoiceFile?) -> Bool {
 
   kept: RecordFile? = if options.record is some(file) { read_record(file) } else { none }
   (chosen, books) = set_aside(listed, kept, picked)
+  in_force = checked_stops(stopped, listed, kept)
   candidates = search.find_candidates(books, options.show)
   decided = verdicts.decide(books, candidates)
-  released = releases.merged(chosen, releases.automatic(books, decided), listed.payments)
+  paid = releases.merged(chosen, releases.automatic(books, decided), listed.payments)
+
+  // Stops come after the search, since leaving a stopped lot out of it could release a rival.
+  (released, kept_back) = in_force.split(paid)
+  last_lines = releases.chosen_line(in_force.split(chosen).0) + releases.kept_back_line(kept_back)
   var ending = ""
   if kept is some(found) {
     if options.save and not found.save(released) { return false }
@@ -268,7 +293,7 @@ fn settle(options: Options, listed: Ledger, picked: ChoiceFile?) -> Bool {
   }
 
   {
-    print_releases(released, releases.chosen_line(chosen))
+    print_releases(released, last_lines)
     print_others(books, candidates, decided, ending)
   } catch e {
     note = if options.save { ". Any lots that it released are the record's last rows" } else { "" }
@@ -278,13 +303,13 @@ fn settle(options: Options, listed: Ledger, picked: ChoiceFile?) -> Bool {
   true
 }
 
-fn print_releases(released: [Settlement], last_line: Str) fails io.Error {
+fn print_releases(released: [Settlement], last_lines: Str) fails io.Error {
   proved require settlements.are_sound(released)
   claim if succeeds {
-    io.printed() == releases.laid_out(releases.rows_of(released)).bytes + last_line.bytes
+    io.printed() == releases.laid_out(releases.rows_of(released)).bytes + last_lines.bytes
   }
 
-  list = releases.laid_out(releases.rows_of(released)) + last_line
+  list = releases.laid_out(releases.rows_of(released)) + last_lines
   io.with_stdout(add => add(list))
 }
 

@@ -221,3 +221,14 @@ pub fn chosen_line(chosen: [Settlement]) -> Text {
   ids = chosen.map(release => release.payment.id.str()).join(", ")
   "Chosen by the clerk: {printf.replace_control_chars(ids)}\n"
 }
+
+// This ends the release section.
+pub fn kept_back_line(kept_back: [Settlement]) -> Text {
+  if kept_back.is_empty() { return "" }
+  lots = kept_back.flat_map(settlement => {
+    settlement.invoices.map(invoice => "{invoice.lot.str()} ({settlement.payment.id.str()})")
+  })
+
+  // A table of one cell spells any control characters just as the release list does.
+  unicode.format_table([["Paid for but kept back: {lots.join(", ")}"]], [])
+}

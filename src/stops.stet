@@ -2,6 +2,7 @@
 import ./label { Label, key_of }
 import ./ledger { Invoice }
 import ./record { Record }
+import ./settlements { Settlement }
 import ./sheets { BadLine, Sheet }
 
 data Row { line: Size, lot: Label }
@@ -10,6 +11,8 @@ fn Row.bad_line(self, take problem: Text) -> BadLine { BadLine { line: @line, pr
 
 // Each lot's first row in the file, by `key_of` the lot.
 pub type Stops { rows: Map<Label, Row> }
+
+pub fn Stops.new() -> Stops { Stops { rows: Map() } }
 
 pub fn read(text: Str) -> Stops {
   var sheet = Sheet(text), rows = Map<Label, Row>()
@@ -32,4 +35,18 @@ pub fn Stops.check(self, invoices: [Invoice], recorded: Record) {
     if recorded.has_lot(row.lot) { fail row.bad_line("lot {lot} is already recorded") }
     if not listed.has(key) { fail row.bad_line("lot {lot} isn't among the invoices") }
   }
+}
+
+// Returns what may be released, and what's kept back. A payment is kept back whole, since only all
+// of its lots together balance, on the release list or in the record.
+pub fn Stops.split(self, take paid: List<Settlement>) -> (List<Settlement>, List<Settlement>) {
+  if @rows.is_empty() { return (paid, []) }
+
+  kept_back = paid.filter(settlement => @keeps_back(settlement))
+  paid.retain(settlement => not @keeps_back(settlement))
+  (paid, kept_back)
+}
+
+fn Stops.keeps_back(self, settlement: Settlement) -> Bool {
+  settlement.invoices.any(invoice => @has(invoice.lot))
 }
