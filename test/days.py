@@ -1,6 +1,6 @@
 #!/usr/bin/env python3
-"""Runs sales through the built program, $PROGRAM, over several days, with a record and choices.
-It checks each day's report and record against audit.py's model, and then races real processes.
+"""Runs sales through the built program, $PROGRAM, over several days, with a record, choices and
+stops. It checks each day's report and record against audit.py's model, and then races real processes.
 """
 import csv
 import os
@@ -12,13 +12,14 @@ import audit
 from audit import Invoice, Payment
 
 
-def check_day(invoices, payments, fees, choices, settled):
+def check_day(invoices, payments, fees, choices, settled, stopped=()):
     """`choices` and `settled` map payments to their lots. Returns what's released today."""
+    Path("stop").write_text("\n".join(["reason,lot", *(f"wet, l{i.id}" for i in stopped)]))
     rows = [f"{i.id},{p.id.lower()}" for p, lots in choices.items() for i in lots]
     random.Random(len(rows)).shuffle(rows)
     Path("choices").write_text("\n".join(["invoice,payment", *rows]))
     before = Path("record").read_text()
-    report = audit.run_program(invoices, payments, fees,
+    report = audit.run_program(invoices, payments, fees, *(["--stop", "stop"] if stopped else []),
                                "--record", "record", "--choices", "choices", "--save")
     release_list, held_list, unexplained_list, summary = report.split("\n\n")
 
@@ -26,7 +27,13 @@ def check_day(invoices, payments, fees, choices, settled):
     model = audit.Model([i for i in invoices if i not in taken],
                         [p for p in payments if p not in choices and p not in settled], fees)
     lots_of = {**choices, **{p: model.only[p] for p in model.released}}
-    released = {p: lots_of[p] for p in payments if p in lots_of and p not in settled}
+    paid = {p: lots_of[p] for p in payments if p in lots_of and p not in settled}
+    has_no_stop = set(stopped).isdisjoint
+    released = {p: lots for p, lots in paid.items() if has_no_stop(lots)}
+    if kept_back := [f"L{i.id} ({p.id})" for p in paid if p not in released for i in paid[p]]:
+        release_list, last_line = release_list.rsplit("\n", 1)
+        assert last_line == f"Paid for but kept back: {', '.join(kept_back)}", last_line
+
     if chosen := [p.id for p in released if p in choices]:
         release_list, last_line = release_list.rsplit("\n", 1)
         assert last_line == f"Chosen by the clerk: {', '.join(chosen)}", last_line
@@ -47,8 +54,10 @@ def check_day(invoices, payments, fees, choices, settled):
     return released
 
 
-def check_sale(rng):
-    """More payments come each day. Most settled rows are left in the files, as are all choices."""
+def check_sale(rng, stopped_share):
+    """More payments come each day. Most settled rows are left in the files, as are all choices.
+    Each day's stops replace the last day's, and may repeat a lot.
+    """
     invoices, to_come, fees = audit.make_sale(rng)
     payments, choices, settled = [], {}, {}
     Path("record").write_text("")
@@ -56,15 +65,18 @@ def check_sale(rng):
         paid = {i for lots in settled.values() for i in lots}
         invoices = [i for i in invoices if i not in paid or rng.random() < 0.7]
         payments = [p for p in payments if p not in settled or rng.random() < 0.7] + to_come[day::3]
+        taken = paid.union(*choices.values())
         for buyer in rng.sample(sorted({i.buyer for i in invoices}), 6):
-            lots = [i for i in invoices if i.buyer == buyer and i not in paid and rng.random() < 0.6]
+            lots = [i for i in invoices if i.buyer == buyer and i not in taken and rng.random() < 0.6]
             cents = sum(i.cents for i in lots[:7]) - rng.choice(sorted(fees))
             if cents > 0:
                 payment = Payment(f"C{day}{buyer}", rng.choice([buyer, ""]), cents)
                 payments.insert(rng.randrange(len(payments)), payment)
                 choices[payment] = lots[:7]
 
-        settled.update(check_day(invoices, payments, fees, choices, settled))
+        unsettled = [i for i in invoices if i not in paid]
+        stopped = rng.choices(unsettled, k=int(stopped_share * len(unsettled)))
+        settled.update(check_day(invoices, payments, fees, choices, settled, stopped))
 
     assert len(settled) > len(choices) > 0, "the sale lacks a kind of release"
 
@@ -76,6 +88,7 @@ def check_large_sale():
     choices = {Payment(f"P{n}", "B", sum(i.cents for i in lots)): lots
                for n, lots in enumerate(groups)}
     Path("record").write_text("")
+    assert check_day(invoices, list(choices), {0}, choices, {}, invoices[19_999::2]) == {}
     assert check_day(invoices, list(choices), {0}, choices, {}) == choices
     assert check_day(invoices, list(choices), {0}, choices, choices) == {}
 
@@ -100,7 +113,8 @@ def check_race():
 
 
 for seed in range(5):
-    check_sale(random.Random(seed))
+    check_sale(random.Random(seed), stopped_share=0)
+    check_sale(random.Random(seed), stopped_share=0.2)
 
 check_large_sale()
 os.symlink("record", "link")
