@@ -198,6 +198,13 @@ fn set_aside(
 
 data StopFile { file: cli.File, stops: Stops }
 
+spec fn has_no_stopped_lot(released: [Settlement], stopped: StopFile?) -> Bool {
+  given = stopped else return true
+  every release in released {
+    every invoice in release.invoices { not given.stops.has(invoice.lot) }
+  }
+}
+
 fn checked_stops(stopped: StopFile?, listed: Ledger, kept: RecordFile?) -> Stops {
   given = stopped else return Stops()
   given.stops.check(listed.invoices, kept?.recorded else Record()) catch e {
@@ -212,6 +219,16 @@ fn run(options: Options) {
   claim if succeeds { print_releases.calls.size == 1 }
   claim before settle(_, given, _, _) { last read_books returned books and identical(given, books) }
   claim before settle(_, _, given, _) { (given is none) == (options.choices is none) }
+  claim before settle(_, _, _, given) {
+    if given is some(found) {
+      options.stop is not none
+        and last stops.read returned parsed
+        and identical(found.stops, parsed)
+    } else {
+      options.stop is none
+    }
+  }
+
   claim never uses Stdout except [print_releases, print_others]
 
   listed = read_books(options)
@@ -235,10 +252,16 @@ fn run(options: Options) {
 fn settle(options: Options, listed: Ledger, picked: ChoiceFile?, stopped: StopFile?) -> Bool {
   proved require listed.has_no_repeats()
 
-  // The release list comes first. It has what's chosen, and what the rest of the books release.
+  // The release list comes first. It has what's chosen, and what the rest of the books release,
+  // less just the payments that cover a stopped lot.
   claim if succeeds { print_releases.calls.size == Int(result) }
   claim before print_releases(shown, _) {
-    last releases.merged returned released and identical(shown, released)
+    last releases.merged returned paid
+      and if stopped is some(given) {
+        shown == paid.filter(settlement => given.stops.has_none_of(settlement))
+      } else {
+        identical(shown, paid)
+      }
   }
 
   claim before releases.merged(first, second, _) {
@@ -268,6 +291,10 @@ fn settle(options: Options, listed: Ledger, picked: ChoiceFile?, stopped: StopFi
           or (last read_record returned found and found.recorded.has_none_of(release)))
     }
   }
+
+  // A stopped lot is never released or saved.
+  claim before print_releases(shown, _) { has_no_stopped_lot(shown, stopped) }
+  claim before RecordFile.save(_, saved) { has_no_stopped_lot(saved, stopped) }
 
   // With --save it's saved before it's printed, and without that nothing is written.
   claim before print_releases(shown, _) {

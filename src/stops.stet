@@ -11,10 +11,16 @@ fn Row.bad_line(self, take problem: Text) -> BadLine { BadLine { line: @line, pr
 
 // Each lot's first row in the file, by `key_of` the lot.
 pub type Stops { rows: Map<Label, Row> }
+  claim every key, row in @rows { key == key_of(row.lot.str()) }
 
 pub fn Stops.new() -> Stops { Stops { rows: Map() } }
 
 pub fn read(text: Str) -> Stops {
+  // Each lot that's read is stopped.
+  claim if succeeds {
+    every Sheet.filled(_, _) returned cell { result.rows.has(key_of(cell)) }
+  }
+
   var sheet = Sheet(text), rows = Map<Label, Row>()
   column = sheet.required("lot")
   while sheet.next_row() {
@@ -27,8 +33,17 @@ pub fn read(text: Str) -> Stops {
 
 pub fn Stops.has(self, lot: Label) -> Bool { @rows.has(key_of(lot.str())) }
 
+pub spec fn Stops.has_none_of(self, settlement: Settlement) -> Bool {
+  every invoice in settlement.invoices { not @has(invoice.lot) }
+}
+
 // Fails if a stop protects nothing, because its lot has already left or isn't known.
 pub fn Stops.check(self, invoices: [Invoice], recorded: Record) {
+  claim succeeds == every _, row in @rows {
+    not recorded.has_lot(row.lot)
+      and any invoice in invoices { key_of(invoice.lot.str()) == key_of(row.lot.str()) }
+  }
+
   listed = Set.of(invoices.map(invoice => key_of(invoice.lot.str())))
   for key, row in @rows {
     lot = row.lot.str()
@@ -40,13 +55,24 @@ pub fn Stops.check(self, invoices: [Invoice], recorded: Record) {
 // Returns what may be released, and what's kept back. A payment is kept back whole, since only all
 // of its lots together balance, on the release list or in the record.
 pub fn Stops.split(self, take paid: List<Settlement>) -> (List<Settlement>, List<Settlement>) {
+  proved require settlements.are_sound(paid)
+  claim settlements.are_sound(result.0)
+
+  // Nothing is added, lost or reordered, and no other payment is held up.
+  claim result.0 == (old paid).filter(settlement => @has_none_of(settlement))
+  claim result.1 == (old paid).filter(settlement => not @has_none_of(settlement))
+
   if @rows.is_empty() { return (paid, []) }
 
-  kept_back = paid.filter(settlement => @keeps_back(settlement))
-  paid.retain(settlement => not @keeps_back(settlement))
-  (paid, kept_back)
-}
+  proof settlements.some_left_out(paid, settlement => @has_none_of(settlement))
+  var released = List<Settlement>(), kept_back = List<Settlement>()
+  for at, next in take paid {
+    invariant released == (old paid)[..at].filter(settlement => @has_none_of(settlement))
+    invariant kept_back == (old paid)[..at].filter(settlement => not @has_none_of(settlement))
 
-fn Stops.keeps_back(self, settlement: Settlement) -> Bool {
-  settlement.invoices.any(invoice => @has(invoice.lot))
+    is_stopped = next.invoices.any(invoice => @has(invoice.lot))
+    if is_stopped { kept_back.push(next) } else { released.push(next) }
+  }
+
+  (released, kept_back)
 }

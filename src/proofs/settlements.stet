@@ -13,3 +13,15 @@ pub proof fn order_is_ignored(sorted: [Settlement], unsorted: [Settlement]) {
 
   permutation_all_pairs(sorted, unsorted, (a, b) => are_apart(a, b))
 }
+
+pub proof fn some_left_out(all: [Settlement], stays: fn(Settlement) -> Bool) {
+  require are_sound(all)
+  claim are_sound(all.filter(stays))
+
+  if all.last() is some(last) {
+    earlier = all[..all.size - 1]
+    some_left_out(earlier, stays)
+    one_more(earlier.filter(stays), last)
+    filter_join(earlier, [last], stays)
+  }
+}
