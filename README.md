@@ -101,6 +101,35 @@ it, the record is saved before anything is printed. If a run is cut off between 
 run lists its lots, so read them from the record's last rows. Runs on one machine may save at the
 same time. A save replaces the file, so it needs permission to write in the record's folder.
 
+## Stopping a lot
+To keep a lot in the warehouse even if it's paid for, list it in a file such as sample/stop.csv:
+
+    lot,reason
+    4019,wet bags
+    4202,customs
+
+Give that file on every run, for as long as the lot has to stay:
+
+    tmp/paidlots sample/invoices.csv sample/payments.csv --fees sample/fees.csv \
+      --choices sample/choices.csv --stop sample/stop.csv
+
+```
+RELEASE: 2 lots
+Buyer              Lot   Invoice    Amount  Payment  Received    Fee
+Nile Blenders      4034  A107     6,720.00  P2       6,720.00   0.00
+Kilindini Packers  4071  A109     5,293.12  P5       5,283.12  10.00
+Chosen by the clerk: P2, P5
+Paid for but kept back: 4012 (P1), 4019 (P1), 4107 (P1), 4230 (P1), 4202 (P6)
+```
+
+HOLD and UNEXPLAINED follow, just as they'd be without `--stop`. **A payment's lots leave together,**
+since only all of them balance, so the stop on 4019 also keeps back P1's other three. Nothing that's
+kept back is saved. Leave its invoices, payment and any choice in their files, and once the lot is out
+of the stop file, the next run judges them as usual.
+
+A stop on a lot that's already recorded, or isn't among the invoices, protects nothing, so the run is
+refused.
+
 ## Input
 Each file is UTF-8 CSV with a header. Columns can be in any order, and others are ignored,
 except that the record may have no others.
@@ -112,6 +141,7 @@ except that the record may have no others.
 | `--fees`, if any | `amount` |
 | `--record`, if any | `payment`, `invoice`, `buyer`, `lot`, `amount`, and on a payment's first row `received` and `fee` |
 | `--choices`, if any | `payment`, `invoice` |
+| `--stop`, if any | `lot` |
 
 Write amounts as `1234.50` or `"1,234.50"`, all in one currency. A needless 0 in front, as in
 `01500.00`, is refused, since it may be a swapped digit.
@@ -147,7 +177,11 @@ Proved:
   is released again (`settle` in src/main.stet).
 - A chosen release is one buyer's, who is the payer if one is named, and equals the payment plus at
   most one listed fee, to the cent. Unless the run is refused, each listed payment that the clerk
-  gave unpaid invoices, and that isn't recorded, gets just those (`apply` in src/choices.stet).
+  gave unpaid invoices, and that isn't recorded, gets just those (`apply` in src/choices.stet),
+  though a stop may keep them back.
+- A lot that was read from the stop file is never released or saved. The release list is the one that
+  the run would have had without `--stop`, less just the payments that cover a stopped lot (`settle`
+  in src/main.stet, and src/stops.stet).
 - A save keeps every byte of the record that it read, and only adds to the end. With `--save`, the
   release list is printed only after it's been saved. Without it, nothing is written.
 - No two invoices that were read have the same id or the same lot, and no two payments the same id
@@ -156,7 +190,8 @@ Proved:
 - The reader of amounts (`parse` in src/money.stet) accepts none with a needless 0 in front. That each
   file's amounts go through it is only tested.
 - If a named buyer's payment has one exact explanation and no other, the tea is released, unless
-  that's also so of another payment (named or not) and the sets listed for the two share an invoice.
+  that's also so of another payment (named or not) and the sets listed for the two share an invoice,
+  or one of its lots is stopped.
 - The report begins with the release list. Each of its rows shows a lot that those rules release,
   with its buyer, invoice and payment. Every released lot has a row, and no two rows have the same
   lot or invoice (src/releases.stet, and `run` in src/main.stet). The proof stops at the table's
@@ -176,10 +211,10 @@ Checked on every run, which exits with 101 and no report if a check fails:
 Only tested:
 - That the explanations which are listed are a plain search's, with none twice and the simplest
   first.
-- The writing of the HOLD and UNEXPLAINED lists and of the `Chosen` and `RECORD` lines, and the order
-  of the release list and of the saved rows.
-- That every row of the record and of the choices is read, and just which of those files are refused,
-  such as a choice that also names an unknown invoice.
+- The writing of the HOLD and UNEXPLAINED lists and of the `Chosen`, `Paid for but kept back` and
+  `RECORD` lines, and the order of the release list and of the saved rows.
+- That every row of the record, the choices and the stop file is read, and just which of those files
+  are refused, such as a choice that also names an unknown invoice.
 - That a save is all or nothing, with a kill, a power cut or a failing disk at each step, and that
   two at once act as one after the other.
 - The rest of the reading of the files' cells and amounts, and that two stray quotes never hide a
@@ -189,7 +224,8 @@ Only tested:
 The tests compare the search with a plain one on sales of up to 14 buyers, with up to 400 lots for
 one. test/audit.py checks each line of the built program's report against a model in Python.
 test/large.py audits a sale of 6,800 lots, and test/fortnight.py checks the whole report for 10,000.
-test/days.py checks several days' reports and records against that model, and races eight real saves.
+test/days.py checks several days' reports and records against that model, with and without stops,
+and races eight real saves.
 
 The lemmas are in src/proofs/ and src/formula.stet. `stet doc FILE --code` prints a module without
 its claims and proofs.

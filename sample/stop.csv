@@ -1,0 +1,3 @@
+lot,reason
+4019,wet bags
+4202,customs
