@@ -162,63 +162,68 @@ file that's missing, unreadable or isn't UTF-8, and 3 if the record couldn't be 
 couldn't be written. If its reader stops early, as `head` does, it exits with 141.
 
 ## What's proved, and what's tested
-The proofs of the search start from the invoices, payments and fees as they were read, less
-what's recorded or chosen. It's proved that nothing else is left out (`set_aside` in src/main.stet).
-src/model.stet says what a plain search counts, and is the place to check that they mean the right
-thing.
+The proofs start from the files as they were read, so **they can't protect a row that's misread or
+lost.** Reading is only tested, except where the list says otherwise, and it has a known bug: ditto
+marks in several columns can hide a row, even a stop, and release the wrong tea (see REVIEWS.md).
+
+A "plain search" tries every set of up to four of one buyer's invoices, with every fee and swap.
+src/model.stet defines it. It can't see that a payment was meant for five or more lots, so such a
+payment may release others that fit by chance, unless the clerk chooses its lots.
 
 Proved:
-- Each payment's counts of exact and of mistyped explanations are a plain search's. That covers the
-  table, the sorted lists, their vector code, every fee and swap, and every buyer, in whatever order
-  their searches finish (`find_candidates` in src/search.stet).
-- So a payment releases tea only if a plain search finds one exact explanation and none with swapped
-  digits. It's left unexplained just when a plain search finds none (`decide` in src/verdicts.stet).
-- No invoice, lot or payment is settled twice in a run, and none that's in the record as it was read
-  is released again (`settle` in src/main.stet).
-- A chosen release is one buyer's, who is the payer if one is named, and equals the payment plus at
-  most one listed fee, to the cent. Unless the run is refused, each listed payment that the clerk
-  gave unpaid invoices, and that isn't recorded, gets just those (`apply` in src/choices.stet),
-  though a stop may keep them back.
+- Nothing is left out of the search but what's recorded or chosen (`set_aside` in src/main.stet).
+- Each payment's counts of exact and of mistyped explanations are a plain search's
+  (`find_candidates` in src/search.stet). That covers both ways of searching, and their vector code.
+- A payment releases tea automatically only if a plain search finds one exact explanation and none
+  with swapped digits. It's left unexplained just when a plain search finds none (`decide` in
+  src/verdicts.stet).
+- A named buyer's payment with one exact explanation and no other does release its tea, unless one
+  of those lots is stopped or contested. A lot is contested if another payment, named or not, also
+  has one exact explanation and no other, and that explanation has the lot.
+- No invoice, lot or payment is settled twice in a run, and none that's in the record is released
+  again (`settle` in src/main.stet).
+- A chosen release is one buyer's, who is the payer if one is named. It equals the payment plus at
+  most one listed fee, to the cent (`apply` in src/choices.stet).
+- A new choice releases just the lots that the clerk chose, unless the run is refused or one of them
+  is stopped.
 - A lot that was read from the stop file is never released or saved. The release list is the one that
   the run would have had without `--stop`, less just the payments that cover a stopped lot (`settle`
   in src/main.stet, and src/stops.stet).
 - A save keeps every byte of the record that it read, and only adds to the end. With `--save`, the
   release list is printed only after it's been saved. Without it, nothing is written.
 - No two invoices that were read have the same id or the same lot, and no two payments the same id
-  (src/ledger.stet). That those which differ only in case, spacing or invisible characters count as
-  the same is only tested (src/names.stet).
+  (src/ledger.stet).
 - The reader of amounts (`parse` in src/money.stet) accepts none with a needless 0 in front. That each
   file's amounts go through it is only tested.
-- If a named buyer's payment has one exact explanation and no other, the tea is released, unless
-  that's also so of another payment (named or not) and the sets listed for the two share an invoice,
-  or one of its lots is stopped.
-- The report begins with the release list. Each of its rows shows a lot that those rules release,
-  with its buyer, invoice and payment. Every released lot has a row, and no two rows have the same
-  lot or invoice (src/releases.stet, and `run` in src/main.stet). The proof stops at the table's
-  cells: its title, how an amount is written and how the columns are lined up are only tested.
+- The report begins with the release list. It has one row for each released lot, with its buyer,
+  invoice and payment, and no other rows (src/releases.stet, and `run` in src/main.stet).
 
 Checked on every run, which exits with 101 and no report if a check fails:
 - An automatic release's invoices are the payer's own, and equal the payment plus at most one listed
   fee, to the cent. It's proved that no such release skips this.
 - What's about to be saved can be read back, with all that was recorded before and every new release.
-  It's proved that no save skips this, and that nothing in a record that keeps those can be released
-  by a later run (`text_with` and `is_settled_once` in src/record.stet).
+  It's proved that no save of new rows skips this, so a later run that reads that record can't release
+  them again (`text_with` and `is_settled_once` in src/record.stet). A run that's given an older copy
+  of the record can.
 - Each buyer that a payment could be from was searched once, with the right amounts. The proof of
   the counts relies on this, since it can't see inside the library that hands out the searches.
-- Each listed explanation adds up to its total, and a payment lists as many as were counted, up to
-  `--show`. It's proved that the search returns no list of more than 10,000.
+- Each listed explanation adds up to its total. A payment lists as many as were counted, up to
+  `--show`, and so never more than 10,000.
 
 Only tested:
+- That every row of each file is read, with the right cells and amounts, and just which files are
+  refused, such as a choice that also names an unknown invoice.
+- That two stray quotes never hide a row that has all its cells. They can hide one that's short of
+  cells, and more than two can hide a whole one.
+- That names, ids and lots which differ only in case, spacing or invisible characters count as the
+  same (src/names.stet). All the rules above rely on this.
 - That the explanations which are listed are a plain search's, with none twice and the simplest
   first.
-- The writing of the HOLD and UNEXPLAINED lists and of the `Chosen`, `Paid for but kept back` and
-  `RECORD` lines, and the order of the release list and of the saved rows.
-- That every row of the record, the choices and the stop file is read, and just which of those files
-  are refused, such as a choice that also names an unknown invoice.
+- How the report is written: the release list's title, order, amounts and columns, the HOLD and
+  UNEXPLAINED lists, and the `Chosen`, `Paid for but kept back` and `RECORD` lines.
+- That a save adds only the release list's rows, in that order.
 - That a save is all or nothing, with a kill, a power cut or a failing disk at each step, and that
   two at once act as one after the other.
-- The rest of the reading of the files' cells and amounts, and that two stray quotes never hide a
-  row that has all its cells. One that's also short of cells can pass for an honest reference.
 - That a run ends, and that no check stops it.
 
 The tests compare the search with a plain one on sales of up to 14 buyers, with up to 400 lots for
