@@ -158,6 +158,52 @@ test "ditto marks in a column that isn't used don't hide a fee" with scenarios {
   })
 }
 
+const three_lots = """
+  invoice,buyer,lot,amount
+  A1,Pwani Tea,4012,6182.40
+  A2,Pwani Tea,4019,7904.00
+  A3,Pwani Tea,4202,7015.68
+
+  """
+
+const third_lot_paid = "payment,buyer,amount\nP1,Pwani Tea,7015.68\n"
+
+test "ditto marks in several columns don't hide a stop" with scenarios {
+  with_tool(() => {
+    write_file("invoices", three_lots)
+    write_file("payments", third_lot_paid)
+    write_file("record", "")
+    write_file("stop", "lot,reason,date,by\n4012,wet bags,8 Jan,JM\n4019,\",\",\"\n4202,\",\",\"\n")
+    expect run_command("invoices payments --stop stop --record record --save")
+      == stray_quote_at("stop", 3)
+    expect scenarios.read_file("record") == ""
+  })
+}
+
+test "ditto marks in several columns don't give a lot the next one's amount" with scenarios {
+  invoices = """
+    invoice,buyer,lot,sale,garden,grade,amount
+    A1,Pwani Tea,4012,02,Kangaita,BP1,6182.40
+    A2,Pwani Tea,4019,",",",7904.00
+    A3,Pwani Tea,4202,",",",7015.68
+
+    """
+  with_tool(() => {
+    write_file("invoices", invoices)
+    write_file("payments", third_lot_paid)
+    expect run_command("invoices payments") == stray_quote_at("invoices", 3)
+  })
+}
+
+test "two quotes don't hide a stop that's short of cells" with scenarios {
+  with_tool(() => {
+    write_file("invoices", three_lots)
+    write_file("payments", third_lot_paid)
+    write_file("stop", "lot,reason\r\n4019,\"wet bags\r\n4202\"\r\n")
+    expect run_command("invoices payments --stop stop") == stray_quote_at("stop", 2)
+  })
+}
+
 test "a reference may have several lines and few commas, or one line and many" with scenarios {
   payments = """
     payment,buyer,amount,reference
