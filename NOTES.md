@@ -18,7 +18,7 @@
 6. A named buyer's payment with one explanation, which balances and which no other payment contests,
    does release its tea. So does a choice that isn't refused or already recorded. The one exception
    is a payment that covers a stopped lot.
-7. Two stray quotes never make a row of any file disappear. The run is refused instead.
+7. No number of stray quotes makes a row of any file disappear. The run is refused instead.
 8. An amount with a needless 0 in front never releases tea.
 9. With `--save`, every lot that's printed for release is already in the record. No earlier row is
    ever lost or changed, and whatever is saved can be read again.
@@ -56,10 +56,8 @@
   sales need different names, such as 02/4012.
 - An option that takes a value can be given only once, so all the fees go in one file.
 - A mistake in any file stops the run with no report, since the bad line might hold a rival explanation.
-- A line break in a cell is an LF or a CR.
-- In a file with no rows, a heading with a line break is refused if its commas are at least the
-  difference between the numbers of headings before and after it. Rule 7 needs this, since a quote that
-  joins the header to the last row also changes the number of columns.
+- A line break in a cell is an LF or a CR. It's reported as a stray quote, on its row's first line,
+  even if the row has another mistake further down.
 - An amount is from 0.01 to 999,999,999,999,999.99, and is never rounded. A fee may also be 0. Credit
   notes and refunds are refused, and so is any amount whose whole part has two or more digits and
   begins with 0, even a fee of 00.
@@ -68,7 +66,6 @@
 - A payment's rows needn't be together, in the record or in the choices. In the record, its first row
   needs both `received` and `fee`, even a fee of 0.00, and its other rows may have neither.
 - A recorded payment whose buyer is now blank doesn't name another buyer.
-- A line break in a name is saved as a space, which is the same name. Nothing else in it is changed.
 - A save that adds no rows leaves the record's bytes as they were, even if it's empty.
 - A choices file that has an invoice on two rows is refused, even if the record has that choice.
 - A payment or a choice that doesn't balance is reported on its first row's line.

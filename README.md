@@ -146,12 +146,9 @@ except that the record may have no others.
 Write amounts as `1234.50` or `"1,234.50"`, all in one currency. A needless 0 in front, as in
 `01500.00`, is refused, since it may be a swapped digit.
 
-Two stray quotes, such as ditto marks, make CSV read all that's between them as one cell. So **a cell
-with a line break is refused if it has enough commas to hide a row,** which is at least the number of
-its file's columns, less one. In a file of four columns, it may have two commas, and not three. This
-goes for every cell of all the files, including headings and unused columns. An honest reference
-can be refused by this rule: put it on one line, where it may have any number of commas. A file that's
-all header is refused too, if a heading's line break could be what parts a shorter header from a row.
+Stray quotes, such as ditto marks, make CSV read all that's between them as one cell, even other rows.
+So **a cell with a line break is refused,** in every file, including headings and unused columns. An
+honest reference has to go on one line, where it may have any number of commas.
 
 A held payment lists its ten simplest explanations and counts the rest. `--show N` lists up to N, from
 1 to 10,000. The counts are exact however large they are. The lists are all kept in memory, so on a
@@ -163,8 +160,7 @@ couldn't be written. If its reader stops early, as `head` does, it exits with 14
 
 ## What's proved, and what's tested
 The proofs start from the files as they were read, so **they can't protect a row that's misread or
-lost.** Reading is only tested, except where the list says otherwise, and it has a known bug: ditto
-marks in several columns can hide a row, even a stop, and release the wrong tea (see REVIEWS.md).
+lost.** Reading is only tested, except where the list says otherwise.
 
 A "plain search" tries every set of up to four of one buyer's invoices, with every fee and swap.
 src/model.stet defines it. It can't see that a payment was meant for five or more lots, so such a
@@ -213,8 +209,7 @@ Checked on every run, which exits with 101 and no report if a check fails:
 Only tested:
 - That every row of each file is read, with the right cells and amounts, and just which files are
   refused, such as a choice that also names an unknown invoice.
-- That two stray quotes never hide a row that has all its cells. They can hide one that's short of
-  cells, and more than two can hide a whole one.
+- That no number of stray quotes hides a row.
 - That names, ids and lots which differ only in case, spacing or invisible characters count as the
   same (src/names.stet). All the rules above rely on this.
 - That the explanations which are listed are a plain search's, with none twice and the simplest

@@ -101,7 +101,8 @@ fn chars_with(properties: [Str]) -> List<Char> {
   chars
 }
 
-const spaces = chars_with(["White_Space"])
+// The spaces that a cell may have.
+const spaces = chars_with(["White_Space"]).filter(char => char is not '\n' | '\r')
 
 const unseen =
   chars_with(["Default_Ignorable_Code_Point", "Cc"]).filter(char => not char.is_space())
@@ -171,16 +172,14 @@ fn laid_out_anyhow(rows: [List<Text>]) -> List<List<Text>> {
     for i, row in rows { sheet[i].insert(at, row[column]) }
   }
 
-  others: List<Text> = ["", " ", "Date", "DATE", "amount due", "1,200.50", "a \"b\"\nc"]
+  others: List<Text> = ["", " ", "Date", "DATE", "amount due", "1,200.50", "a \"b\" c"]
   for _ in 0..Sim.below(4) {
     at = Sim.below(sheet[0].size + 1)
     for edit row in sheet { row.insert(at, sim.one_of(others)) }
   }
 
-  // A lone header that breaks in the middle is refused, since it could be a header and a row.
   columns = sheet[0].size
-  needs_row = sheet.size == 1 and columns % 2 == 1 and sheet[0][columns / 2].has('\n')
-  for _ in 0..max(Sim.below(3), Int(needs_row)) {
+  for _ in 0..Sim.below(3) {
     sheet.insert(1 + Sim.below(sheet.size), List<Text>.filled(columns, ""))
   }
 
@@ -271,7 +270,7 @@ test "two stray quotes never make a row disappear" (kind: FileKind, count: FewRo
 
 const stray_quote = "a stray quote may be hiding rows in a cell that has several lines"
 
-test "a cell is refused just when it has a line break and a row's commas" (
+test "a cell is refused just when it has a line break, whatever its commas" (
   kind: FileKind,
   count: FewRows,
   _round: u16,
@@ -286,7 +285,7 @@ test "a cell is refused just when it has a line break and a row's commas" (
       var cell = ",".repeat(commas)
       cell.insert(Sim.below(commas + 1), gap)
       sheet[at][column] = cell
-      if gap != " " and commas >= columns - 1 {
+      if gap != " " {
         expect kind.count_rows(csv_of(sheet)) fails BadLine { line: at + 1, problem: stray_quote }
       } else {
         expect kind.count_rows(csv_of(sheet)) == count
@@ -303,10 +302,10 @@ test "no cell has a line break in a file of one column, even if it's blank" {
   }
 }
 
-test "a stray quote is reported on the line where its row begins" {
-  rows = "P,x,5,\"a\nb\"\n\nQ,\"x\ny\",5,\"\nR,x,5,\"\n"
+test "a stray quote is reported on the line where its row begins, however that row ends" {
+  rows = "P,x,5,\"a b\"\n\nQ,\"x\ny\",5,\"\nR,x,5,{each("\"", "", "\"z", "\",z\"", "\",z")}\n"
   expect read_payments("payment,buyer,amount,reference\n{rows}") fails BadLine {
-    line: 5,
+    line: 4,
     problem: stray_quote,
   }
 }
@@ -317,8 +316,14 @@ test "a quote in the header doesn't turn all the rows into headings" {
   ) fails BadLine { line: 1, problem: stray_quote }
 }
 
-test "a heading of two lines is refused only if the file could be a header and a row" {
-  expect read_payments("payment,buyer,amount,\"Value\ndate\"\n").is_empty()
-  expect read_fees("amount,\"Value\ndate\",bank\n25,,\n") == [25]
-  expect read_fees("amount,\"Value\ndate\",bank\n") fails BadLine { line: 1, problem: stray_quote }
+test "a heading of two lines is refused, whether or not any row follows" {
+  expect read_payments("payment,buyer,amount,\"Value\ndate\"\n") fails BadLine {
+    line: 1,
+    problem: stray_quote,
+  }
+
+  expect read_fees("amount,\"Value\ndate\",bank\n{each("", "25,,\n")}") fails BadLine {
+    line: 1,
+    problem: stray_quote,
+  }
 }

@@ -204,7 +204,7 @@ test "two quotes don't hide a stop that's short of cells" with scenarios {
   })
 }
 
-test "a reference may have several lines and few commas, or one line and many" with scenarios {
+test "a reference may have any number of commas, but only one line" with scenarios {
   payments = """
     payment,buyer,amount,reference
     P1,Pwani Tea,11282.40,"SALE 2
@@ -227,6 +227,9 @@ test "a reference may have several lines and few commas, or one line and many" w
   with_tool(() => {
     write_file("invoices", two_lots)
     write_file("payments", payments)
+    expect run_command("invoices payments") == stray_quote_at("payments", 2)
+
+    write_file("payments", payments.replace("\nLOTS", " LOTS"))
     expect run_command("invoices payments") == CommandResult { stdout: expected }
   })
 }
@@ -670,7 +673,7 @@ test "a recorded invoice can't be chosen for another payment" with scenarios {
 
 test "a chosen payment's id can't add a line to the report" with scenarios {
   with_tool(() => {
-    write_file("payments", "payment,buyer,amount\n\"Q\nHOLD\",bo,77\n")
+    write_file("payments", "payment,buyer,amount\n\"Q\u{b}HOLD\",bo,77\n")
     write_file("choices", "payment,invoice\nq hold,C\n")
     expect report_from("invoices payments --choices choices")
       .contains("\nChosen by the clerk: Q\u{fffd}HOLD\n\n")
@@ -871,8 +874,8 @@ test "a stop file that's missing, given twice or not UTF-8 releases nothing" wit
 }
 
 test "a kept lot is spelled as the list would have it, and can't add a line" with scenarios {
-  with_stops(["\"P\nHOLD\",ann,77"], "lot\nk 1\n", () => {
-    write_file("invoices", "invoice,buyer,lot,amount\nA,ann,\"K\u{200e}\n1\",77\n")
+  with_stops(["\"P\u{b}HOLD\",ann,77"], "lot\nk 1\n", () => {
+    write_file("invoices", "invoice,buyer,lot,amount\nA,ann,\"K\u{200e}\u{b}1\",77\n")
     expect report_from("invoices payments").contains(" K\u{fffd}1  A         77.00  P\u{fffd}HOLD ")
     expect report_from(stopping)
       .starts_with("RELEASE: 0 lots\nPaid for but kept back: K\u{fffd}1 (P\u{fffd}HOLD)\n\n")

@@ -202,7 +202,7 @@ fn Record.new_rows(self, released: [Settlement]) -> Text {
   for release in released {
     for place in 0..release.invoices.size {
       cells = cells_of(release, place)
-      for at in order { writer.write_cell(on_one_line(cells[at])) }
+      for at in order { writer.write_cell(cells[at]) }
       writer.end_row()
     }
   }
@@ -225,10 +225,6 @@ fn cells_of(release: Settlement, place: Size) -> List<Text> {
     if place == 0 { "{release.fee}" } else { "" },
   ]
 }
-
-// A name from a wider file may have a line break and enough commas to look like a stray quote in
-// this one. With a space in its place, it's the same name.
-fn on_one_line(name: Str) -> Text { name.replace("\r", " ").replace("\n", " ") }
 
 // Whether this payment is recorded, with just these lots and this money.
 pub fn Record.has(self, settlement: Settlement) -> Bool {

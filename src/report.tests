@@ -2,6 +2,7 @@ import ./label { Label }
 import ./money { Amount }
 import ./releases
 import ./samples { ledger_of }
+import ./settlements { Settlement }
 
 fn report_of(books: Ledger, limit: search.ListLimit = 10) -> Text {
   all = search.find_candidates(books, limit)
@@ -54,6 +55,15 @@ test "a name can't add a row to the release list" {
   forged = "ann\nbo  L9  I9"
   lines = report_of(ledger_of([(forged, 11)], [(forged, 11)])).lines().map(line => copy line)
   expect lines[2].starts_with("ann\u{fffd}bo  L9  I9  L0") and lines[3] == ""
+}
+
+test "an id can't add a line below the release list" {
+  var books = ledger_of([("ann", 11)], [("ann", 11)])
+  books.payments[0].id = Label("P\nHOLD")
+  books.invoices[0].lot = Label("K\n1")
+  paid = [Settlement { payment: books.payments[0], invoices: books.invoices, fee: 0 }]
+  expect releases.chosen_line(paid) == "Chosen by the clerk: P\u{fffd}HOLD\n"
+  expect releases.kept_back_line(paid) == "Paid for but kept back: K\u{fffd}1 (P\u{fffd}HOLD)\n"
 }
 
 test "a swap in the amount that was received is shown without the fee" {

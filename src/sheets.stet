@@ -12,46 +12,28 @@ data Column { name: Text, at: Int }
 // A CSV file with a header, read a row at a time.
 pub type Sheet { text: Str, reader: csv.Reader, pub readonly headings: List<Text> }
 
-fn bad_csv(error: csv.ParseError) -> BadLine {
-  BadLine { line: error.line, problem: "{error.kind.message()}" }
-}
-
 // `csv.named_reader` would refuse a heading that comes twice, even if it isn't used.
 pub fn Sheet.new(text: Str) -> Sheet {
   var reader = csv.reader(text, ',')
-  _ = reader.next() catch e { fail bad_csv(e) }
-  if may_hide_row(reader.row, reader.row.size) or may_hide_every_row(reader) {
-    fail stray_quote_on(reader.line)
-  }
-
+  _ = read_line(edit reader)
   headings = reader.row.map(heading => names.key(heading))
   Sheet { text, reader, headings }
 }
 
-fn stray_quote_on(line: Size) -> BadLine {
-  BadLine { line, problem: "a stray quote may be hiding rows in a cell that has several lines" }
-}
-
-fn has_line_break(cell: Str) -> Bool { cell.has('\n') or cell.has('\r') }
-
-// CSV reads all that's between two stray quotes as one cell. If they're on different rows and the
-// joined row has the right length, that cell has a whole row's commas.
-fn may_hide_row(cells: [Text], columns: Size) -> Bool {
-  cells.any(cell => has_line_break(cell) and cell.count(",") >= columns - 1)
-}
-
-// If no row follows the header, nothing checks its length. So it could be a shorter header that a
-// quote has joined to the last row, if the joining cell's commas can make the two equally long.
-fn may_hide_every_row(header: csv.Reader) -> Bool {
-  for before, heading in header.row {
-    after = header.row.size - 1 - before
-    if has_line_break(heading) and heading.count(",") >= (before - after).abs() {
-      var rest = copy header
-      return not (rest.next() catch _ { true })
-    }
+// Reads the next row, or returns false if there's none. CSV takes all that's between two stray
+// quotes for one cell, even other rows, so a row has to end on the line where it began.
+fn read_line(edit reader: csv.Reader) -> Bool {
+  has_row = reader.next() catch e {
+    if e.line > reader.line { fail stray_quote_on(reader.line) }
+    fail BadLine { line: e.line, problem: "{e.kind.message()}" }
   }
 
-  false
+  if reader.row.any(cell => cell.has('\n') or cell.has('\r')) { fail stray_quote_on(reader.line) }
+  has_row
+}
+
+fn stray_quote_on(line: Size) -> BadLine {
+  BadLine { line, problem: "a stray quote may be hiding rows in a cell that has several lines" }
 }
 
 pub fn Sheet.column(self, name: Str) -> Column? {
@@ -69,9 +51,7 @@ pub fn Sheet.required(self, name: Str) -> Column {
 // Passes over the rows of empty cells that a spreadsheet leaves behind.
 pub fn Sheet.next_row(edit self) -> Bool {
   loop {
-    has_row = @reader.next() catch e { fail bad_csv(e) }
-    if not has_row { return false }
-    if may_hide_row(@reader.row, @headings.size) { fail stray_quote_on(@reader.line) }
+    if not read_line(edit @reader) { return false }
     if @reader.row.size != @headings.size {
       fail @bad_line("a row has a different number of cells than the header")
     }
