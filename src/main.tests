@@ -888,3 +888,47 @@ test "a run that stops a lot and one that saves it act as one after the other" w
     scenarios.check_concurrent(saving, "{saving} --stop stop")
   })
 }
+
+test "a recorded payment whose id has lost its zeros isn't spent again" with scenarios {
+  invoices = """
+    invoice,buyer,lot,amount
+    71,Pwani Tea,412,6720.00
+    72,Pwani Tea,413,6720.00
+    0073,Pwani Tea,0414,5100.00
+
+    """
+  before = "{record_header}000123,0071,Pwani Tea,0412,6720.00,6720.00,0.00\n"
+  with_tool(() => {
+    write_file("invoices", invoices)
+    write_file(
+      "payments",
+      "payment,buyer,amount\n123,Pwani Tea,6720.00\n000124,Pwani Tea,5100.00\n",
+    )
+    write_file("record", before)
+    expect report_from("invoices payments --record record --save") == """
+      RELEASE: 1 lot
+      Buyer      Lot   Invoice    Amount  Payment  Received   Fee
+      Pwani Tea  0414  0073     5,100.00  000124   5,100.00  0.00
+
+      HOLD: 0 payments
+
+      UNEXPLAINED: 0 payments
+
+      RECORD: 1 lot before, 1 added
+
+      """
+    expect scenarios.read_file("record")
+      == "{before}000124,0073,Pwani Tea,0414,5100.00,5100.00,0.00\n"
+  })
+}
+
+test "payments 007 and 7 are one payment, listed twice" with scenarios {
+  with_tool(() => {
+    write_file("invoices", three_lots)
+    write_file("payments", "payment,buyer,amount\n007,Pwani Tea,7015.68\n7,Pwani Tea,7904.00\n")
+    expect run_command("invoices payments") == CommandResult {
+      exit_code: 1,
+      stderr: "paidlots: payments: line 3: payment 7 is already on line 2\n",
+    }
+  })
+}
