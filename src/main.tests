@@ -1,4 +1,5 @@
 // These tests run the real main on a simulated machine.
+import sim
 import server/scenarios { CommandResult, run_command, start_command, write_file }
 
 fn with_tool(scene: fn()) {
@@ -930,5 +931,67 @@ test "payments 007 and 7 are one payment, listed twice" with scenarios {
       exit_code: 1,
       stderr: "paidlots: payments: line 3: payment 7 is already on line 2\n",
     }
+  })
+}
+
+// Puts up to 20 zeros in place of each #, and perhaps a space or an invisible character.
+fn with_any_zeros(text: Str) -> Text {
+  fronts: List<Text> = ["", "0", "00", "0".repeat(20), "\u{a0}0", "0\u{200e}0", "\u{200b} 0"]
+  text.chars.map(char => if char == '#' { sim.one_of(fronts) } else { "{char}" }).join("")
+}
+
+// What a report says, apart from the zeros in front of its words and the spaces between them.
+fn words_without_zeros(printed: Str) -> List<Text> {
+  visible = printed.replace("\u{200e}", "").replace("\u{200b}", "").replace("(", " ")
+  visible.words().map(word => copy word.trim_start_chars("0"))
+}
+
+// Each day's files are spelled afresh. Payment 0 fits lot 4 too, once that's invoiced on the second
+// day. The clerk chooses lot 2 for payment 1, and lot 30 is paid for but stopped.
+fn three_days(spelled: fn(Str) -> Text) -> List<List<Text>> {
+  write_file("record", "")
+  var reports = List<List<Text>>()
+  var invoices = "#0,#7,#0,11\n#1,#8,#1,22\n#2,#8,#2,22\n#3,#7,#30,55\n"
+  for day in 0..3 {
+    if day == 1 { invoices.add("#4,#7,#4,11\n") }
+    write_file("invoices", spelled("invoice,buyer,lot,amount\n{invoices}"))
+    write_file("payments", spelled("payment,buyer,amount\n#0,#7,11\n#1,#8,22\n#10,#7,55\n"))
+    write_file("choices", spelled("payment,invoice\n#1,#2\n"))
+    write_file("stop", spelled("lot\n#30\n"))
+    reports.push(words_without_zeros(report_from("{saving} --choices choices --stop stop")))
+  }
+
+  reports
+}
+
+test "zeros in front of any number, in any file, change no day's report" (_round: u8)
+    with scenarios {
+  with_tool(() => {
+    expected = three_days(text => text.replace("#", ""))
+    expect expected[2].join(" ").contains("RECORD: 2 lots before")
+    expect three_days(text => with_any_zeros(text)) == expected
+  })
+}
+
+test "a repeat is refused whatever its zeros, even in the record" (_round: u8) with scenarios {
+  cases: List<(Text, Text)> = [
+    ("invoices", "invoice,buyer,lot,amount\n#5,cy,8,5\n#5,cy,9,5"),
+    ("invoices", "invoice,buyer,lot,amount\nY,cy,#0,5\nZ,cy,#0,5"),
+    ("payments", "payment,buyer,amount\n#5,cy,5\n#5,cy,6"),
+    ("choices", "payment,invoice\nP,#5\nQ,#5"),
+    ("record", "{record_header}#5,Y,cy,8,5,5,0\n#5,Z,cy,9,5,5,0"),
+    ("record", "{record_header}N,#5,cy,8,5,5,0\nO,#5,cy,9,5,5,0"),
+    ("record", "{record_header}N,Y,cy,#5,5,5,0\nO,Z,cy,#5,5,5,0"),
+  ]
+
+  (file, text) = sim.one_of(cases)
+  with_tool(() => {
+    write_file("record", "")
+    write_file("choices", "payment,invoice\n")
+    write_file(file, with_any_zeros(text))
+    result = run_command("{saving} --choices choices")
+    expect (result.exit_code, result.stdout) == (1, "")
+    expect result.stderr.starts_with("paidlots: {file}: line 3: ")
+    expect result.stderr.ends_with(" on line 2\n")
   })
 }
