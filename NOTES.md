@@ -9,7 +9,7 @@
 1. Every release, chosen or not, is one buyer's, who is the payer if one is named. The payment, plus
    at most one listed fee, equals its invoices to the cent.
 2. No invoice or lot is released twice, and no payment is spent twice, in one run or across all the
-   runs that save to one record.
+   runs that save to one record, even if an all-digit id or lot loses or gains zeros in front.
 3. A payment with several explanations never releases tea automatically.
 4. A payment with a suspected typing error never releases tea automatically. Swapped digits never
    make a choice balance.
@@ -52,6 +52,8 @@
   characters. Any run of spaces, of any kind, counts as one. A name with nothing to see is blank.
   Letters that only look alike, such as a Latin and a Cyrillic A, still differ. "Pwani Tea" and
   "Pwani Tea Ltd" are two buyers.
+- Zeros in front are ignored only if the rest is the digits 0 to 9, once surrounding spaces and
+  invisible characters are set aside. So "01 2" isn't "1 2", and other scripts' zeros count.
 - An invoice covers one lot. A repeated invoice, lot or payment id is a mistake, so lots from different
   sales need different names, such as 02/4012.
 - An option that takes a value can be given only once, so all the fees go in one file.

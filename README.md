@@ -146,6 +146,11 @@ except that the record may have no others.
 Write amounts as `1234.50` or `"1,234.50"`, all in one currency. A needless 0 in front, as in
 `01500.00`, is refused, since it may be a swapped digit.
 
+Names, ids and lots that are only digits are the same if they differ only by zeros in front. So 000123
+is 123, but A01 isn't A1, and 02/4012 isn't 2/4012. They're printed and saved as typed. **A
+spreadsheet's other rewritings aren't recognized,** such as 1.23E+11 for a long id or a date for 2/4,
+and a recorded payment whose id is rewritten like that can be spent again.
+
 Stray quotes, such as ditto marks, make CSV read all that's between them as one cell, even other rows.
 So **a cell with a line break is refused,** in every file, including headings and unused columns. An
 honest reference has to go on one line, where it may have any number of commas.
@@ -211,7 +216,7 @@ Only tested:
   refused, such as a choice that also names an unknown invoice.
 - That no number of stray quotes hides a row.
 - That names, ids and lots which differ only in case, spacing or invisible characters count as the
-  same (src/names.stet). All the rules above rely on this.
+  same, as do numbers with zeros in front (src/names.stet). All the rules above rely on this.
 - That the explanations which are listed are a plain search's, with none twice and the simplest
   first.
 - How the report is written: the release list's title, order, amounts and columns, the HOLD and

@@ -25,7 +25,8 @@ pub inline fn Label.str(self) -> Str {
 }
 
 // Returns `names.key` as a label, without allocating for a short one.
-pub fn key_of(text: Str) -> Label {
+pub fn key_of(name: Str) -> Label {
+  text = names.unpadded(name)
   :short(chars, size) = Label(text) else return Label(names.key(text))
   if not names.is_tidy_ascii(text) { return Label(names.key(text)) }
 

@@ -9,6 +9,12 @@ test "that holds for every ASCII character, in a short label or a long one" {
   expect key_of(text) == Label(names.key(text))
 }
 
+test "and for a number of any length, with any zeros in front" {
+  number = "9".repeat(each(0, max_short - 1, max_short, 40)) + "0"
+  padded = "0".repeat(each(0, 1, max_short)) + number
+  expect key_of(padded) == Label(number) and names.key(padded) == number
+}
+
 test "the Kelvin sign is a K" { expect key_of("\u{212a}1") == key_of("K1") }
 
 test "tells the labels that it has seen from new ones" {

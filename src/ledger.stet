@@ -5,7 +5,7 @@ import ./money { Amount }
 import ./names
 import ./sheets { Sheet }
 
-// `key` is the same for names that differ only in case, spacing or invisible characters.
+// `name` is as it was typed, and `key` is its `names.key`, by which buyers are compared.
 pub data Buyer { name: Text, key: Text }
 
 pub fn Buyer.named(name: Str) -> Frozen<Buyer> { Frozen.of(Buyer { name, key: names.key(name) }) }

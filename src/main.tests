@@ -940,9 +940,10 @@ fn with_any_zeros(text: Str) -> Text {
   text.chars.map(char => if char == '#' { sim.one_of(fronts) } else { "{char}" }).join("")
 }
 
-// What a report says, apart from the zeros in front of its words and the spaces between them.
+// A report's words, less the zeros in front of them and whatever it prints for invisible
+// characters.
 fn words_without_zeros(printed: Str) -> List<Text> {
-  visible = printed.replace("\u{200e}", "").replace("\u{200b}", "").replace("(", " ")
+  visible = printed.bytes.filter(byte => byte < 128).utf8_lossy().replace("(", " ")
   visible.words().map(word => copy word.trim_start_chars("0"))
 }
 

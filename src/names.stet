@@ -1,16 +1,26 @@
 // Says when two names, ids or lots are the same.
 import unicode
 
-// Returns the same text for names that differ only in case, spacing or invisible characters.
+// Returns the same text for names that differ only in case, spacing or invisible characters, and
+// for numbers that also differ by zeros in front.
 pub fn key(name: Str) -> Text {
-  if is_tidy_ascii(name) { return name.lower_ascii() }
+  if is_tidy_ascii(name) { return unpadded(name).lower_ascii() }
 
   var visible = ""
   for char in name.chars {
     if not is_invisible(char) { visible.push_char(char) }
   }
 
-  unicode.name_key(unicode.words(visible).join(" "))
+  unicode.name_key(unpadded(unicode.words(visible).join(" ")))
+}
+
+const digits = ascii_set_where(c => c is '0'..='9')
+
+// Drops the needless zeros in front of a name that's only digits, as a spreadsheet does.
+pub fn unpadded(name: Str) -> Str {
+  zeros = name.bytes.skip(0, "0")
+  if zeros == 0 or name.bytes.skip(zeros, digits) < name.size { return name }
+  name[min(zeros, name.size - 1)..]
 }
 
 pub fn is_blank(name: Str) -> Bool {
@@ -19,7 +29,7 @@ pub fn is_blank(name: Str) -> Bool {
 
 const printable = ascii_set_where(c => c is ' '..='~')
 
-// Whether the name's key is just the name in lower case, as most are.
+// Whether the name's key is just the unpadded name in lower case, as most are.
 pub fn is_tidy_ascii(name: Str) -> Bool {
   name.bytes.skip(0, printable) == name.size
     and name.trim().size == name.size
