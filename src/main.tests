@@ -996,3 +996,61 @@ test "a repeat is refused whatever its zeros, even in the record" (_round: u8) w
     expect result.stderr.ends_with(" on line 2\n")
   })
 }
+
+test "a ditto mark isn't an invoice's buyer" with scenarios {
+  with_tool(() => {
+    write_file(
+      "invoices",
+      "invoice,buyer,lot,amount\nA1,Pwani Tea,4012,6720.00\nA2,\"\"\"\",4019,6720.00\n",
+    )
+    write_file("payments", "payment,buyer,amount\nP1,Pwani Tea,6720.00\n")
+    expect run_command("invoices payments") == CommandResult {
+      exit_code: 1,
+      stderr: "paidlots: invoices: line 3: the buyer has no letter or digit\n",
+    }
+  })
+}
+
+test "a payment's buyer may be blank, but not a ditto mark" with scenarios {
+  with_tool(() => {
+    write_file("invoices", three_lots)
+    write_file("payments", "{third_lot_paid}P2,,6182.40\nP3,\u{201d},7904.00\n")
+    expect run_command("invoices payments") == CommandResult {
+      exit_code: 1,
+      stderr: "paidlots: payments: line 4: the buyer has no letter or digit\n",
+    }
+  })
+}
+
+test "a record or a reference may have a ditto mark, and A01 isn't A1" with scenarios {
+  payments = """
+    payment,buyer,amount,reference
+    P01,Pwani Tea,11282.40,\"\"\"\"
+    P1,\u{427}\u{430}\u{439},3000.00,"ON ACCOUNT, SALES 1, 2, 3"
+
+    """
+  with_tool(() => {
+    write_file(
+      "invoices",
+      "invoice,buyer,lot,amount\nA01,Pwani Tea,02/4012,6182.40\nA1,Pwani Tea,2/4012,5100.00\n",
+    )
+    write_file("payments", payments)
+    write_file("record", "{record_header}P9,A9,\"\"\"\",3999,7904.00,7904.00,0.00\n")
+    expect report_from("invoices payments --record record") == """
+      RELEASE: 2 lots
+      Buyer      Lot      Invoice    Amount  Payment   Received   Fee
+      Pwani Tea  02/4012  A01      6,182.40  P01      11,282.40  0.00
+      Pwani Tea  2/4012   A1       5,100.00  P01
+
+      HOLD: 0 payments
+
+      UNEXPLAINED: 1 payment
+      P1: 3,000.00 from \u{427}\u{430}\u{439}, marked "ON ACCOUNT, SALES 1, 2, 3"
+        No unpaid invoice is in this name.
+
+      RECORD: 1 lot before, not saved
+
+      """
+    expect report_from("invoices payments --record record --save").ends_with(" before, 2 added\n")
+  })
+}
