@@ -163,6 +163,53 @@ test "a cell with nothing to see is blank" {
   }
 }
 
+// Whether the invoices accept this buyer, and whether the payments do.
+fn accepts_buyer(name: Str) -> (Bool, Bool) {
+  cell = "\"" + name.replace("\"", "\"\"") + "\""
+  invoices = read_invoices("{header}A,{cell},1,5") catch _ { [] }
+  payments = read_payments("payment,buyer,amount\nP,{cell},5") catch _ { [] }
+  (invoices.size == 1, payments.size == 1)
+}
+
+// The first and last of each run of characters in these Unicode categories, if they can be seen.
+fn samples_of(categories: [Str]) -> List<Char> {
+  categories
+    .flat_map(name => unicode.category_ranges(name) else panic("Unicode has that category"))
+    .map(code => Char.of(u32(code)) else panic("none of them is a surrogate"))
+    .filter(char => not unicode.is_default_ignorable(char))
+}
+
+// Unicode files the last two among its letters, though no script has them.
+const ditto_marks = "\"'\u{201d}\u{201e}\u{bb}\u{2033}\u{3003}\u{ff02}\u{2ba}\u{2ee}".char_list()
+const marks = samples_of(["P", "S", "M"]) + ditto_marks
+
+// Ethiopic's 1 and Han's 0 aren't decimal, and Han's mark for a repeat is a modifier letter.
+const letters_and_digits =
+  samples_of(["Lu", "Ll", "Lt", "Lo", "Nd"]) + "\u{1369}\u{3007}\u{3005}".char_list()
+
+test "no mark is a buyer, and any script's letter or digit is" {
+  for char in marks {
+    expect (char, accepts_buyer("{char}")) == (char, (false, false))
+  }
+
+  for char in letters_and_digits {
+    expect (char, accepts_buyer("{char}")) == (char, (true, true))
+  }
+}
+
+test "marks, spaces and invisible letters make no buyer, until a letter joins them" (_round: u16) {
+  fillers = unseen.filter(char => unicode.is_letter(char))
+  var chars: List<Char> = [sim.one_of(ditto_marks)]
+  for _ in 0..Sim.below(5) {
+    other = sim.one_of([sim.one_of(marks), sim.one_of(spaces), sim.one_of(fillers)])
+    chars.insert(Sim.below(chars.size + 1), other)
+  }
+
+  expect accepts_buyer(chars.map(char => "{char}").join("")) == (false, false)
+  chars.insert(Sim.below(chars.size + 1), sim.one_of(letters_and_digits))
+  expect accepts_buyer(chars.map(char => "{char}").join("")) == (true, true)
+}
+
 // Returns the rows with their columns in any order, and with other columns and empty rows among
 // them. The first row is the header.
 fn laid_out_anyhow(rows: [List<Text>]) -> List<List<Text>> {
