@@ -54,6 +54,8 @@
   "Pwani Tea Ltd" are two buyers.
 - Zeros in front are ignored only if the rest is the digits 0 to 9, once surrounding spaces and
   invisible characters are set aside. So "01 2" isn't "1 2", and other scripts' zeros count.
+- A buyer's letter or digit has to be visible. A sign that Unicode files among its modifier letters or
+  other numbers, but under no script, doesn't count, as with the ditto-like U+02BA or a fraction.
 - An invoice covers one lot. A repeated invoice, lot or payment id is a mistake, so lots from different
   sales need different names, such as 02/4012.
 - An option that takes a value can be given only once, so all the fees go in one file.

@@ -155,6 +155,11 @@ Stray quotes, such as ditto marks, make CSV read all that's between them as one 
 So **a cell with a line break is refused,** in every file, including headings and unused columns. An
 honest reference has to go on one line, where it may have any number of commas.
 
+In the invoices and payments, a buyer with no letter or digit, such as a ditto mark, is refused, though
+a payment's may be blank. **A word such as "ditto" counts as a name,** and makes another buyer, so write
+each name out. A record with a ditto mark still opens. Delete that settled row from the invoices or
+payments, since a corrected name would contradict the record.
+
 A held payment lists its ten simplest explanations and counts the rest. `--show N` lists up to N, from
 1 to 10,000. The counts are exact however large they are. The lists are all kept in memory, so on a
 sale of 10,000 lots, `--show 10000` takes over 1 GB.

@@ -65,7 +65,7 @@ pub fn read_invoices(text: Str) -> List<Invoice> {
 
     invoices.push(Invoice {
       id: sheet.unique(id, edit ids),
-      buyer: shared_buyer(sheet.filled(buyer), edit buyers),
+      buyer: checked_buyer(sheet, sheet.filled(buyer), edit buyers),
       lot: sheet.unique(lot, edit lots),  // Or paying one of its invoices would release a lot.
       amount: sheet.amount(amount),
     })
@@ -102,7 +102,7 @@ pub fn read_payments(text: Str) -> List<Payment> {
     name = sheet.cell(buyer)
     payments.push(Payment {
       id: sheet.unique(id, edit ids),
-      buyer: if names.is_blank(name) { none } else { shared_buyer(name, edit buyers) },
+      buyer: if names.is_blank(name) { none } else { checked_buyer(sheet, name, edit buyers) },
       amount: sheet.amount(amount),
       reference: Label(if reference is some(column) { sheet.cell(column) } else { "" }),
     })
@@ -130,4 +130,15 @@ pub type Buyers = Map<Text, Frozen<Buyer>>
 
 pub fn shared_buyer(name: Str, edit buyers: Buyers) -> Frozen<Buyer> {
   buyers.get_or_insert_by(name, () => Buyer.named(name))
+}
+
+// Like `shared_buyer`, but refuses a name such as a ditto mark, which would part a buyer's lots.
+fn checked_buyer(sheet: Sheet, name: Str, edit buyers: Buyers) -> Frozen<Buyer> {
+  buyers.get_or_insert_by(name, () => {
+    if not names.has_letter_or_digit(name) {
+      fail sheet.bad_line("the buyer has no letter or digit")
+    }
+
+    Buyer.named(name)
+  })
 }

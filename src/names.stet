@@ -27,6 +27,19 @@ pub fn is_blank(name: Str) -> Bool {
   name.chars.all(char => char.is_space() or is_invisible(char))
 }
 
+// Whether the name has a visible letter or digit, of any script.
+pub fn has_letter_or_digit(name: Str) -> Bool {
+  name.chars.any(char => is_letter_or_digit(char) and not is_invisible(char))
+}
+
+fn is_letter_or_digit(char: Char) -> Bool {
+  match unicode.category(char) {
+    // These also have signs that belong to no script, and some of those look like ditto marks.
+    :modifier_letter | :letter_number | :other_number => unicode.script(char) != :common
+    else => unicode.is_letter(char) or unicode.is_digit(char)
+  }
+}
+
 const printable = ascii_set_where(c => c is ' '..='~')
 
 // Whether the name's key is just the unpadded name in lower case, as most are.
