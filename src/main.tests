@@ -1,4 +1,5 @@
 // These tests run the real main on a simulated machine.
+import file_details
 import sim
 import server/scenarios { CommandResult, run_command, start_command, write_file }
 
@@ -1052,5 +1053,25 @@ test "a record or a reference may have a ditto mark, and A01 isn't A1" with scen
 
       """
     expect report_from("invoices payments --record record --save").ends_with(" before, 2 added\n")
+  })
+}
+
+fn hard_links_at(name: Str) -> CommandResult {
+  why = "{name} has several hard links, and a save would leave the others out of date"
+  CommandResult { exit_code: 3, stderr: "paidlots: the record couldn't be saved: {why}\n" }
+}
+
+test "a record with two hard links is read, but not saved, even with nothing to add"
+    with scenarios {
+  with_tool(() => {
+    before = each("", earlier_record, record_header + saved_row)
+    reading = saving.trim_suffix(" --save")
+    write_file("record", before)
+    expected = report_from(reading)
+    scenarios.main_host().run_function(() => file_details.make_hard_link("record", "other"))
+
+    expect run_command(saving) == hard_links_at("record")
+    expect scenarios.read_file("record") == before and scenarios.read_file("other") == before
+    expect report_from(reading) == expected
   })
 }
