@@ -2,6 +2,7 @@
 //   [--stop FILE]
 import cli
 import file_changes { Snapshot }
+import file_details
 import io
 import parallel
 import system
@@ -21,6 +22,13 @@ claim never uses files except [files.read, Snapshot.replace_if_unchanged]
 
 claim before Snapshot.replace_if_unchanged(seen, _, written) {
   seen.bytes is some(earlier) and written.starts_with(earlier)
+}
+
+// A save never parts the record from another of its names: the file was just seen to have no other.
+claim before Snapshot.replace_if_unchanged(_, path, _) {
+  last file_details.metadata(asked, true) returned found
+    and identical(asked, path)
+    and if found is some(details) { details.links <= 1 }
 }
 
 // Matches tea buyers' payments to their unpaid lots, and lists the tea that can be released.

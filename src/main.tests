@@ -1075,3 +1075,33 @@ test "a record with two hard links is read, but not saved, even with nothing to 
     expect report_from(reading) == expected
   })
 }
+
+test "no lot leaves twice, whatever names the record is given and saved by" (_round: u8)
+    with scenarios {
+  with_tool(() => {
+    write_file("record", earlier_record)
+    var names: List<Text> = ["record"], has_hard_link = false, released = 0
+    for day in 0..5 {
+      is_hard = Sim.below(4) == 0
+      scenarios.main_host().run_function(() => {
+        if is_hard {
+          file_details.make_hard_link("record", "name{day}")
+        } else {
+          file_details.make_symlink("record", "name{day}")
+        }
+      })
+
+      has_hard_link = has_hard_link or is_hard
+      names.push("name{day}")
+      name = sim.one_of(names)
+      result = run_command("invoices payments --fees fees --save --record {name}")
+      released += Int(result.stdout.starts_with("RELEASE: 1 lot\n"))
+      expect released <= 1
+      if has_hard_link {
+        expect result == hard_links_at(name)
+      } else {
+        expect result.exit_code == 0 and released == 1
+      }
+    }
+  })
+}
