@@ -26,6 +26,7 @@
     that has no `--save`, writes nothing.
 11. A stopped lot is never released or saved.
 12. A stop never releases tea that the same run wouldn't have released without it.
+13. A record that has several hard links is never saved.
 
 ## Other rules
 - A fee comes off a payment: the warehouse receives less than the invoices, never more. Any listed
@@ -70,6 +71,7 @@
 - A payment's rows needn't be together, in the record or in the choices. In the record, its first row
   needs both `received` and `fee`, even a fee of 0.00, and its other rows may have neither.
 - A recorded payment whose buyer is now blank doesn't name another buyer.
+- The record's hard links are counted just before a save, so a mistake in any file is reported first.
 - A save that adds no rows leaves the record's bytes as they were, even if it's empty.
 - A choices file that has an invoice on two rows is refused, even if the record has that choice.
 - A payment or a choice that doesn't balance is reported on its first row's line.

@@ -99,7 +99,9 @@ that contradicts itself, the invoices or the payments.
 **Without `--save` nothing is written or remembered,** so the next run lists the same tea again. With
 it, the record is saved before anything is printed. If a run is cut off between the two, no later
 run lists its lots, so read them from the record's last rows. Runs on one machine may save at the
-same time. A save replaces the file, so it needs permission to write in the record's folder.
+same time. A save replaces the file, so it needs permission to write in the record's folder. That
+would split a record that has several hard links, so `--save` refuses one, even with nothing to add.
+A symbolic link is safe.
 
 ## Stopping a lot
 To keep a lot in the warehouse even if it's paid for, list it in a file such as sample/stop.csv:
@@ -197,6 +199,7 @@ Proved:
   in src/main.stet, and src/stops.stet).
 - A save keeps every byte of the record that it read, and only adds to the end. With `--save`, the
   release list is printed only after it's been saved. Without it, nothing is written.
+- A record is saved only if it had no second hard link when they were counted, just before the write.
 - No two invoices that were read have the same id or the same lot, and no two payments the same id
   (src/ledger.stet).
 - The reader of amounts (`parse` in src/money.stet) accepts none with a needless 0 in front. That each

@@ -58,6 +58,10 @@ fn unreadable(error: io.Error) -> Failure {
   Failure { trouble: :unreadable, message: error.unquoted() }
 }
 
+fn not_saved(reason: Str) -> Failure {
+  Failure { trouble: :not_saved, message: "the record couldn't be saved: {reason}" }
+}
+
 fn bad_line(file: cli.File, error: BadLine) -> Failure {
   Failure { trouble: :bad_line, message: "{file}: line {error.line}: {error.problem}" }
 }
@@ -116,7 +120,13 @@ fn RecordFile.save(self, released: [Settlement]) -> Bool {
       and written == text.bytes
   }
 
-  @seen.replace_if_unchanged(@file.path(), @recorded.text_with(released)) catch e {
+  (path, contents) = (@file.path(), @recorded.text_with(released))
+  details = file_details.metadata(path, follow: true) catch e { fail not_saved(e.unquoted()) }
+  if details is some(found) and found.links > 1 {
+    fail not_saved("{@file} has several hard links, and a save would leave the others out of date")
+  }
+
+  @seen.replace_if_unchanged(path, contents) catch e {
     if e.reason is :changed { return false }
 
     // A disk can fail after the new file is in place, and then no later run would list these lots.
@@ -126,10 +136,7 @@ fn RecordFile.save(self, released: [Settlement]) -> Bool {
       ""
     }
 
-    fail Failure {
-      trouble: :not_saved,
-      message: "the record couldn't be saved: {e.unquoted()}{note}",
-    }
+    fail not_saved("{e.unquoted()}{note}")
   }
 
   true

@@ -1071,7 +1071,8 @@ test "a record with two hard links is read, but not saved, even with nothing to 
     scenarios.main_host().run_function(() => file_details.make_hard_link("record", "other"))
 
     expect run_command(saving) == hard_links_at("record")
-    expect scenarios.read_file("record") == before and scenarios.read_file("other") == before
+    expect scenarios.read_file("record") == before
+    expect scenarios.main_host().run_function(() => io.read_text("other")) == before
     expect report_from(reading) == expected
   })
 }

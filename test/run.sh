@@ -30,6 +30,15 @@ expect_text err 'there is no payment column'
 expect_exit 2 "$PROGRAM" invoices missing
 expect_text err 'no such file or folder'
 
+: > record
+ln record other
+ln -s other link
+for name in record other link; do
+  expect_exit 3 "$PROGRAM" invoices payments --fees fees --record "$name" --save
+  expect_text err 'several hard links'
+  [ -z "$(cat out record other)" ] || { echo "a save by $name printed or wrote something"; exit 1; }
+done
+
 if [ -w /dev/full ]; then
   expect_exit 3 sh -c '"$PROGRAM" invoices payments > /dev/full'
   expect_text err 'the report is incomplete'
