@@ -1,0 +1,77 @@
+#!/usr/bin/env python3
+"""Checks that a few dear lots don't make the built program, $PROGRAM, much slower on a sale of
+10,000 lots. It goes by processor time, so a busy machine doesn't matter.
+"""
+import hashlib
+import os
+import random
+import resource
+import signal
+import subprocess
+from pathlib import Path
+
+from audit import written
+
+
+def any_weight(rng):
+    return rng.randint(1040, 4800)
+
+
+def twenties_of_bags(rng):
+    return rng.choice([20, 40, 60]) * rng.randint(52, 80)
+
+
+def write_sale(sizes, weight, fee_count, dear):
+    """Each buyer has one of `sizes` lots, among which are the `dear` ones. A payment is for three
+    lots, and one in ten names no buyer.
+    """
+    rng, fees = random.Random(1), [250 * n for n in range(1, fee_count + 1)]
+    invoices, payments = ["invoice,buyer,lot,amount"], ["payment,buyer,amount"]
+    for b, size in enumerate(sizes):
+        owed = [weight(rng) * rng.randint(150, 380) for _ in range(size - len(dear))] + dear
+        invoices += [f'A{b}-{n},B{b},{b}/{n},"{written(cents)}"' for n, cents in enumerate(owed)]
+        for n in range(0, size - 2, 3):
+            paid = sum(owed[n:n + 3]) - rng.choice(fees or [0])
+            payments.append(f'P{b}-{n},{f"B{b}" if n % 30 else ""},"{written(paid)}"')
+
+    Path("invoices").write_text("\n".join(invoices))
+    Path("payments").write_text("\n".join(payments))
+    Path("fees").write_text("\n".join(["amount", *map(written, fees)]))
+
+
+def timed_run(max_seconds):
+    """Returns the report, and the seconds that it took on all cores together."""
+    def set_limits():
+        resource.setrlimit(resource.RLIMIT_CORE, (0, 0))
+        resource.setrlimit(resource.RLIMIT_CPU, (max_seconds, max_seconds + 1))
+
+    before = os.times()
+    run = subprocess.run([os.environ["PROGRAM"], "invoices", "payments", "--fees", "fees"],
+                         stdout=subprocess.PIPE, preexec_fn=set_limits)
+    after = os.times()
+    assert run.returncode != -signal.SIGXCPU, f"it took over {max_seconds} s of processor time"
+    assert run.returncode == 0 and run.stdout.endswith(b"\nUNEXPLAINED: 0 payments\n")
+    return run.stdout, (after.children_user + after.children_system
+                        - before.children_user - before.children_system)
+
+
+def check_sale(sizes, weight, fee_count, dear):
+    """Times the sale without its dear lots and with them, and returns its report's digest."""
+    print(f"{len(sizes)} buyers, {weight.__name__}, {fee_count} fees, dear lots {dear}", flush=True)
+    write_sale(sizes, weight, fee_count, [])
+    _, usual = timed_run(120)
+    write_sale(sizes, weight, fee_count, dear)
+    report, _ = timed_run(round(3 * usual) + 20)
+    return hashlib.sha256(report).hexdigest()[:32]
+
+
+# As in fortnight.py, the second buyer has half as many lots as the first, and so on.
+UNEVEN = [2137 // rank for rank in range(1, 61)]
+
+# These reports are from the merging search of src/combinations.stet, which takes minutes.
+for sale, expected in [
+    (([1000] * 10, any_weight, 20, [2_097_163]), "fb4bea9548eb8701c74cd72f2c16c584"),
+    ((UNEVEN, twenties_of_bags, 5, [5_000_001]), "765f7bc765cd89d6953b3ab5f0776a04"),
+]:
+    digest = check_sale(*sale)
+    assert digest == expected, f"the report has changed, and its digest is {digest}"
