@@ -75,3 +75,10 @@ for sale, expected in [
 ]:
     digest = check_sale(*sale)
     assert digest == expected, f"the report has changed, and its digest is {digest}"
+
+# However the lots are shared out, each buyer may have a few that cost up to 100,000.00.
+rng = random.Random(1)
+for sizes in [UNEVEN] + [[10_000 // buyers] * buyers for buyers in (1, 4, 16, 36, 60, 150)]:
+    dearest = rng.choice([rng.randint(2_000_000, 10_000_000), 10_000_000])
+    dear = [rng.randint(2_000_000, dearest) for _ in range(rng.randint(0, 4))] + [dearest]
+    check_sale(sizes, rng.choice([any_weight, twenties_of_bags]), rng.choice([0, 5, 20]), dear)
