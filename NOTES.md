@@ -38,6 +38,7 @@
   explanations, and is held.
 - A payment with no buyer's name is held unless it's chosen, even if just one set of lots fits it.
 - If two payments' only explanations both balance and need the same invoice, both are held.
+- A few lots of up to 100,000.00 add a few seconds at most to a sale of 10,000 lots.
 - A reference is only shown to the clerk, and never chooses among explanations.
 - Each run judges only the files that it's given, so a held payment may be released once its rival
   invoices are recorded, chosen or taken out.

@@ -238,7 +238,8 @@ The tests compare the search with a plain one on sales of up to 14 buyers, with 
 one. test/audit.py checks each line of the built program's report against a model in Python.
 test/large.py audits a sale of 6,800 lots, and test/fortnight.py checks the whole report for 10,000.
 test/days.py checks several days' reports and records against that model, with and without stops,
-and races eight real saves.
+and races eight real saves. test/dear_lots.py times sales with a few lots of up to 100,000.00, and
+needs the optimized build that `stet test --thorough --scripts` makes.
 
 The lemmas are in src/proofs/ and src/formula.stet. `stet doc FILE --code` prints a module without
 its claims and proofs.
@@ -255,9 +256,15 @@ src/account.stet chooses for each buyer, and several buyers are searched at once
   src/products.stet). src/listing.stet then finds the few that are shown.
 - **Sorted lists,** if the buyer has few lots, amounts that are far apart, or hundreds of equal ones.
   src/combinations.stet merges them, 16 sums with 16 at a time (src/complements.stet). Their time
-  and memory grow with the square of one buyer's lots, and that time is spent for each payment. So
-  700 payments on one buyer's 2,100 lots take over 10 s, and not 10 ms, if 256 of the lots cost the
-  same or one costs 100,000,000.
+  and memory grow with the square of one buyer's lots, and that time is spent for each payment and fee.
+
+**A run can take minutes** if a buyer with hundreds or thousands of lots has to use the lists. That
+begins when any of these is true of that buyer:
+- One lot costs over 167,772.15, as lots in shillings do. The limit can be higher if all the amounts
+  share a unit such as 20 cents, or if the buyer has over 4,000 lots.
+- 180 lots cost the same, or over 16,000 pairs of lots make the same sum.
+
+Either takes the first sale below from a fraction of a second to over 20 s, and more fees take longer.
 
 On four cores with AVX-512:
 
@@ -269,9 +276,12 @@ On four cores with AVX-512:
 | 2,500, all one buyer's | 900 | 3 | 30 ms | 14 MB |
 | 10,000, all one buyer's | 10 | 3 | 0.14 s | 20 MB |
 | 9,100, with up to 4,500 for a buyer, at up to a billion each | 12 | 2 | 1 s | 270 MB |
+| 10,000, with 1,000 for each buyer, one of which costs 100,000.00 | 3,330 | 20 | 1.1 s | 290 MB |
+| The same, with 100 for each buyer (3.2 s without the dear lots) | 3,300 | 20 | 3.5 s | 20 MB |
 
-The first row is test/fortnight.py's, which takes 23 ms with AVX2 alone. These times are from before
-the checks on the search were added. On another machine, those cost up to about 5%.
+The first row is test/fortnight.py's, which takes 23 ms with AVX2 alone. In the last two, one payment
+in ten names no buyer, and is tried against them all. The other times are from before the checks on
+the search were added. On another machine, those cost up to about 5%.
 
 The whole record is read on each run, and again before a save. One of 100,000 lots adds about 0.3 s
 to a run that saves, and one of a million takes 3.5 s and 800 MB.

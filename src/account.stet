@@ -50,7 +50,7 @@ pub fn Account.explain(self, requests: [Request]) -> List<Candidates> {
   require @fees.first() == 0
   claim have_plain_counts(result, requests, model.in_cents(@amounts), @fees)
 
-  if PairTable.of(@amounts, max_table_size(@amounts.size, requests.size)) is some(table) {
+  if PairTable.of(@amounts, @max_table_size(requests)) is some(table) {
     proof ranking_keeps_counts(table.cents(), model.in_cents(@amounts), requests, units(@fees))
     @explain_by_table(table, requests)
   } else {
@@ -62,10 +62,25 @@ pub fn Account.explain(self, requests: [Request]) -> List<Candidates> {
 
 pub fn pair_count(invoices: Size) -> Int { invoices * (invoices - 1) / 2 }
 
+// A table this long has room for a lot of 167,772.15 in cents, and takes over 100 MB.
+const long_table = 1 << 25
+
 // A longer table would take more time than the lists, or else far more memory.
-fn max_table_size(invoices: Size, payments: Size) -> u32 {
-  pairs = min(pair_count(invoices), 1 << 26)
-  u32(min(25 * min(payments, 16) * (pairs + 200), max(4 * pairs, 1 << 22)))
+fn Account.max_table_size(self, requests: [Request]) -> u32 {
+  pairs = min(pair_count(@amounts.size), 1 << 26)
+  cheap = min(25 * min(requests.size, 16) * (pairs + 200), max(4 * pairs, 1 << 22))
+
+  // Beyond that, it has to save a step for each of its sums, and some more, so that a close call
+  // keeps the lists. For each fee and each payment that's in reach, those take a step for each
+  // pair. A table was timed at one for every 500 cents paid.
+  reach = max_lots * (@amounts.max()?.units else 0)
+  var saved: i128 = 0
+  for request in requests {
+    if request.received.units <= reach { saved += pairs - request.received.units / 500 }
+  }
+
+  worthwhile = min(saved * @fees.size - (1 << 22), long_table)
+  u32(max(i128(cheap), worthwhile))
 }
 
 fn Account.explain_by_table(self, take table: PairTable, requests: [Request]) -> List<Candidates> {

@@ -1,3 +1,4 @@
+import random
 import sim
 import tasks
 
@@ -33,6 +34,28 @@ test "amounts that no table could hold are still searched" {
   account = Account { invoices: [0, 1], amounts, fees: [0], limit: 10 }
   found = account.explain([Request { received: 999_999_999_999_999.99, kinds }])
   expect found[0].balanced == 1
+}
+
+type ManyInvoices = Int where 250 <= it <= 3000
+
+test "a busy buyer keeps a table, with a few lots of up to 100,000.00" (
+  size: ManyInvoices,
+  seed: u32,
+) {
+  var rng = random.new(seed)
+  var amounts = List.filled_by(size, _ => cents((1040 + rng.below(3761)) * (150 + rng.below(231))))
+  for _ in 0..=rng.below(5) {
+    amounts.push(cents(10_000_000 - rng.below(2) * rng.below(8_000_000)))
+  }
+
+  requests = List.filled_by(400, _ => {
+    owed = List.filled_by(1 + rng.below(4), _ => amounts[rng.below(amounts.size)].units)
+    Request { received: cents(owed.sum()), kinds }
+  })
+
+  invoices: List<Size> = List.filled_by(amounts.size, at => at)
+  account = Account { invoices, amounts, fees: [0, 10, 15, 25, 30, 40], limit: 10 }
+  expect account.max_table_size(requests) > 2 * 10_000_000
 }
 
 fn exact_count(amounts: [Amount], received: Amount) -> Size {

@@ -8,6 +8,7 @@ import random
 import resource
 import signal
 import subprocess
+import sys
 from pathlib import Path
 
 from audit import written
@@ -67,6 +68,13 @@ def check_sale(sizes, weight, fee_count, dear):
 
 # As in fortnight.py, the second buyer has half as many lots as the first, and so on.
 UNEVEN = [2137 // rank for rank in range(1, 61)]
+
+# This sale takes 0.1 s. Without --thorough or --optimized, the ones below would take half an hour.
+write_sale(UNEVEN, twenties_of_bags, 5, [])
+if "SKIP_FILE" in os.environ and (seconds := timed_run(120)[1]) > 1.5:
+    Path(os.environ["SKIP_FILE"]).write_text(
+        f"an ordinary sale took {seconds:.1f} s, so this build isn't optimized: use --thorough")
+    sys.exit()
 
 # These reports are from the merging search of src/combinations.stet, which takes minutes.
 for sale, expected in [
