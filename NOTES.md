@@ -1,9 +1,9 @@
 # Notes
 
 ## Open questions
-- If one payment covers a stopped lot and others, may the others leave? For now they're all kept
-  back, though the ticket wants no other tea held up. A part of a payment doesn't balance (rule 1), and
-  a record that had one would be refused (rule 9). Letting them go needs new rules for both.
+- If the record has a ditto mark for a buyer, may the invoices give that lot its real buyer? For now
+  that contradicts the record, like any other change of buyer, and the mark is refused too. So the
+  clerk has to delete the settled row from the invoices, and likewise from the payments.
 
 ## Rules that must always hold
 1. Every release, chosen or not, is one buyer's, who is the payer if one is named. The payment, plus

@@ -164,11 +164,28 @@ payments, since a corrected name would contradict the record.
 
 A held payment lists its ten simplest explanations and counts the rest. `--show N` lists up to N, from
 1 to 10,000. The counts are exact however large they are. The lists are all kept in memory, so on a
-sale of 10,000 lots, `--show 10000` takes over 1 GB.
+sale of 10,000 lots, `--show 10000` takes 1 to 2 GB. If the payments name no buyer, it can take 5.5 GB,
+and minutes.
 
 It exits with 0 after a report, 1 for a mistake on a line of a file, 2 for a wrong command line or a
 file that's missing, unreadable or isn't UTF-8, and 3 if the record couldn't be saved or the report
 couldn't be written. If its reader stops early, as `head` does, it exits with 141.
+
+## Mistakes that it can't see
+Each of these can release the wrong tea or hide a payment, with no warning.
+- **A payment for five or more lots** may release others that fit by chance. Put it in `--choices`.
+- **A payment that was kept back isn't remembered.** If its invoice is taken out, it can release another
+  lot at that price.
+- **A file that's cut short** may still be read. A record that has lost rows releases their lots again,
+  and a last amount that's cut from 6720.40 to 6720 pays for other tea.
+- **A new payment with a recorded one's id,** buyer and amount is passed over, and is nowhere in the
+  report. Never use an id twice.
+- **A fee can be any size,** and any file with an `amount` column passes for `--fees`. The wrong file
+  can release a lot for far less than its price.
+- **A stop that's added during a run** comes too late for that run.
+- **An amount with an unquoted comma,** such as 6,720.00, is read as 6.00 if its row also lacks its last
+  cell. That can hide a rival lot.
+- **`--save >> record.csv` loses the report,** so its lots are saved but never printed.
 
 ## What's proved, and what's tested
 The proofs start from the files as they were read, so **they can't protect a row that's misread or

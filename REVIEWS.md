@@ -1,4 +1,7 @@
 # Reviews
+Both bugs below have since been fixed. The owner has also settled the questions on a payment's other
+lots, hard links, cells of several lines, slow sales, lost zeros and ditto marks for buyers. README.md
+says what holds today.
 
 ## 2027-01-08, at 2702d1c
 
