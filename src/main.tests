@@ -13,6 +13,22 @@ fn with_tool(scene: fn()) {
   scenarios.run(main, autostart: false, files: files.map(x => (x.0, x.1.bytes)), scene)
 }
 
+// Returns what a run prints, and expects it to succeed.
+fn report_from(command: Str) -> Text {
+  result = run_command(command)
+  expect (result.exit_code, result.stderr) == (0, "")
+  result.stdout
+}
+
+// The result of a run that stops at a mistake in a file.
+fn refusal(file: Str, line: Int, problem: Str) -> CommandResult {
+  CommandResult { exit_code: 1, stderr: "paidlots: {file}: line {line}: {problem}\n" }
+}
+
+fn stray_quote_at(file: Str, line: Int) -> CommandResult {
+  refusal(file, line, "a stray quote may be hiding rows in a cell that has several lines")
+}
+
 test "prints the report, and showing one explanation doesn't make it the only one" with scenarios {
   expected = """
     RELEASE: 1 lot
@@ -43,15 +59,10 @@ test "a fee isn't allowed for unless it's listed" with scenarios {
 test "a mistake in any file releases nothing" with scenarios {
   with_tool(() => {
     write_file("fees", "amount\n25\nten\n")
-    expect run_command("invoices payments --fees fees") == CommandResult {
-      exit_code: 1,
-      stderr: "paidlots: fees: line 3: ten isn't an amount such as 1234.50\n",
-    }
+    expect run_command("invoices payments --fees fees")
+      == refusal("fees", 3, "ten isn't an amount such as 1234.50")
 
-    expect run_command("payments invoices") == CommandResult {
-      exit_code: 1,
-      stderr: "paidlots: payments: line 1: there is no invoice column\n",
-    }
+    expect run_command("payments invoices") == refusal("payments", 1, "there is no invoice column")
   })
 }
 
@@ -74,10 +85,8 @@ test "a reader that goes away ends the tool with 141" with scenarios {
 
 test "trouble with the invoices is reported before any with the payments" with scenarios {
   with_tool(() => {
-    expect run_command("fees {each("fees", "missing")}") == CommandResult {
-      exit_code: 1,
-      stderr: "paidlots: fees: line 1: there is no invoice column\n",
-    }
+    expect run_command("fees {each("fees", "missing")}")
+      == refusal("fees", 1, "there is no invoice column")
   })
 }
 
@@ -107,12 +116,6 @@ test "a second --fees doesn't silently replace the first" with scenarios {
     expect result.stdout == "" and result.exit_code == 2
     expect result.stderr.contains("--fees was given twice")
   })
-}
-
-// The result of a run that stops at a row whose quotes may hide others.
-fn stray_quote_at(file: Str, line: Int) -> CommandResult {
-  problem = "a stray quote may be hiding rows in a cell that has several lines"
-  CommandResult { exit_code: 1, stderr: "paidlots: {file}: line {line}: {problem}\n" }
 }
 
 const two_lots = """
@@ -246,26 +249,20 @@ test "10500.00 with its first digits swapped doesn't release a lot of 1500.00" w
   with_tool(() => {
     write_file("invoices", large_and_small_lots)
     write_file("payments", "payment,buyer,amount,reference\nP1,Pwani Tea,01500.00,\n")
-    expect run_command("invoices payments") == CommandResult {
-      exit_code: 1,
-      stderr: "paidlots: payments: line 2: 01500.00 isn't an amount such as 1234.50\n",
-    }
+    expect run_command("invoices payments")
+      == refusal("payments", 2, "01500.00 isn't an amount such as 1234.50")
   })
 }
 
 test "an invoice or a fee can't have a needless 0 in front, even a fee of nothing" with scenarios {
   with_tool(() => {
     write_file("fees", "amount\n25.00\n00\n")
-    expect run_command("invoices payments --fees fees") == CommandResult {
-      exit_code: 1,
-      stderr: "paidlots: fees: line 3: 00 isn't an amount such as 1234.50\n",
-    }
+    expect run_command("invoices payments --fees fees")
+      == refusal("fees", 3, "00 isn't an amount such as 1234.50")
 
     write_file("invoices", "invoice,buyer,lot,amount\nA,ann,1,075\n")
-    expect run_command("invoices payments") == CommandResult {
-      exit_code: 1,
-      stderr: "paidlots: invoices: line 2: 075 isn't an amount such as 1234.50\n",
-    }
+    expect run_command("invoices payments")
+      == refusal("invoices", 2, "075 isn't an amount such as 1234.50")
   })
 }
 
@@ -346,10 +343,8 @@ test "a recorded lot isn't released again on a new invoice" with scenarios {
     write_file("invoices", "invoice,buyer,lot,amount\nA1-R,Pwani Tea,4012,6182.40\n")
     write_file("payments", "payment,buyer,amount,reference\nP2,Pwani Tea,6182.40,\n")
     write_file("record", before)
-    expect run_command("invoices payments --record record --save") == CommandResult {
-      exit_code: 1,
-      stderr: "paidlots: record: line 2: lot 4012 now has another invoice, A1-R\n",
-    }
+    expect run_command("invoices payments --record record --save")
+      == refusal("record", 2, "lot 4012 now has another invoice, A1-R")
 
     expect scenarios.read_file("record") == before
   })
@@ -424,12 +419,6 @@ test "two runs that save at once act as one after the other" with scenarios {
     write_file("record", each("", earlier_record))
     scenarios.check_concurrent(saving, saving.replace("payments", "others"))
   })
-}
-
-fn report_from(command: Str) -> Text {
-  result = run_command(command)
-  expect (result.exit_code, result.stderr) == (0, "")
-  result.stdout
 }
 
 test "a choice frees its rival, and is passed over once it's recorded" with scenarios {
@@ -634,10 +623,8 @@ test "swapped digits don't balance a choice" with scenarios {
     write_file("payments", "payment,buyer,amount,reference\nP1,Nile Blenders,9418.80,\n")
     write_file("choices", "payment,invoice\nP1,A1\n")
     sums = "the invoices chosen for P1 come to 9,148.80, but 9,418.80 was received"
-    expect run_command("invoices payments --choices choices") == CommandResult {
-      exit_code: 1,
-      stderr: "paidlots: choices: line 2: {sums}, and no listed fee explains that\n",
-    }
+    expect run_command("invoices payments --choices choices")
+      == refusal("choices", 2, "{sums}, and no listed fee explains that")
   })
 }
 
@@ -664,10 +651,7 @@ test "a recorded invoice can't be chosen for another payment" with scenarios {
     write_file("choices", "payment,invoice\nP3,A3\n")
     before = scenarios.read_file("record")
     expect run_command("invoices payments --record record --choices choices --save")
-      == CommandResult {
-        exit_code: 1,
-        stderr: "paidlots: choices: line 2: invoice A3 is already recorded\n",
-      }
+      == refusal("choices", 2, "invoice A3 is already recorded")
 
     expect scenarios.read_file("record") == before
   })
@@ -810,10 +794,7 @@ test "a lot isn't saved until its stop is lifted, and then it can't be stopped" 
 
     before = scenarios.read_file("record")
     write_file("stop", "lot\n4033\n4202\n")
-    expect run_command(command) == CommandResult {
-      exit_code: 1,
-      stderr: "paidlots: stop: line 3: lot 4202 is already recorded\n",
-    }
+    expect run_command(command) == refusal("stop", 3, "lot 4202 is already recorded")
 
     expect scenarios.read_file("record") == before
   })
@@ -822,10 +803,8 @@ test "a lot isn't saved until its stop is lifted, and then it can't be stopped" 
 test "a mistyped stop releases and saves nothing" with scenarios {
   with_stops(["P1,Pwani Tea,14061.40", "P3,Kilindini Packers,5283.12"], "lot\nK4017\n", () => {
     write_file("record", "")
-    expect run_command(each(stopping, "{saving} --stop stop")) == CommandResult {
-      exit_code: 1,
-      stderr: "paidlots: stop: line 2: lot K4017 isn't among the invoices\n",
-    }
+    expect run_command(each(stopping, "{saving} --stop stop"))
+      == refusal("stop", 2, "lot K4017 isn't among the invoices")
 
     expect scenarios.read_file("record") == ""
   })
@@ -928,10 +907,8 @@ test "payments 007 and 7 are one payment, listed twice" with scenarios {
   with_tool(() => {
     write_file("invoices", three_lots)
     write_file("payments", "payment,buyer,amount\n007,Pwani Tea,7015.68\n7,Pwani Tea,7904.00\n")
-    expect run_command("invoices payments") == CommandResult {
-      exit_code: 1,
-      stderr: "paidlots: payments: line 3: payment 7 is already on line 2\n",
-    }
+    expect run_command("invoices payments")
+      == refusal("payments", 3, "payment 7 is already on line 2")
   })
 }
 
@@ -1005,10 +982,8 @@ test "a ditto mark isn't an invoice's buyer" with scenarios {
       "invoice,buyer,lot,amount\nA1,Pwani Tea,4012,6720.00\nA2,\"\"\"\",4019,6720.00\n",
     )
     write_file("payments", "payment,buyer,amount\nP1,Pwani Tea,6720.00\n")
-    expect run_command("invoices payments") == CommandResult {
-      exit_code: 1,
-      stderr: "paidlots: invoices: line 3: the buyer has no letter or digit\n",
-    }
+    expect run_command("invoices payments")
+      == refusal("invoices", 3, "the buyer has no letter or digit")
   })
 }
 
@@ -1016,10 +991,8 @@ test "a payment's buyer may be blank, but not a ditto mark" with scenarios {
   with_tool(() => {
     write_file("invoices", three_lots)
     write_file("payments", "{third_lot_paid}P2,,6182.40\nP3,\u{201d},7904.00\n")
-    expect run_command("invoices payments") == CommandResult {
-      exit_code: 1,
-      stderr: "paidlots: payments: line 4: the buyer has no letter or digit\n",
-    }
+    expect run_command("invoices payments")
+      == refusal("payments", 4, "the buyer has no letter or digit")
   })
 }
 
