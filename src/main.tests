@@ -3,6 +3,7 @@ import file_details
 import sim
 import server/scenarios { CommandResult, run_command, start_command, write_file }
 
+// Runs a scene with three invoices, two payments and a fee. P pays for A, and Q fits B or C.
 fn with_tool(scene: fn()) {
   files = [
     ("invoices", "invoice,buyer,lot,amount\nA,ann,1,100\nB,bo,2,77\nC,bo,3,77\n"),
@@ -11,6 +12,27 @@ fn with_tool(scene: fn()) {
   ]
 
   scenarios.run(main, autostart: false, files: files.map(x => (x.0, x.1.bytes)), scene)
+}
+
+const six_lots = """
+  invoice,buyer,lot,amount
+  A1,Pwani Tea,4012,6182.40
+  A2,Pwani Tea,4019,7904.00
+  A3,Nile Blenders,4033,6720.00
+  A4,Nile Blenders,4034,6720.00
+  A5,Kilindini Packers,K4071,5293.12
+  A6,Tana Exports,4202,7015.68
+
+  """
+
+// Runs a scene with `six_lots`, these rows of payments, and fees of 10.00 and 25.00.
+fn with_sale(payments: [Str], scene: fn()) {
+  with_tool(() => {
+    write_file("invoices", six_lots)
+    write_file("payments", "payment,buyer,amount\n" + payments.join("\n") + "\n")
+    write_file("fees", "amount\n10.00\n25.00\n")
+    scene()
+  })
 }
 
 // Returns what a run prints, and expects it to succeed.
@@ -118,12 +140,6 @@ test "a second --fees doesn't silently replace the first" with scenarios {
   })
 }
 
-const two_lots = """
-  invoice,buyer,lot,amount
-  A1,Pwani Tea,4012,6182.40
-  A2,Pwani Tea,4013,5100.00
-  """
-
 test "ditto marks don't hide a competing invoice" with scenarios {
   invoices = """
     invoice,buyer,lot,amount
@@ -143,40 +159,25 @@ test "ditto marks don't hide a payment" with scenarios {
   payments = """
     payment,buyer,amount,reference
     P1,Pwani Tea,6182.40,SALE 2
-    P2,Pwani Tea,5100.00,"
+    P2,Pwani Tea,7904.00,"
     P3,Pwani Tea,6182.40,"
 
     """
-  with_tool(() => {
-    write_file("invoices", two_lots)
+  with_sale([], () => {
     write_file("payments", payments)
     expect run_command("invoices payments") == stray_quote_at("payments", 3)
   })
 }
 
 test "ditto marks in a column that isn't used don't hide a fee" with scenarios {
-  with_tool(() => {
-    write_file("invoices", two_lots)
-    write_file("payments", "payment,buyer,amount,reference\nP1,Pwani Tea,5085.00,\n")
+  with_sale(["P1,Pwani Tea,7889.00"], () => {
     write_file("fees", "amount,bank\r\n10.00,KCB\r\n25.00,\"\r\n15.00,\"\r\n")
     expect run_command("invoices payments --fees fees") == stray_quote_at("fees", 3)
   })
 }
 
-const three_lots = """
-  invoice,buyer,lot,amount
-  A1,Pwani Tea,4012,6182.40
-  A2,Pwani Tea,4019,7904.00
-  A3,Pwani Tea,4202,7015.68
-
-  """
-
-const third_lot_paid = "payment,buyer,amount\nP1,Pwani Tea,7015.68\n"
-
 test "ditto marks in several columns don't hide a stop" with scenarios {
-  with_tool(() => {
-    write_file("invoices", three_lots)
-    write_file("payments", third_lot_paid)
+  with_sale(["P1,Tana Exports,7015.68"], () => {
     write_file("record", "")
     write_file("stop", "lot,reason,date,by\n4012,wet bags,8 Jan,JM\n4019,\",\",\"\n4202,\",\",\"\n")
     expect run_command("invoices payments --stop stop --record record --save")
@@ -193,17 +194,14 @@ test "ditto marks in several columns don't give a lot the next one's amount" wit
     A3,Pwani Tea,4202,",",",7015.68
 
     """
-  with_tool(() => {
+  with_sale(["P1,Pwani Tea,7015.68"], () => {
     write_file("invoices", invoices)
-    write_file("payments", third_lot_paid)
     expect run_command("invoices payments") == stray_quote_at("invoices", 3)
   })
 }
 
 test "two quotes don't hide a stop that's short of cells" with scenarios {
-  with_tool(() => {
-    write_file("invoices", three_lots)
-    write_file("payments", third_lot_paid)
+  with_sale(["P1,Tana Exports,7015.68"], () => {
     write_file("stop", "lot,reason\r\n4019,\"wet bags\r\n4202\"\r\n")
     expect run_command("invoices payments --stop stop") == stray_quote_at("stop", 2)
   })
@@ -212,16 +210,16 @@ test "two quotes don't hide a stop that's short of cells" with scenarios {
 test "a reference may have any number of commas, but only one line" with scenarios {
   payments = """
     payment,buyer,amount,reference
-    P1,Pwani Tea,11282.40,"SALE 2
-    LOTS 4012, 4013, IN FULL"
+    P1,Pwani Tea,14086.40,"SALE 2
+    LOTS 4012, 4019, IN FULL"
     P2,Pwani Tea,3000.00,"ON ACCOUNT, SALES 1, 2, 3"
 
     """
   expected = """
     RELEASE: 2 lots
     Buyer      Lot   Invoice    Amount  Payment   Received   Fee
-    Pwani Tea  4012  A1       6,182.40  P1       11,282.40  0.00
-    Pwani Tea  4013  A2       5,100.00  P1
+    Pwani Tea  4012  A1       6,182.40  P1       14,086.40  0.00
+    Pwani Tea  4019  A2       7,904.00  P1
 
     HOLD: 0 payments
 
@@ -229,8 +227,7 @@ test "a reference may have any number of commas, but only one line" with scenari
     P2: 3,000.00 from Pwani Tea, marked "ON ACCOUNT, SALES 1, 2, 3"
 
     """
-  with_tool(() => {
-    write_file("invoices", two_lots)
+  with_sale([], () => {
     write_file("payments", payments)
     expect run_command("invoices payments") == stray_quote_at("payments", 2)
 
@@ -422,29 +419,12 @@ test "two runs that save at once act as one after the other" with scenarios {
 }
 
 test "a choice frees its rival, and is passed over once it's recorded" with scenarios {
-  with_tool(() => {
-    write_file(
-      "invoices",
-      """
-        invoice,buyer,lot,amount
-        A1,Pwani Tea,4012,6182.40
-        A2,Pwani Tea,4019,7904.00
-        A3,Nile Blenders,4033,6720.00
-        A4,Nile Blenders,4034,6720.00
-
-        """,
-    )
-    write_file(
-      "payments",
-      """
-        payment,buyer,amount,reference
-        P1,Pwani Tea,14061.40,
-        P2,Nile Blenders,6695.00,
-        P3,Nile Blenders,6720.00,
-
-        """,
-    )
-    write_file("fees", "amount\n25.00\n")
+  payments: List<Str> = [
+    "P1,Pwani Tea,14061.40",
+    "P2,Nile Blenders,6695.00",
+    "P3,Nile Blenders,6720.00",
+  ]
+  with_sale(payments, () => {
     write_file("record", "")
     write_file("choices", "payment,invoice\nP3,A3\n")
 
@@ -629,27 +609,10 @@ test "swapped digits don't balance a choice" with scenarios {
 }
 
 test "a recorded invoice can't be chosen for another payment" with scenarios {
-  with_tool(() => {
-    write_file(
-      "invoices",
-      """
-        invoice,buyer,lot,amount
-        A3,Nile Blenders,4033,6720.00
-        A4,Nile Blenders,4034,6720.00
-
-        """,
-    )
-    write_file("payments", "payment,buyer,amount,reference\nP3,Nile Blenders,6720.00,\n")
-    write_file(
-      "record",
-      """
-        payment,invoice,buyer,lot,amount,received,fee
-        P2,A3,Nile Blenders,4033,6720.00,6720.00,0.00
-
-        """,
-    )
+  with_sale(["P3,Nile Blenders,6720.00"], () => {
+    before = "{record_header}P2,A3,Nile Blenders,4033,6720.00,6720.00,0.00\n"
+    write_file("record", before)
     write_file("choices", "payment,invoice\nP3,A3\n")
-    before = scenarios.read_file("record")
     expect run_command("invoices payments --record record --choices choices --save")
       == refusal("choices", 2, "invoice A3 is already recorded")
 
@@ -666,24 +629,10 @@ test "a chosen payment's id can't add a line to the report" with scenarios {
   })
 }
 
-const six_lots = """
-  invoice,buyer,lot,amount
-  A1,Pwani Tea,4012,6182.40
-  A2,Pwani Tea,4019,7904.00
-  A3,Nile Blenders,4033,6720.00
-  A4,Nile Blenders,4034,6720.00
-  A5,Kilindini Packers,K4071,5293.12
-  A6,Tana Exports,4202,7015.68
-
-  """
-
 const stopping = "invoices payments --fees fees --stop stop"
 
 fn with_stops(payments: [Str], stop: Str, scene: fn()) {
-  with_tool(() => {
-    write_file("invoices", six_lots)
-    write_file("payments", "payment,buyer,amount\n" + payments.join("\n") + "\n")
-    write_file("fees", "amount\n10.00\n25.00\n")
+  with_sale(payments, () => {
     write_file("stop", stop)
     scene()
   })
@@ -904,9 +853,7 @@ test "a recorded payment whose id has lost its zeros isn't spent again" with sce
 }
 
 test "payments 007 and 7 are one payment, listed twice" with scenarios {
-  with_tool(() => {
-    write_file("invoices", three_lots)
-    write_file("payments", "payment,buyer,amount\n007,Pwani Tea,7015.68\n7,Pwani Tea,7904.00\n")
+  with_sale(["007,Pwani Tea,6182.40", "7,Pwani Tea,7904.00"], () => {
     expect run_command("invoices payments")
       == refusal("payments", 3, "payment 7 is already on line 2")
   })
@@ -988,9 +935,7 @@ test "a ditto mark isn't an invoice's buyer" with scenarios {
 }
 
 test "a payment's buyer may be blank, but not a ditto mark" with scenarios {
-  with_tool(() => {
-    write_file("invoices", three_lots)
-    write_file("payments", "{third_lot_paid}P2,,6182.40\nP3,\u{201d},7904.00\n")
+  with_sale(["P1,Tana Exports,7015.68", "P2,,6182.40", "P3,\u{201d},7904.00"], () => {
     expect run_command("invoices payments")
       == refusal("payments", 4, "the buyer has no letter or digit")
   })
