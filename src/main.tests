@@ -1,18 +1,12 @@
-// These tests run the real main on a simulated machine.
+// These tests run the real main on a simulated machine, and try its command line and exit codes.
+// scenes/ has a file for each other subject, and they all share the helpers here.
 import file_details
+import io
 import sim
 import server/scenarios { CommandResult, run_command, start_command, write_file }
 
-// Runs a scene with three invoices, two payments and a fee. P pays for A, and Q fits B or C.
-fn with_tool(scene: fn()) {
-  files = [
-    ("invoices", "invoice,buyer,lot,amount\nA,ann,1,100\nB,bo,2,77\nC,bo,3,77\n"),
-    ("payments", "payment,buyer,amount\nP,ann,75\nQ,bo,77\n"),
-    ("fees", "amount\n25\n"),
-  ]
-
-  scenarios.run(main, autostart: false, files: files.map(x => (x.0, x.1.bytes)), scene)
-}
+pub const record_header = "payment,invoice,buyer,lot,amount,received,fee\n"
+pub const saving = "invoices payments --fees fees --record record --save"
 
 const six_lots = """
   invoice,buyer,lot,amount
@@ -25,8 +19,19 @@ const six_lots = """
 
   """
 
+// Runs a scene with three invoices, two payments and a fee. P pays for A, and Q fits B or C.
+pub fn with_tool(scene: fn()) {
+  files = [
+    ("invoices", "invoice,buyer,lot,amount\nA,ann,1,100\nB,bo,2,77\nC,bo,3,77\n"),
+    ("payments", "payment,buyer,amount\nP,ann,75\nQ,bo,77\n"),
+    ("fees", "amount\n25\n"),
+  ]
+
+  scenarios.run(main, autostart: false, files: files.map(x => (x.0, x.1.bytes)), scene)
+}
+
 // Runs a scene with `six_lots`, these rows of payments, and fees of 10.00 and 25.00.
-fn with_sale(payments: [Str], scene: fn()) {
+pub fn with_sale(payments: [Str], scene: fn()) {
   with_tool(() => {
     write_file("invoices", six_lots)
     write_file("payments", "payment,buyer,amount\n" + payments.join("\n") + "\n")
@@ -36,19 +41,15 @@ fn with_sale(payments: [Str], scene: fn()) {
 }
 
 // Returns what a run prints, and expects it to succeed.
-fn report_from(command: Str) -> Text {
+pub fn report_from(command: Str) -> Text {
   result = run_command(command)
   expect (result.exit_code, result.stderr) == (0, "")
   result.stdout
 }
 
 // The result of a run that stops at a mistake in a file.
-fn refusal(file: Str, line: Int, problem: Str) -> CommandResult {
+pub fn refusal(file: Str, line: Int, problem: Str) -> CommandResult {
   CommandResult { exit_code: 1, stderr: "paidlots: {file}: line {line}: {problem}\n" }
-}
-
-fn stray_quote_at(file: Str, line: Int) -> CommandResult {
-  refusal(file, line, "a stray quote may be hiding rows in a cell that has several lines")
 }
 
 test "prints the report, and showing one explanation doesn't make it the only one" with scenarios {
@@ -112,24 +113,6 @@ test "trouble with the invoices is reported before any with the payments" with s
   })
 }
 
-test "an invoice that's listed again with an invisible mark isn't settled twice" with scenarios {
-  with_tool(() => {
-    write_file("invoices", "invoice,buyer,lot,amount\nA,ann,1,100\nA\u{200e},ann,1\u{200e},100\n")
-    write_file("payments", "payment,buyer,amount\nP,ann,200\n")
-    result = run_command("invoices payments")
-    expect result.exit_code == 1 and result.stdout == ""
-    expect result.stderr.ends_with(" is already on line 2\n")
-  })
-}
-
-test "a no-break space in a buyer's name doesn't hide a competing explanation" with scenarios {
-  with_tool(() => {
-    write_file("invoices", "invoice,buyer,lot,amount\nA,Nile Tea,1,77\nB,Nile\u{a0}Tea,2,77\n")
-    write_file("payments", "payment,buyer,amount\nP,Nile Tea,77\n")
-    expect run_command("invoices payments").stdout.starts_with("RELEASE: 0 lots\n\nHOLD: 1 ")
-  })
-}
-
 test "a second --fees doesn't silently replace the first" with scenarios {
   with_tool(() => {
     write_file("invoices", "invoice,buyer,lot,amount\nA,ann,1,100\nB,ann,2,75\n")
@@ -137,149 +120,6 @@ test "a second --fees doesn't silently replace the first" with scenarios {
     result = run_command("invoices payments --fees fees --fees more")
     expect result.stdout == "" and result.exit_code == 2
     expect result.stderr.contains("--fees was given twice")
-  })
-}
-
-test "ditto marks don't hide a competing invoice" with scenarios {
-  invoices = """
-    invoice,buyer,lot,amount
-    A1,Pwani Tea,4012,6720.00
-    A2,",4013,6720.00
-    A3,",4014,5100.00
-
-    """
-  with_tool(() => {
-    write_file("invoices", invoices)
-    write_file("payments", "payment,buyer,amount,reference\nP1,Pwani Tea,6720.00,\n")
-    expect run_command("invoices payments") == stray_quote_at("invoices", 3)
-  })
-}
-
-test "ditto marks don't hide a payment" with scenarios {
-  payments = """
-    payment,buyer,amount,reference
-    P1,Pwani Tea,6182.40,SALE 2
-    P2,Pwani Tea,7904.00,"
-    P3,Pwani Tea,6182.40,"
-
-    """
-  with_sale([], () => {
-    write_file("payments", payments)
-    expect run_command("invoices payments") == stray_quote_at("payments", 3)
-  })
-}
-
-test "ditto marks in a column that isn't used don't hide a fee" with scenarios {
-  with_sale(["P1,Pwani Tea,7889.00"], () => {
-    write_file("fees", "amount,bank\r\n10.00,KCB\r\n25.00,\"\r\n15.00,\"\r\n")
-    expect run_command("invoices payments --fees fees") == stray_quote_at("fees", 3)
-  })
-}
-
-test "ditto marks in several columns don't hide a stop" with scenarios {
-  with_sale(["P1,Tana Exports,7015.68"], () => {
-    write_file("record", "")
-    write_file("stop", "lot,reason,date,by\n4012,wet bags,8 Jan,JM\n4019,\",\",\"\n4202,\",\",\"\n")
-    expect run_command("invoices payments --stop stop --record record --save")
-      == stray_quote_at("stop", 3)
-    expect scenarios.read_file("record") == ""
-  })
-}
-
-test "ditto marks in several columns don't give a lot the next one's amount" with scenarios {
-  invoices = """
-    invoice,buyer,lot,sale,garden,grade,amount
-    A1,Pwani Tea,4012,02,Kangaita,BP1,6182.40
-    A2,Pwani Tea,4019,",",",7904.00
-    A3,Pwani Tea,4202,",",",7015.68
-
-    """
-  with_sale(["P1,Pwani Tea,7015.68"], () => {
-    write_file("invoices", invoices)
-    expect run_command("invoices payments") == stray_quote_at("invoices", 3)
-  })
-}
-
-test "two quotes don't hide a stop that's short of cells" with scenarios {
-  with_sale(["P1,Tana Exports,7015.68"], () => {
-    write_file("stop", "lot,reason\r\n4019,\"wet bags\r\n4202\"\r\n")
-    expect run_command("invoices payments --stop stop") == stray_quote_at("stop", 2)
-  })
-}
-
-test "a reference may have any number of commas, but only one line" with scenarios {
-  payments = """
-    payment,buyer,amount,reference
-    P1,Pwani Tea,14086.40,"SALE 2
-    LOTS 4012, 4019, IN FULL"
-    P2,Pwani Tea,3000.00,"ON ACCOUNT, SALES 1, 2, 3"
-
-    """
-  expected = """
-    RELEASE: 2 lots
-    Buyer      Lot   Invoice    Amount  Payment   Received   Fee
-    Pwani Tea  4012  A1       6,182.40  P1       14,086.40  0.00
-    Pwani Tea  4019  A2       7,904.00  P1
-
-    HOLD: 0 payments
-
-    UNEXPLAINED: 1 payment
-    P2: 3,000.00 from Pwani Tea, marked "ON ACCOUNT, SALES 1, 2, 3"
-
-    """
-  with_sale([], () => {
-    write_file("payments", payments)
-    expect run_command("invoices payments") == stray_quote_at("payments", 2)
-
-    write_file("payments", payments.replace("\nLOTS", " LOTS"))
-    expect run_command("invoices payments") == CommandResult { stdout: expected }
-  })
-}
-
-const large_and_small_lots = """
-  invoice,buyer,lot,amount
-  A1,Pwani Tea,4012,10500.00
-  A2,Pwani Tea,4013,1500.00
-  """
-
-test "10500.00 with its first digits swapped doesn't release a lot of 1500.00" with scenarios {
-  with_tool(() => {
-    write_file("invoices", large_and_small_lots)
-    write_file("payments", "payment,buyer,amount,reference\nP1,Pwani Tea,01500.00,\n")
-    expect run_command("invoices payments")
-      == refusal("payments", 2, "01500.00 isn't an amount such as 1234.50")
-  })
-}
-
-test "an invoice or a fee can't have a needless 0 in front, even a fee of nothing" with scenarios {
-  with_tool(() => {
-    write_file("fees", "amount\n25.00\n00\n")
-    expect run_command("invoices payments --fees fees")
-      == refusal("fees", 3, "00 isn't an amount such as 1234.50")
-
-    write_file("invoices", "invoice,buyer,lot,amount\nA,ann,1,075\n")
-    expect run_command("invoices payments")
-      == refusal("invoices", 2, "075 isn't an amount such as 1234.50")
-  })
-}
-
-test "0, 0.00 and 0.50 are fees" with scenarios {
-  expected = """
-    RELEASE: 1 lot
-    Buyer      Lot   Invoice    Amount  Payment  Received   Fee
-    Pwani Tea  4013  A2       1,500.00  P1       1,499.50  0.50
-
-    HOLD: 0 payments
-
-    UNEXPLAINED: 0 payments
-
-    """
-  with_tool(() => {
-    write_file("invoices", large_and_small_lots)
-    write_file("payments", "payment,buyer,amount,reference\nP1,Pwani Tea,1499.50,\n")
-    write_file("fees", "amount\n0\n0.00\n0.50\n")
-    expect run_command("invoices payments --fees fees --show 10000")
-      == CommandResult { stdout: expected }
   })
 }
 
@@ -302,8 +142,6 @@ test "--show 10000 lists that many explanations, and counts them all" with scena
     expect printed.count("\n  - ") == 10_000 and printed.contains("\n  and 17,405 more")
   })
 }
-
-const record_header = "payment,invoice,buyer,lot,amount,received,fee\n"
 
 test "a recorded payment releases no other tea, and a recorded lot isn't a rival" with scenarios {
   expected = """
@@ -347,7 +185,6 @@ test "a recorded lot isn't released again on a new invoice" with scenarios {
   })
 }
 
-const saving = "invoices payments --fees fees --record record --save"
 const saved_row = "P,A,ann,1,100.00,75.00,25.00\n"
 
 test "a second run doesn't release what the first one saved" with scenarios {
@@ -816,161 +653,6 @@ test "a run that stops a lot and one that saves it act as one after the other" w
   with_stops(["P1,Pwani Tea,14061.40", "P4,Tana Exports,7015.68"], "lot\n4202\n", () => {
     write_file("record", "")
     scenarios.check_concurrent(saving, "{saving} --stop stop")
-  })
-}
-
-test "a recorded payment whose id has lost its zeros isn't spent again" with scenarios {
-  invoices = """
-    invoice,buyer,lot,amount
-    71,Pwani Tea,412,6720.00
-    72,Pwani Tea,413,6720.00
-    0073,Pwani Tea,0414,5100.00
-
-    """
-  before = "{record_header}000123,0071,Pwani Tea,0412,6720.00,6720.00,0.00\n"
-  with_tool(() => {
-    write_file("invoices", invoices)
-    write_file(
-      "payments",
-      "payment,buyer,amount\n123,Pwani Tea,6720.00\n000124,Pwani Tea,5100.00\n",
-    )
-    write_file("record", before)
-    expect report_from("invoices payments --record record --save") == """
-      RELEASE: 1 lot
-      Buyer      Lot   Invoice    Amount  Payment  Received   Fee
-      Pwani Tea  0414  0073     5,100.00  000124   5,100.00  0.00
-
-      HOLD: 0 payments
-
-      UNEXPLAINED: 0 payments
-
-      RECORD: 1 lot before, 1 added
-
-      """
-    expect scenarios.read_file("record")
-      == "{before}000124,0073,Pwani Tea,0414,5100.00,5100.00,0.00\n"
-  })
-}
-
-test "payments 007 and 7 are one payment, listed twice" with scenarios {
-  with_sale(["007,Pwani Tea,6182.40", "7,Pwani Tea,7904.00"], () => {
-    expect run_command("invoices payments")
-      == refusal("payments", 3, "payment 7 is already on line 2")
-  })
-}
-
-// Puts up to 20 zeros in place of each #, and perhaps a space or an invisible character.
-fn with_any_zeros(text: Str) -> Text {
-  fronts: List<Text> = ["", "0", "00", "0".repeat(20), "\u{a0}0", "0\u{200e}0", "\u{200b} 0"]
-  text.chars.map(char => if char == '#' { sim.one_of(fronts) } else { "{char}" }).join("")
-}
-
-// A report's words, less the zeros in front of them and whatever it prints for invisible
-// characters.
-fn words_without_zeros(printed: Str) -> List<Text> {
-  visible = printed.bytes.filter(byte => byte < 128).utf8_lossy().replace("(", " ")
-  visible.words().map(word => copy word.trim_start_chars("0"))
-}
-
-// Each day's files are spelled afresh. Payment 0 fits lot 4 too, once that's invoiced on the second
-// day. The clerk chooses lot 2 for payment 1, and lot 30 is paid for but stopped.
-fn three_days(spelled: fn(Str) -> Text) -> List<List<Text>> {
-  write_file("record", "")
-  var reports = List<List<Text>>()
-  var invoices = "#0,#7,#0,11\n#1,#8,#1,22\n#2,#8,#2,22\n#3,#7,#30,55\n"
-  for day in 0..3 {
-    if day == 1 { invoices.add("#4,#7,#4,11\n") }
-    write_file("invoices", spelled("invoice,buyer,lot,amount\n{invoices}"))
-    write_file("payments", spelled("payment,buyer,amount\n#0,#7,11\n#1,#8,22\n#10,#7,55\n"))
-    write_file("choices", spelled("payment,invoice\n#1,#2\n"))
-    write_file("stop", spelled("lot\n#30\n"))
-    reports.push(words_without_zeros(report_from("{saving} --choices choices --stop stop")))
-  }
-
-  reports
-}
-
-test "zeros in front of any number, in any file, change no day's report" (_round: u8)
-    with scenarios {
-  with_tool(() => {
-    expected = three_days(text => text.replace("#", ""))
-    expect expected[2].join(" ").contains("RECORD: 2 lots before")
-    expect three_days(text => with_any_zeros(text)) == expected
-  })
-}
-
-test "a repeat is refused whatever its zeros, even in the record" (_round: u8) with scenarios {
-  cases: List<(Text, Text)> = [
-    ("invoices", "invoice,buyer,lot,amount\n#5,cy,8,5\n#5,cy,9,5"),
-    ("invoices", "invoice,buyer,lot,amount\nY,cy,#0,5\nZ,cy,#0,5"),
-    ("payments", "payment,buyer,amount\n#5,cy,5\n#5,cy,6"),
-    ("choices", "payment,invoice\nP,#5\nQ,#5"),
-    ("record", "{record_header}#5,Y,cy,8,5,5,0\n#5,Z,cy,9,5,5,0"),
-    ("record", "{record_header}N,#5,cy,8,5,5,0\nO,#5,cy,9,5,5,0"),
-    ("record", "{record_header}N,Y,cy,#5,5,5,0\nO,Z,cy,#5,5,5,0"),
-  ]
-
-  (file, text) = sim.one_of(cases)
-  with_tool(() => {
-    write_file("record", "")
-    write_file("choices", "payment,invoice\n")
-    write_file(file, with_any_zeros(text))
-    result = run_command("{saving} --choices choices")
-    expect (result.exit_code, result.stdout) == (1, "")
-    expect result.stderr.starts_with("paidlots: {file}: line 3: ")
-    expect result.stderr.ends_with(" on line 2\n")
-  })
-}
-
-test "a ditto mark isn't an invoice's buyer" with scenarios {
-  with_tool(() => {
-    write_file(
-      "invoices",
-      "invoice,buyer,lot,amount\nA1,Pwani Tea,4012,6720.00\nA2,\"\"\"\",4019,6720.00\n",
-    )
-    write_file("payments", "payment,buyer,amount\nP1,Pwani Tea,6720.00\n")
-    expect run_command("invoices payments")
-      == refusal("invoices", 3, "the buyer has no letter or digit")
-  })
-}
-
-test "a payment's buyer may be blank, but not a ditto mark" with scenarios {
-  with_sale(["P1,Tana Exports,7015.68", "P2,,6182.40", "P3,\u{201d},7904.00"], () => {
-    expect run_command("invoices payments")
-      == refusal("payments", 4, "the buyer has no letter or digit")
-  })
-}
-
-test "a record or a reference may have a ditto mark, and A01 isn't A1" with scenarios {
-  payments = """
-    payment,buyer,amount,reference
-    P01,Pwani Tea,11282.40,\"\"\"\"
-    P1,\u{427}\u{430}\u{439},3000.00,"ON ACCOUNT, SALES 1, 2, 3"
-
-    """
-  with_tool(() => {
-    write_file(
-      "invoices",
-      "invoice,buyer,lot,amount\nA01,Pwani Tea,02/4012,6182.40\nA1,Pwani Tea,2/4012,5100.00\n",
-    )
-    write_file("payments", payments)
-    write_file("record", "{record_header}P9,A9,\"\"\"\",3999,7904.00,7904.00,0.00\n")
-    expect report_from("invoices payments --record record") == """
-      RELEASE: 2 lots
-      Buyer      Lot      Invoice    Amount  Payment   Received   Fee
-      Pwani Tea  02/4012  A01      6,182.40  P01      11,282.40  0.00
-      Pwani Tea  2/4012   A1       5,100.00  P01
-
-      HOLD: 0 payments
-
-      UNEXPLAINED: 1 payment
-      P1: 3,000.00 from \u{427}\u{430}\u{439}, marked "ON ACCOUNT, SALES 1, 2, 3"
-        No unpaid invoice is in this name.
-
-      RECORD: 1 lot before, not saved
-
-      """
-    expect report_from("invoices payments --record record --save").ends_with(" before, 2 added\n")
   })
 }
 
