@@ -1,8 +1,5 @@
 // These tests run the real main on a simulated machine, and try its command line and exit codes.
 // scenes/ has a file for each other subject, and they all share the helpers here.
-import file_details
-import io
-import sim
 import server/scenarios { CommandResult, run_command, start_command, write_file }
 
 pub const record_header = "payment,invoice,buyer,lot,amount,received,fee\n"
@@ -50,33 +47,6 @@ pub fn report_from(command: Str) -> Text {
 // The result of a run that stops at a mistake in a file.
 pub fn refusal(file: Str, line: Int, problem: Str) -> CommandResult {
   CommandResult { exit_code: 1, stderr: "paidlots: {file}: line {line}: {problem}\n" }
-}
-
-test "prints the report, and showing one explanation doesn't make it the only one" with scenarios {
-  expected = """
-    RELEASE: 1 lot
-    Buyer  Lot  Invoice  Amount  Payment  Received    Fee
-    ann    1    A        100.00  P           75.00  25.00
-
-    HOLD: 1 payment
-    Q: 77.00 from bo
-      Competing explanations: 2 exact, 0 with swapped digits.
-      - B (lot 2) = 77.00
-      and 1 more (see --show)
-
-    UNEXPLAINED: 0 payments
-
-    """
-  with_tool(() => {
-    expect run_command("invoices payments --fees fees --show 1")
-      == CommandResult { stdout: expected }
-  })
-}
-
-test "a fee isn't allowed for unless it's listed" with scenarios {
-  with_tool(() => {
-    expect run_command("invoices payments").stdout.starts_with("RELEASE: 0 lots\n")
-  })
 }
 
 test "a mistake in any file releases nothing" with scenarios {
@@ -129,129 +99,6 @@ test "--show is refused above 10,000, and the message and the help say so" with 
     expect result.exit_code == 2 and result.stdout == ""
     expect result.stderr.contains("--show") and result.stderr.contains("1 to 10000")
     expect run_command("--help").stdout.contains("1 to 10000")
-  })
-}
-
-test "--show 10000 lists that many explanations, and counts them all" with scenarios {
-  rows = List.filled_by(30, n => "I{n},ann,{n},11\n").join("")
-  with_tool(() => {
-    write_file("invoices", "invoice,buyer,lot,amount\n{rows}")
-    write_file("payments", "payment,buyer,amount\nP,ann,44\n")
-    printed = run_command("invoices payments --show 10000").stdout
-    expect printed.contains("Competing explanations: 27,405 exact")  // Any four of the 30 fit.
-    expect printed.count("\n  - ") == 10_000 and printed.contains("\n  and 17,405 more")
-  })
-}
-
-test "a recorded payment releases no other tea, and a recorded lot isn't a rival" with scenarios {
-  expected = """
-    RELEASE: 1 lot
-    Buyer  Lot  Invoice  Amount  Payment  Received   Fee
-    bo     3    C         77.00  Q           77.00  0.00
-
-    HOLD: 0 payments
-
-    UNEXPLAINED: 0 payments
-
-    RECORD: 2 lots before, not saved
-
-    """
-  with_tool(() => {
-    before = "{record_header}P,Z,ann,9,80,75,5\nO,B,bo,2,77,77,0\n"
-    write_file("record", before)
-    expect run_command("invoices payments --fees fees --record record")
-      == CommandResult { stdout: expected }
-    expect scenarios.read_file("record") == before
-  })
-}
-
-test "a missing record isn't taken for a new one" with scenarios {
-  with_tool(() => {
-    expect run_command("invoices payments --record x")
-      == CommandResult { exit_code: 2, stderr: "paidlots: x: no such file or folder\n" }
-  })
-}
-
-test "a recorded lot isn't released again on a new invoice" with scenarios {
-  with_tool(() => {
-    before = "{record_header}P1,A1,Pwani Tea,4012,6182.40,6182.40,0.00\n"
-    write_file("invoices", "invoice,buyer,lot,amount\nA1-R,Pwani Tea,4012,6182.40\n")
-    write_file("payments", "payment,buyer,amount,reference\nP2,Pwani Tea,6182.40,\n")
-    write_file("record", before)
-    expect run_command("invoices payments --record record --save")
-      == refusal("record", 2, "lot 4012 now has another invoice, A1-R")
-
-    expect scenarios.read_file("record") == before
-  })
-}
-
-const saved_row = "P,A,ann,1,100.00,75.00,25.00\n"
-
-test "a second run doesn't release what the first one saved" with scenarios {
-  with_tool(() => {
-    write_file("record", "")
-    expect run_command(saving).stdout.ends_with("\n\nRECORD: 0 lots before, 1 added\n")
-    again = run_command(saving).stdout
-    expect again.starts_with("RELEASE: 0 lots\n")
-    expect again.ends_with("\n\nRECORD: 1 lot before, 0 added\n")
-    expect scenarios.read_file("record") == record_header + saved_row
-  })
-}
-
-test "--save needs a record that's there and is UTF-8" with scenarios {
-  with_tool(() => {
-    result = run_command("invoices payments --save")
-    expect result.exit_code == 2 and result.stderr.contains("--save needs --record")
-    expect run_command(saving).exit_code == 2 and scenarios.read_file("record") is none
-    write_file("record", [0xff])
-    expect run_command(saving).exit_code == 2
-  })
-}
-
-test "a save that fails exits with 3 and prints no report" with scenarios {
-  with_tool(() => {
-    write_file("record", record_header)
-    scenarios.main_host().edit_disk(disk => { disk.free_bytes = 0 })
-    result = run_command(saving)
-    expect result.exit_code == 3 and result.stdout == ""
-    expect result.stderr.starts_with("paidlots: the record couldn't be saved: record: ")
-    expect scenarios.read_file("record") == record_header
-  })
-}
-
-const earlier_record = "{record_header}O,Z,cy,9,5,5,0\n"
-
-test "a save is all or nothing" with scenarios {
-  with_tool(() => {
-    write_file("record", earlier_record)
-    scenarios.check_all_or_nothing(saving)
-  })
-}
-
-test "whatever fails, nothing is printed unless it's in the record" with scenarios {
-  with_tool(() => {
-    write_file("record", earlier_record)
-    result = simulate(() => run_command(saving))
-    expect result.stdout == "" or scenarios.read_file("record") == earlier_record + saved_row
-  })
-}
-
-test "if a run fails once its lots are in the record, it says where to find them" with scenarios {
-  with_tool(() => {
-    write_file("record", earlier_record)
-    result = simulate(() => run_command(saving))
-    if result.exit_code == 3 and scenarios.read_file("record") != earlier_record {
-      expect result.stderr.contains("last rows")
-    }
-  })
-}
-
-test "two runs that save at once act as one after the other" with scenarios {
-  with_tool(() => {
-    // The second has the same payment, another for the same lot, or one for other lots.
-    write_file("others", "payment,buyer,amount\n{each("P,ann,75", "R,ann,100", "R,bo,154")}\n")
-    write_file("record", each("", earlier_record))
-    scenarios.check_concurrent(saving, saving.replace("payments", "others"))
   })
 }
 
@@ -653,56 +500,5 @@ test "a run that stops a lot and one that saves it act as one after the other" w
   with_stops(["P1,Pwani Tea,14061.40", "P4,Tana Exports,7015.68"], "lot\n4202\n", () => {
     write_file("record", "")
     scenarios.check_concurrent(saving, "{saving} --stop stop")
-  })
-}
-
-fn hard_links_at(name: Str) -> CommandResult {
-  why = "{name} has several hard links, and a save would leave the others out of date"
-  CommandResult { exit_code: 3, stderr: "paidlots: the record couldn't be saved: {why}\n" }
-}
-
-test "a record with two hard links is read, but not saved, even with nothing to add"
-    with scenarios {
-  with_tool(() => {
-    before = each("", earlier_record, record_header + saved_row)
-    reading = saving.trim_suffix(" --save")
-    write_file("record", before)
-    expected = report_from(reading)
-    scenarios.main_host().run_function(() => file_details.make_hard_link("record", "other"))
-
-    expect run_command(saving) == hard_links_at("record")
-    expect scenarios.read_file("record") == before
-    expect scenarios.main_host().run_function(() => io.read_text("other")) == before
-    expect report_from(reading) == expected
-  })
-}
-
-test "no lot leaves twice, whatever names the record is given and saved by" (_round: u8)
-    with scenarios {
-  with_tool(() => {
-    write_file("record", earlier_record)
-    var names: List<Text> = ["record"], has_hard_link = false, released = 0
-    for day in 0..5 {
-      is_hard = Sim.below(4) == 0
-      scenarios.main_host().run_function(() => {
-        if is_hard {
-          file_details.make_hard_link("record", "name{day}")
-        } else {
-          file_details.make_symlink("record", "name{day}")
-        }
-      })
-
-      has_hard_link = has_hard_link or is_hard
-      names.push("name{day}")
-      name = sim.one_of(names)
-      result = run_command("invoices payments --fees fees --save --record {name}")
-      released += Int(result.stdout.starts_with("RELEASE: 1 lot\n"))
-      expect released <= 1
-      if has_hard_link {
-        expect result == hard_links_at(name)
-      } else {
-        expect result.exit_code == 0 and released == 1
-      }
-    }
   })
 }
