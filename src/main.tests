@@ -49,37 +49,12 @@ pub fn refusal(file: Str, line: Int, problem: Str) -> CommandResult {
   CommandResult { exit_code: 1, stderr: "paidlots: {file}: line {line}: {problem}\n" }
 }
 
-test "a mistake in any file releases nothing" with scenarios {
-  with_tool(() => {
-    write_file("fees", "amount\n25\nten\n")
-    expect run_command("invoices payments --fees fees")
-      == refusal("fees", 3, "ten isn't an amount such as 1234.50")
-
-    expect run_command("payments invoices") == refusal("payments", 1, "there is no invoice column")
-  })
-}
-
 test "a wrong command line exits with 2" with scenarios {
   with_tool(() => {
     expect run_command("invoices x")
       == CommandResult { exit_code: 2, stderr: "paidlots: x: no such file or folder\n" }
     expect run_command("invoices").exit_code == 2
     expect run_command("invoices payments --show 0").exit_code == 2
-  })
-}
-
-test "a reader that goes away ends the tool with 141" with scenarios {
-  with_tool(() => {
-    process = start_command("invoices payments")
-    process.close_output()
-    expect process.wait_for_exit(1m) == 141
-  })
-}
-
-test "trouble with the invoices is reported before any with the payments" with scenarios {
-  with_tool(() => {
-    expect run_command("fees {each("fees", "missing")}")
-      == refusal("fees", 1, "there is no invoice column")
   })
 }
 
@@ -99,5 +74,47 @@ test "--show is refused above 10,000, and the message and the help say so" with 
     expect result.exit_code == 2 and result.stdout == ""
     expect result.stderr.contains("--show") and result.stderr.contains("1 to 10000")
     expect run_command("--help").stdout.contains("1 to 10000")
+  })
+}
+
+test "a mistake in any file releases nothing" with scenarios {
+  with_tool(() => {
+    write_file("fees", "amount\n25\nten\n")
+    expect run_command("invoices payments --fees fees")
+      == refusal("fees", 3, "ten isn't an amount such as 1234.50")
+
+    expect run_command("payments invoices") == refusal("payments", 1, "there is no invoice column")
+  })
+}
+
+test "trouble with the invoices is reported before any with the payments" with scenarios {
+  with_tool(() => {
+    expect run_command("fees {each("fees", "missing")}")
+      == refusal("fees", 1, "there is no invoice column")
+  })
+}
+
+test "mistakes in the other files are reported in the order that they're read" with scenarios {
+  files: List<(Str, Str, Str)> = [
+    ("fees", "amount", "amount\n"),
+    ("choices", "payment", "payment,invoice\n"),
+    ("stop", "lot", "lot\n"),
+    ("record", "payment", record_header),
+  ]
+  with_tool(() => {
+    for (file, _, _) in files { write_file(file, "wrong\n") }
+    for (file, column, mended) in files {
+      expect run_command("{saving} --stop stop --choices choices")
+        == refusal(file, 1, "there is no {column} column")
+      write_file(file, mended)
+    }
+  })
+}
+
+test "a reader that goes away ends the tool with 141" with scenarios {
+  with_tool(() => {
+    process = start_command("invoices payments")
+    process.close_output()
+    expect process.wait_for_exit(1m) == 141
   })
 }

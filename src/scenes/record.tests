@@ -1,6 +1,6 @@
 // What the command leaves out, or refuses, because of the record.
 import server/scenarios { CommandResult, run_command, write_file }
-import ../main { record_header, refusal, with_tool }
+import ../main { record_header, refusal, with_sale, with_tool }
 
 test "a recorded payment releases no other tea, and a recorded lot isn't a rival" with scenarios {
   expected = """
@@ -40,6 +40,16 @@ test "a recorded lot isn't released again on a new invoice" with scenarios {
     expect run_command("invoices payments --record record --save")
       == refusal("record", 2, "lot 4012 now has another invoice, A1-R")
 
+    expect scenarios.read_file("record") == before
+  })
+}
+
+test "correcting a recorded ditto mark contradicts the record" with scenarios {
+  before = "{record_header}P1,A1,\"\"\"\",4012,6182.40,6182.40,0.00\n"
+  with_sale(["P2,Pwani Tea,7904.00"], () => {
+    write_file("record", before)
+    expect run_command("invoices payments --record record --save")
+      == refusal("record", 2, "invoice A1 now has another buyer, Pwani Tea")
     expect scenarios.read_file("record") == before
   })
 }

@@ -3,7 +3,7 @@ import file_details
 import io
 import sim
 import server/scenarios { CommandResult, run_command, write_file }
-import ../main { record_header, report_from, saving, with_tool }
+import ../main { record_header, report_from, saving, with_sale, with_tool }
 
 const saved_row = "P,A,ann,1,100.00,75.00,25.00\n"
 
@@ -22,6 +22,40 @@ test "a second run doesn't release what the first one saved" with scenarios {
     expect again.starts_with("RELEASE: 0 lots\n")
     expect again.ends_with("\n\nRECORD: 1 lot before, 0 added\n")
     expect scenarios.read_file("record") == record_header + saved_row
+  })
+}
+
+test "a save follows the record's columns and line endings, and ends its last line" with scenarios {
+  before =
+    "Fee,Lot,Received,Amount,Buyer,Payment,Invoice\r\n0.00,4012,6182.40,6182.40,Pwani Tea,P1,A1"
+  after = "{before}\r\n25.00,4019,7879.00,7904.00,Pwani Tea,P2,A2\r\n"
+  with_sale(["P1,,6182.40", "P2,Pwani Tea,7879.00"], () => {
+    write_file("record", before)
+    expect report_from(saving) == """
+      RELEASE: 1 lot
+      Buyer      Lot   Invoice    Amount  Payment  Received    Fee
+      Pwani Tea  4019  A2       7,904.00  P2       7,879.00  25.00
+
+      HOLD: 0 payments
+
+      UNEXPLAINED: 0 payments
+
+      RECORD: 1 lot before, 1 added
+
+      """
+    expect scenarios.read_file("record") == after
+
+    expect report_from(saving) == """
+      RELEASE: 0 lots
+
+      HOLD: 0 payments
+
+      UNEXPLAINED: 0 payments
+
+      RECORD: 2 lots before, 0 added
+
+      """
+    expect scenarios.read_file("record") == after
   })
 }
 

@@ -77,6 +77,36 @@ test "stopping a lot doesn't release its rival" with scenarios {
   })
 }
 
+test "a lot that's kept back is still marked as settled among the held payments" with scenarios {
+  payments: List<Str> = [
+    "P1,Pwani Tea,14061.40",
+    "P2,Nile Blenders,6720.00",
+    "P3,Pwani Tea,7094.00",
+  ]
+  with_stops(payments, "lot\n4019\n4033\n", () => {
+    write_file("record", "")
+    expect report_from("{saving} --stop stop") == """
+      RELEASE: 0 lots
+      Paid for but kept back: 4012 (P1), 4019 (P1)
+
+      HOLD: 2 payments
+      P2: 6,720.00 from Nile Blenders
+        Competing explanations: 2 exact, 0 with swapped digits.
+        - A3 (lot 4033) = 6,720.00
+        - A4 (lot 4034) = 6,720.00
+      P3: 7,094.00 from Pwani Tea
+        Suspected typing error: it fits only if two digits were swapped.
+        - A2 (lot 4019, settled by P1) = 7,904.00, if 7,094.00 was typed for 7,904.00
+
+      UNEXPLAINED: 0 payments
+
+      RECORD: 0 lots before, 0 added
+
+      """
+    expect scenarios.read_file("record") == ""
+  })
+}
+
 test "a stop keeps back all of a payment's lots, and they leave together later" with scenarios {
   with_stops(["P1,Pwani Tea,14061.40"], each("lot\n4012", "lot\n4019", "lot\n4019\n4012"), () => {
     command = "{saving} --stop stop --choices choices"
@@ -165,6 +195,14 @@ test "a mistyped stop releases and saves nothing" with scenarios {
       == refusal("stop", 2, "lot K4017 isn't among the invoices")
 
     expect scenarios.read_file("record") == ""
+  })
+}
+
+test "a choice that's refused is reported before a mistyped stop" with scenarios {
+  with_stops(["P1,Nile Blenders,6720.00"], "lot\n4303\n", () => {
+    write_file("choices", "payment,invoice\nP1,A9\n")
+    expect run_command("invoices payments --stop stop --choices choices")
+      == refusal("choices", 2, "there is no invoice A9")
   })
 }
 
