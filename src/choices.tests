@@ -1,3 +1,4 @@
+import ./sample_files { expect_two_quotes_lose_no_row }
 import ./samples { ledger_of }
 
 // P9 has paid for I8 and I9, which are no longer listed.
@@ -79,11 +80,5 @@ test "a choice's total is given even if an Int can't hold it" {
 
 test "two stray quotes never make a row of a choice disappear" {
   text = each("payment,invoice\nP,A\nP,B\nQ,C\n", "payment,invoice,note\nP,A,\nP,B,x\nQ,C,\n")
-  for second in 0..=text.size {
-    for first in 0..=second {
-      damaged = "{text[..first]}\"{text[first..second]}\"{text[second..]}"
-      found = read(damaged) catch _ { continue }
-      expect (damaged, found.rows.size) == (damaged, 3)
-    }
-  }
+  expect_two_quotes_lose_no_row(text, 3, file => read(file).rows.size)
 }

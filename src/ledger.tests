@@ -1,6 +1,6 @@
-import csv
 import sim
 import unicode
+import ./sample_files { FewRows, FileKind, csv_of, expect_two_quotes_lose_no_row, laid_out_anyhow }
 import ./samples { Prices, any_ledger }
 import ./sheets { BadLine }
 
@@ -210,35 +210,6 @@ test "marks, spaces and invisible letters make no buyer, until a letter joins th
   expect accepts_buyer(chars.map(char => "{char}").join("")) == (true, true)
 }
 
-// Returns the rows with their columns in any order, and with other columns and empty rows among
-// them. The first row is the header.
-fn laid_out_anyhow(rows: [List<Text>]) -> List<List<Text>> {
-  var sheet = List.filled(rows.size, List<Text>())
-  for column in 0..rows[0].size {
-    at = Sim.below(column + 1)
-    for i, row in rows { sheet[i].insert(at, row[column]) }
-  }
-
-  others: List<Text> = ["", " ", "Date", "DATE", "amount due", "1,200.50", "a \"b\" c"]
-  for _ in 0..Sim.below(4) {
-    at = Sim.below(sheet[0].size + 1)
-    for edit row in sheet { row.insert(at, sim.one_of(others)) }
-  }
-
-  columns = sheet[0].size
-  for _ in 0..Sim.below(3) {
-    sheet.insert(1 + Sim.below(sheet.size), List<Text>.filled(columns, ""))
-  }
-
-  sheet
-}
-
-fn csv_of(rows: [List<Text>]) -> Text {
-  var writer = csv.Writer.for_programs(',', sim.one_of(csv.LineEnding.all))
-  for row in rows { writer.write_row(row) }
-  writer.take_text()
-}
-
 test "every row is read as it was written, whatever else the file has" (
   prices: Prices,
   _round: u16,
@@ -279,40 +250,9 @@ test "a row can't be shorter or longer than the header" {
   }
 }
 
-table FileKind | headings: Str {
-  invoices     | "invoice,buyer,lot,amount"
-  payments     | "payment,buyer,amount,reference"
-  fees         | "amount"
-}
-
-// Returns a header and `count` rows. A row's number serves for each of its cells.
-fn FileKind.sheet(self, count: Size) -> List<List<Text>> {
-  var sheet: List<List<Text>> = [@headings.split(',').map(heading => copy heading)]
-  for number in 1..=count { sheet.push(List.filled(sheet[0].size, "{number}")) }
-  sheet
-}
-
-fn FileKind.count_rows(self, text: Str) -> Size {
-  match self {
-    :invoices => read_invoices(text).size
-    :payments => read_payments(text).size
-    :fees => read_fees(text).size
-  }
-}
-
-type FewRows = Int where 1 <= it <= 3
-
 test "two stray quotes never make a row disappear" (kind: FileKind, count: FewRows, _round: u16) {
   text = csv_of(laid_out_anyhow(kind.sheet(count)))
-  expect kind.count_rows(text) == count
-
-  for second in 0..=text.size {
-    for first in 0..=second {
-      damaged = "{text[..first]}\"{text[first..second]}\"{text[second..]}"
-      found = kind.count_rows(damaged) catch _ { continue }
-      expect (damaged, found) == (damaged, count)
-    }
-  }
+  expect_two_quotes_lose_no_row(text, count, file => kind.count_rows(file))
 }
 
 const stray_quote = "a stray quote may be hiding rows in a cell that has several lines"

@@ -1,4 +1,5 @@
 import sim
+import ./sample_files { expect_two_quotes_lose_no_row }
 import ./samples { ledger_of }
 
 const header = "payment,invoice,buyer,lot,amount,received,fee\n"
@@ -88,13 +89,7 @@ test "books that disagree with the record are refused, on the record's line" {
 
 test "two stray quotes never make a recorded lot disappear" {
   text = "{two_lots}P1,I2,bo,L2,5,5,0\nP2,I3,bo,L3,5,5,0\n"
-  for second in 0..=text.size {
-    for first in 0..=second {
-      damaged = "{text[..first]}\"{text[first..second]}\"{text[second..]}"
-      recorded = read(damaged) catch _ { continue }
-      expect (damaged, recorded.lot_count()) == (damaged, 4)
-    }
-  }
+  expect_two_quotes_lose_no_row(text, 4, file => read(file).lot_count())
 }
 
 // The ledger's one payment settles all its invoices.

@@ -1,3 +1,4 @@
+import ./sample_files { expect_two_quotes_lose_no_row }
 import ./samples { ledger_of }
 
 test "a lot may be repeated or spelled another way, and other columns are ignored" {
@@ -39,11 +40,5 @@ test "a stop that protects nothing is refused" {
 
 test "two stray quotes never make a stop disappear" {
   text = each("lot\nA\nB\nC\n", "lot,reason\nA,\nB,x\nC,\n", "reason,lot\r\nx,A\r\n,B\r\n,C")
-  for second in 0..=text.size {
-    for first in 0..=second {
-      damaged = "{text[..first]}\"{text[first..second]}\"{text[second..]}"
-      found = read(damaged) catch _ { continue }
-      expect (damaged, found.rows.size) == (damaged, 3)
-    }
-  }
+  expect_two_quotes_lose_no_row(text, 3, file => read(file).rows.size)
 }
