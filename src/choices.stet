@@ -1,7 +1,7 @@
 // The clerk's choices of which invoices a payment is for.
 part proofs/choices
 
-import ./label { Label, key_of }
+import ./label { Label }
 import ./ledger { Invoice, Ledger, Payment }
 import ./money { Amount, Money }
 import ./record { Record }
@@ -12,7 +12,7 @@ data Row { line: Size, payment: Label, invoice: Label }
 
 fn Row.bad_line(self, take problem: Text) -> BadLine { BadLine { line: @line, problem } }
 
-// The file's rows, by `key_of` their invoices.
+// The file's rows, by their invoices' keys.
 pub type Choices { rows: Map<Label, Row> }
 
 pub fn read(text: Str) -> Choices {
@@ -26,7 +26,7 @@ pub fn read(text: Str) -> Choices {
       invoice: Label(sheet.filled(invoice)),
     }
 
-    key = key_of(row.invoice.str())
+    key = row.invoice.key()
     if rows.get(key) is some(first) {
       fail row.bad_line("invoice {row.invoice.str()} is already chosen on line {first.line}")
     }
@@ -54,7 +54,7 @@ pub fn Choices.apply(self, books: Ledger, recorded: Record) -> (List<Settlement>
   claim if succeeds {
     every choice in result.0 {
       every invoice in books.invoices {
-        choice.invoices.has(invoice) == (@payment_for(invoice) == key_of(choice.payment.id.str()))
+        choice.invoices.has(invoice) == (@payment_for(invoice) == choice.payment.id.key())
       }
     }
   }
@@ -63,7 +63,7 @@ pub fn Choices.apply(self, books: Ledger, recorded: Record) -> (List<Settlement>
   claim if succeeds {
     every payment in books.payments {
       every invoice in books.invoices {
-        if @payment_for(invoice) == key_of(payment.id.str()) {
+        if @payment_for(invoice) == payment.id.key() {
           any choice in result.0 { choice.payment == payment }
         }
       }
@@ -119,11 +119,11 @@ fn Choices.settle_each(self, groups: Groups, books: Ledger) -> List<Settlement> 
       and (every choice in chosen { choice.is_from(books) })
       and are_for(chosen, groups, books.payments, at)
 
-    invoices = groups.get(key_of(payment.id.str())) else continue
+    invoices = groups.get(payment.id.key()) else continue
     @check_buyer(payment, invoices)
     next = Settlement { payment, invoices, fee: @fee_of(payment, invoices, books.fees) }
     prove every choice in chosen { settlements.are_apart(choice, next) } by {
-      prove key_of(choice.payment.id.str()) != key_of(payment.id.str())
+      prove choice.payment.id.key() != payment.id.key()
       no_lot_is_shared(choice.invoices, invoices, books.invoices)
     }
 
@@ -142,25 +142,25 @@ fn Choices.unchosen(self, groups: Groups, take books: Ledger) -> Ledger {
   }
 
   claim every payment in (old books).payments {
-    result.payments.has(payment) != groups.has(key_of(payment.id.str()))
+    result.payments.has(payment) != groups.has(payment.id.key())
   }
 
   books.invoices.retain(invoice => @payment_for(invoice) is none)
-  books.payments.retain(payment => not groups.has(key_of(payment.id.str())))
+  books.payments.retain(payment => not groups.has(payment.id.key()))
   books
 }
 
 // Returns the key of the payment that this invoice is chosen for.
 pub fn Choices.payment_for(self, invoice: Invoice) -> Label? {
-  row = try @rows.get(key_of(invoice.id.str()))
-  key_of(row.payment.str())
+  row = try @rows.get(invoice.id.key())
+  row.payment.key()
 }
 
 // Fails if a new choice names a payment or an invoice that's recorded or unknown.
 fn Choices.check_names(self, books: Ledger, recorded: Record) {
-  payments = Set.of(books.payments.map(payment => key_of(payment.id.str())))
-  invoices = Set.of(books.invoices.map(invoice => key_of(invoice.id.str())))
-  for payment, rows in @rows.values().group_by(row => key_of(row.payment.str())) {
+  payments = Set.of(books.payments.map(payment => payment.id.key()))
+  invoices = Set.of(books.invoices.map(invoice => invoice.id.key()))
+  for payment, rows in @rows.values().group_by(row => row.payment.key()) {
     first = rows[0]
     if recorded.has_choice(first.payment, rows.map(row => row.invoice)) { continue }
     if recorded.has_payment(first.payment) {
@@ -174,13 +174,13 @@ fn Choices.check_names(self, books: Ledger, recorded: Record) {
     for row in rows {
       id = row.invoice.str()
       if recorded.has_invoice(row.invoice) { fail row.bad_line("invoice {id} is already recorded") }
-      if not invoices.has(key_of(id)) { fail row.bad_line("there is no invoice {id}") }
+      if not invoices.has(row.invoice.key()) { fail row.bad_line("there is no invoice {id}") }
     }
   }
 }
 
 fn Choices.line_of(self, invoice: Invoice) -> Size {
-  @rows.get(key_of(invoice.id.str()))?.line else panic("the invoice was chosen")
+  @rows.get(invoice.id.key())?.line else panic("the invoice was chosen")
 }
 
 fn Choices.check_buyer(self, payment: Payment, invoices: [Invoice]) {

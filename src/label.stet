@@ -24,9 +24,9 @@ pub inline fn Label.str(self) -> Str {
   }
 }
 
-// Returns `names.key` as a label, without allocating for a short one.
-pub fn key_of(name: Str) -> Label {
-  text = names.unpadded(name)
+// Returns what labels are compared by, which is `names.key`, without allocating for a short one.
+pub fn Label.key(self) -> Label {
+  text = names.unpadded(@str())
   :short(chars, size) = Label(text) else return Label(names.key(text))
   if not names.is_tidy_ascii(text) { return Label(names.key(text)) }
 

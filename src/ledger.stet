@@ -1,6 +1,6 @@
 // The warehouse's unpaid invoices, the payments that it received, and the banks' transfer fees, as
 // read from CSV.
-import ./label { Label, Seen, key_of }
+import ./label { Label, Seen }
 import ./money { Amount }
 import ./names
 import ./sheets { Sheet }
@@ -21,8 +21,8 @@ pub data Ledger { invoices: List<Invoice>, payments: List<Payment>, fees: List<A
 pub spec fn are_distinct(invoices: [Invoice]) -> Bool {
   every j in 0..invoices.size {
     every i in 0..j {
-      key_of(invoices[i].id.str()) != key_of(invoices[j].id.str())
-        and key_of(invoices[i].lot.str()) != key_of(invoices[j].lot.str())
+      invoices[i].id.key() != invoices[j].id.key()
+        and invoices[i].lot.key() != invoices[j].lot.key()
     }
   }
 }
@@ -30,9 +30,7 @@ pub spec fn are_distinct(invoices: [Invoice]) -> Bool {
 // No invoice, lot or payment is listed twice.
 pub spec fn Ledger.has_no_repeats(self) -> Bool {
   are_distinct(@invoices) and every j in 0..@payments.size {
-    every i in 0..j {
-      key_of(@payments[i].id.str()) != key_of(@payments[j].id.str())
-    }
+    every i in 0..j { @payments[i].id.key() != @payments[j].id.key() }
   }
 }
 
@@ -60,7 +58,7 @@ pub fn read_invoices(text: Str) -> List<Invoice> {
       and lots.keys.size == invoices.size
       and are_distinct(invoices)
     invariant every at, invoice in invoices {
-      ids.keys[at] == key_of(invoice.id.str()) and lots.keys[at] == key_of(invoice.lot.str())
+      ids.keys[at] == invoice.id.key() and lots.keys[at] == invoice.lot.key()
     }
 
     invoices.push(Invoice {
@@ -77,7 +75,7 @@ pub fn read_invoices(text: Str) -> List<Invoice> {
 pub fn read_payments(text: Str) -> List<Payment> {
   claim if succeeds {
     every j in 0..result.size {
-      every i in 0..j { key_of(result[i].id.str()) != key_of(result[j].id.str()) }
+      every i in 0..j { result[i].id.key() != result[j].id.key() }
     }
   }
 
@@ -92,7 +90,7 @@ pub fn read_payments(text: Str) -> List<Payment> {
   payments.reserve_exact(rows)
   while sheet.next_row() {
     invariant ids.keys.size == payments.size
-      and every at, payment in payments { ids.keys[at] == key_of(payment.id.str()) }
+      and every at, payment in payments { ids.keys[at] == payment.id.key() }
 
     // A key is added only if it's new.
     invariant every j in 0..payments.size {

@@ -1,6 +1,6 @@
 // The record of settlements, which has a row for each lot that an earlier run released.
 import csv
-import ./label { Label, key_of }
+import ./label { Label }
 import ./ledger { Buyers, Invoice, Ledger, Payment }
 import ./money { Amount, Money }
 import ./names
@@ -14,7 +14,7 @@ data Row { line: Size, payment: Label, invoice: Invoice }
 // A recorded payment. Its rows have this many `lots`, which come to this many `cents`.
 data Receipt { first: Row, received: Amount, fee: Money, lots: Size = 0, cents: i128 = 0 }
 
-// `columns` has the headings in the file's order. The maps are by `key_of` each name.
+// `columns` has the headings in the file's order. The maps are by each id's or lot's key.
 pub type Record {
   pub readonly text: Text = "",
   columns: List<Text> = [],
@@ -57,9 +57,9 @@ pub fn read(text: Str) -> Record {
       },
     }
 
-    add_once(edit recorded.invoices, "invoice", row.invoice.id.str(), row)
-    add_once(edit recorded.lots, "lot", row.invoice.lot.str(), row)
-    edit receipt = recorded.payments.get_or_insert_by(key_of(row.payment.str()), () => {
+    add_once(edit recorded.invoices, "invoice", row.invoice.id, row)
+    add_once(edit recorded.lots, "lot", row.invoice.lot, row)
+    edit receipt = recorded.payments.get_or_insert_by(row.payment.key(), () => {
       Receipt { first: row, received: sheet.amount(received), fee: sheet.fee(fee) }
     })
 
@@ -72,10 +72,10 @@ pub fn read(text: Str) -> Record {
   recorded
 }
 
-fn add_once(edit rows: Map<Label, Row>, noun: Str, name: Str, row: Row) {
-  first = rows.get_or_insert(key_of(name), row)
+fn add_once(edit rows: Map<Label, Row>, noun: Str, name: Label, row: Row) {
+  first = rows.get_or_insert(name.key(), row)
   if first.line != row.line {
-    fail row.bad_line("{noun} {name} is already on line {first.line}")
+    fail row.bad_line("{noun} {name.str()} is already on line {first.line}")
   }
 }
 
@@ -126,27 +126,27 @@ pub fn Record.unsettled(self, take books: Ledger) -> Ledger {
   books
 }
 
-pub fn Record.has_invoice(self, id: Label) -> Bool { @invoices.has(key_of(id.str())) }
+pub fn Record.has_invoice(self, id: Label) -> Bool { @invoices.has(id.key()) }
 
-pub fn Record.has_lot(self, lot: Label) -> Bool { @lots.has(key_of(lot.str())) }
+pub fn Record.has_lot(self, lot: Label) -> Bool { @lots.has(lot.key()) }
 
-pub fn Record.has_payment(self, id: Label) -> Bool { @payments.has(key_of(id.str())) }
+pub fn Record.has_payment(self, id: Label) -> Bool { @payments.has(id.key()) }
 
 // Whether the payment is recorded with just these invoices, of which no two may be the same.
 pub fn Record.has_choice(self, payment: Label, invoices: [Label]) -> Bool {
-  key = key_of(payment.str())
+  key = payment.key()
   @payments.get(key)?.lots == invoices.size and invoices.all(id => {
-    @invoices.get(key_of(id.str())) is some(row) and key_of(row.payment.str()) == key
+    @invoices.get(id.key()) is some(row) and row.payment.key() == key
   })
 }
 
 fn Record.check_invoice(self, now: Invoice) {
   (id, lot) = (now.id.str(), now.lot.str())
-  if @invoices.get(key_of(id)) is some(row) {
+  if @invoices.get(now.id.key()) is some(row) {
     if difference(row.invoice, now) is some(change) {
       fail row.bad_line("invoice {id} now has another {change}")
     }
-  } else if @lots.get(key_of(lot)) is some(row) {
+  } else if @lots.get(now.lot.key()) is some(row) {
     fail row.bad_line("lot {lot} now has another invoice, {id}")
   }
 }
@@ -154,14 +154,14 @@ fn Record.check_invoice(self, now: Invoice) {
 // Says what `now` has that `was` doesn't, other than its id.
 fn difference(was: Invoice, now: Invoice) -> Text? {
   if now.buyer.key != was.buyer.key { return "buyer, {now.buyer.name}" }
-  if key_of(now.lot.str()) != key_of(was.lot.str()) { return "lot, {now.lot.str()}" }
+  if now.lot.key() != was.lot.key() { return "lot, {now.lot.str()}" }
   if now.amount != was.amount { return "amount, {money.format(now.amount)}" }
   none
 }
 
 fn Record.check_payment(self, now: Payment) {
   id = now.id.str()
-  receipt = @payments.get(key_of(id)) else return
+  receipt = @payments.get(now.id.key()) else return
   if now.amount != receipt.received {
     fail receipt.first.bad_line("payment {id} now has another amount, {money.format(now.amount)}")
   }
@@ -228,15 +228,15 @@ fn cells_of(release: Settlement, place: Size) -> List<Text> {
 
 // Whether this payment is recorded, with just these lots and this money.
 pub fn Record.has(self, settlement: Settlement) -> Bool {
-  payment = key_of(settlement.payment.id.str())
+  payment = settlement.payment.id.key()
   receipt = @payments.get(payment) else return false
   receipt.received == settlement.payment.amount
     and receipt.fee == settlement.fee
     and receipt.lots == settlement.invoices.size
     and settlement.invoices.all(invoice => {
-      @lots.has(key_of(invoice.lot.str()))
-        and @invoices.get(key_of(invoice.id.str())) is some(row)
-        and key_of(row.payment.str()) == payment
+      @lots.has(invoice.lot.key())
+        and @invoices.get(invoice.id.key()) is some(row)
+        and row.payment.key() == payment
         and difference(row.invoice, invoice) is none
     })
 }

@@ -1,7 +1,6 @@
 // A payment and the lots that it pays for, and the rules that every release follows.
 part proofs/settlements
 
-import ./label { key_of }
 import ./ledger { Invoice, Ledger, Payment }
 import ./money { Money }
 
@@ -26,20 +25,18 @@ pub spec fn Settlement.is_from(self, books: Ledger) -> Bool {
 // The books have neither this payment, nor any of these invoices or lots.
 pub spec fn Settlement.is_outside(self, books: Ledger) -> Bool {
   share_no_lot(@invoices, books.invoices)
-    and every payment in books.payments { key_of(payment.id.str()) != key_of(@payment.id.str()) }
+    and every payment in books.payments { payment.id.key() != @payment.id.key() }
 }
 
 pub spec fn share_no_lot(first: [Invoice], second: [Invoice]) -> Bool {
   every a in first {
-    every b in second {
-      key_of(a.id.str()) != key_of(b.id.str()) and key_of(a.lot.str()) != key_of(b.lot.str())
-    }
+    every b in second { a.id.key() != b.id.key() and a.lot.key() != b.lot.key() }
   }
 }
 
 // The two share no payment, invoice or lot.
 pub spec fn are_apart(first: Settlement, second: Settlement) -> Bool {
-  key_of(first.payment.id.str()) != key_of(second.payment.id.str())
+  first.payment.id.key() != second.payment.id.key()
     and share_no_lot(first.invoices, second.invoices)
 }
 

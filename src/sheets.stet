@@ -1,7 +1,7 @@
 // The rules for CSV that all of the program's files follow.
 import csv
 import unicode
-import ./label { Label, Seen, key_of }
+import ./label { Label, Seen }
 import ./money { Amount, Money }
 import ./names
 
@@ -76,16 +76,15 @@ pub fn Sheet.filled(self, column: Column) -> Str {
 
 pub fn Sheet.unique(self, column: Column, edit seen: Seen) -> Label {
   claim if succeeds {
-    seen.keys == old seen.keys + [key_of(result.str())]
-      and not (old seen.keys).has(key_of(result.str()))
+    seen.keys == old seen.keys + [result.key()] and not (old seen.keys).has(result.key())
   }
 
-  cell = @filled(column)
-  if seen.add(key_of(cell)) is some(row) {
-    fail @bad_line("{column.name} {cell} is already on line {@line_of(row)}")
+  name = Label(@filled(column))
+  if seen.add(name.key()) is some(row) {
+    fail @bad_line("{column.name} {name.str()} is already on line {@line_of(row)}")
   }
 
-  Label(cell)
+  name
 }
 
 // Reads the file again, to find the line of an earlier row. The rows are numbered from 0.

@@ -1,5 +1,5 @@
 // The lots that mustn't leave the warehouse, even if they're paid for.
-import ./label { Label, key_of }
+import ./label { Label }
 import ./ledger { Invoice }
 import ./record { Record }
 import ./settlements { Settlement }
@@ -9,29 +9,29 @@ data Row { line: Size, lot: Label }
 
 fn Row.bad_line(self, take problem: Text) -> BadLine { BadLine { line: @line, problem } }
 
-// Each lot's first row in the file, by `key_of` the lot.
+// Each lot's first row in the file, by the lot's key.
 pub type Stops { rows: Map<Label, Row> }
-  claim every key, row in @rows { key == key_of(row.lot.str()) }
+  claim every key, row in @rows { key == row.lot.key() }
 
 pub fn Stops.new() -> Stops { Stops { rows: Map() } }
 
 pub fn read(text: Str) -> Stops {
   // Each lot that's read is stopped.
   claim if succeeds {
-    every Sheet.filled(_, _) returned cell { result.rows.has(key_of(cell)) }
+    every Sheet.filled(_, _) returned cell { result.has(Label(cell)) }
   }
 
   var sheet = Sheet(text), rows = Map<Label, Row>()
   column = sheet.required("lot")
   while sheet.next_row() {
-    lot = sheet.filled(column)
-    _ = rows.get_or_insert(key_of(lot), Row { line: sheet.line(), lot: Label(lot) })
+    lot = Label(sheet.filled(column))
+    _ = rows.get_or_insert(lot.key(), Row { line: sheet.line(), lot })
   }
 
   Stops { rows }
 }
 
-pub fn Stops.has(self, lot: Label) -> Bool { @rows.has(key_of(lot.str())) }
+pub fn Stops.has(self, lot: Label) -> Bool { @rows.has(lot.key()) }
 
 pub spec fn Stops.has_none_of(self, settlement: Settlement) -> Bool {
   every invoice in settlement.invoices { not @has(invoice.lot) }
@@ -40,11 +40,10 @@ pub spec fn Stops.has_none_of(self, settlement: Settlement) -> Bool {
 // Fails if a stop protects nothing, because its lot has already left or isn't known.
 pub fn Stops.check(self, invoices: [Invoice], recorded: Record) {
   claim succeeds == every _, row in @rows {
-    not recorded.has_lot(row.lot)
-      and any invoice in invoices { key_of(invoice.lot.str()) == key_of(row.lot.str()) }
+    not recorded.has_lot(row.lot) and any invoice in invoices { invoice.lot.key() == row.lot.key() }
   }
 
-  listed = Set.of(invoices.map(invoice => key_of(invoice.lot.str())))
+  listed = Set.of(invoices.map(invoice => invoice.lot.key()))
   for key, row in @rows {
     lot = row.lot.str()
     if recorded.has_lot(row.lot) { fail row.bad_line("lot {lot} is already recorded") }

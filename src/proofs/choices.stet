@@ -17,11 +17,11 @@ spec fn Choices.are_groups(self, groups: Groups, invoices: [Invoice]) -> Bool {
 spec fn are_for(chosen: [Settlement], groups: Groups, payments: [Payment], count: Int) -> Bool {
   count <= payments.size
     and (every choice in chosen {
-      groups.get(key_of(choice.payment.id.str())) == choice.invoices
+      groups.get(choice.payment.id.key()) == choice.invoices
         and any at in 0..count { payments[at] == choice.payment }
     })
     and every at in 0..count {
-      if groups.has(key_of(payments[at].id.str())) {
+      if groups.has(payments[at].id.key()) {
         any choice in chosen { choice.payment == payments[at] }
       }
     }
