@@ -10,8 +10,6 @@ import ./sheets { BadLine, Sheet }
 
 data Row { line: Size, payment: Label, invoice: Label }
 
-fn Row.bad_line(self, take problem: Text) -> BadLine { BadLine { line: @line, problem } }
-
 // The file's rows, by their invoices' keys.
 pub type Choices { rows: Map<Label, Row> }
 
@@ -28,7 +26,7 @@ pub fn read(text: Str) -> Choices {
 
     key = row.invoice.key()
     if rows.get(key) is some(first) {
-      fail row.bad_line("invoice {row.invoice.str()} is already chosen on line {first.line}")
+      fail BadLine(row.line, "invoice {row.invoice.str()} is already chosen on line {first.line}")
     }
 
     rows[key] = row
@@ -164,17 +162,20 @@ fn Choices.check_names(self, books: Ledger, recorded: Record) {
     first = rows[0]
     if recorded.has_choice(first.payment, rows.map(row => row.invoice)) { continue }
     if recorded.has_payment(first.payment) {
-      fail first.bad_line("payment {first.payment.str()} is recorded with other invoices")
+      fail BadLine(first.line, "payment {first.payment.str()} is recorded with other invoices")
     }
 
     if not payments.has(payment) {
-      fail first.bad_line("there is no payment {first.payment.str()}")
+      fail BadLine(first.line, "there is no payment {first.payment.str()}")
     }
 
     for row in rows {
       id = row.invoice.str()
-      if recorded.has_invoice(row.invoice) { fail row.bad_line("invoice {id} is already recorded") }
-      if not invoices.has(row.invoice.key()) { fail row.bad_line("there is no invoice {id}") }
+      if recorded.has_invoice(row.invoice) {
+        fail BadLine(row.line, "invoice {id} is already recorded")
+      }
+
+      if not invoices.has(row.invoice.key()) { fail BadLine(row.line, "there is no invoice {id}") }
     }
   }
 }
@@ -193,10 +194,8 @@ fn Choices.check_buyer(self, payment: Payment, invoices: [Invoice]) {
   first = invoices.min_by(invoice => @line_of(invoice)) else panic("a choice has an invoice")
   buyer = payment.buyer else first.buyer
   other = invoices.first_where(invoice => invoice.buyer.key != buyer.key) else return
-  fail BadLine {
-    line: @line_of(other),
-    problem: "invoice {other.id.str()} is for {other.buyer.name}, and not for {buyer.name}",
-  }
+  problem = "invoice {other.id.str()} is for {other.buyer.name}, and not for {buyer.name}"
+  fail BadLine(@line_of(other), problem)
 }
 
 // Returns the listed fee, or 0, with which the payment equals the invoices.
@@ -214,8 +213,6 @@ fn Choices.fee_of(self, payment: Payment, invoices: [Invoice], fees: [Amount]) -
 
   total = "the invoices chosen for {payment.id.str()} come to {money.format_total(cents)}"
   received = "{money.format(payment.amount)} was received"
-  fail BadLine {
-    line: invoices.map(invoice => @line_of(invoice)).min() else panic("a choice has an invoice"),
-    problem: "{total}, but {received}, and no listed fee explains that",
-  }
+  line = invoices.map(invoice => @line_of(invoice)).min() else panic("a choice has an invoice")
+  fail BadLine(line, "{total}, but {received}, and no listed fee explains that")
 }

@@ -75,20 +75,18 @@ pub fn read(text: Str) -> Record {
 fn add_once(edit rows: Map<Label, Row>, noun: Str, name: Label, row: Row) {
   first = rows.get_or_insert(name.key(), row)
   if first.line != row.line {
-    fail row.bad_line("{noun} {name.str()} is already on line {first.line}")
+    fail BadLine(row.line, "{noun} {name.str()} is already on line {first.line}")
   }
 }
-
-fn Row.bad_line(self, take problem: Text) -> BadLine { BadLine { line: @line, problem } }
 
 fn Receipt.add(edit self, row: Row, has_money: Bool) {
   id = row.payment.str()
   if has_money and @lots > 0 {
-    fail row.bad_line("payment {id} already has its received and fee on line {@first.line}")
+    fail BadLine(row.line, "payment {id} already has its received and fee on line {@first.line}")
   }
 
   if row.invoice.buyer.key != @first.invoice.buyer.key {
-    fail row.bad_line("payment {id} has another buyer on line {@first.line}")
+    fail BadLine(row.line, "payment {id} has another buyer on line {@first.line}")
   }
 
   @lots += 1
@@ -99,7 +97,7 @@ fn Receipt.check_balance(self) {
   if @cents == @received.units + @fee.units { return }
   total = "the lots of payment {@first.payment.str()} come to {money.format_total(@cents)}"
   paid = "{money.format(@received)} was received, with a fee of {money.format(@fee)}"
-  fail @first.bad_line("{total}, but {paid}")
+  fail BadLine(@first.line, "{total}, but {paid}")
 }
 
 // Returns the books without what's recorded. It fails, with a line of the record, if they disagree
@@ -144,10 +142,10 @@ fn Record.check_invoice(self, now: Invoice) {
   (id, lot) = (now.id.str(), now.lot.str())
   if @invoices.get(now.id.key()) is some(row) {
     if difference(row.invoice, now) is some(change) {
-      fail row.bad_line("invoice {id} now has another {change}")
+      fail BadLine(row.line, "invoice {id} now has another {change}")
     }
   } else if @lots.get(now.lot.key()) is some(row) {
-    fail row.bad_line("lot {lot} now has another invoice, {id}")
+    fail BadLine(row.line, "lot {lot} now has another invoice, {id}")
   }
 }
 
@@ -162,12 +160,13 @@ fn difference(was: Invoice, now: Invoice) -> Text? {
 fn Record.check_payment(self, now: Payment) {
   id = now.id.str()
   receipt = @payments.get(now.id.key()) else return
+  line = receipt.first.line
   if now.amount != receipt.received {
-    fail receipt.first.bad_line("payment {id} now has another amount, {money.format(now.amount)}")
+    fail BadLine(line, "payment {id} now has another amount, {money.format(now.amount)}")
   }
 
   if now.buyer is some(payer) and payer.key != receipt.first.invoice.buyer.key {
-    fail receipt.first.bad_line("payment {id} now names another buyer, {payer.name}")
+    fail BadLine(line, "payment {id} now names another buyer, {payer.name}")
   }
 }
 

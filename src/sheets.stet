@@ -7,6 +7,8 @@ import ./names
 
 pub data BadLine { line: Size, problem: Text }
 
+pub fn BadLine.new(line: Size, take problem: Text) -> BadLine { BadLine { line, problem } }
+
 data Column { name: Text, at: Int }
 
 // A CSV file with a header, read a row at a time.
@@ -25,7 +27,7 @@ pub fn Sheet.new(text: Str) -> Sheet {
 fn read_line(edit reader: csv.Reader) -> Bool {
   has_row = reader.next() catch e {
     if e.line > reader.line { fail stray_quote_on(reader.line) }
-    fail BadLine { line: e.line, problem: "{e.kind.message()}" }
+    fail BadLine(e.line, "{e.kind.message()}")
   }
 
   if reader.row.any(cell => cell.has('\n') or cell.has('\r')) { fail stray_quote_on(reader.line) }
@@ -33,7 +35,7 @@ fn read_line(edit reader: csv.Reader) -> Bool {
 }
 
 fn stray_quote_on(line: Size) -> BadLine {
-  BadLine { line, problem: "a stray quote may be hiding rows in a cell that has several lines" }
+  BadLine(line, "a stray quote may be hiding rows in a cell that has several lines")
 }
 
 pub fn Sheet.column(self, name: Str) -> Column? {
@@ -62,9 +64,7 @@ pub fn Sheet.next_row(edit self) -> Bool {
 
 pub fn Sheet.line(self) -> Size { @reader.line }
 
-pub fn Sheet.bad_line(self, take problem: Text) -> BadLine {
-  BadLine { line: @reader.line, problem }
-}
+pub fn Sheet.bad_line(self, take problem: Text) -> BadLine { BadLine(@line(), problem) }
 
 pub fn Sheet.cell(self, column: Column) -> Str { unicode.trim(@reader.row[column.at]) }
 

@@ -7,8 +7,6 @@ import ./sheets { BadLine, Sheet }
 
 data Row { line: Size, lot: Label }
 
-fn Row.bad_line(self, take problem: Text) -> BadLine { BadLine { line: @line, problem } }
-
 // Each lot's first row in the file, by the lot's key.
 pub type Stops { rows: Map<Label, Row> }
   claim every key, row in @rows { key == row.lot.key() }
@@ -46,8 +44,8 @@ pub fn Stops.check(self, invoices: [Invoice], recorded: Record) {
   listed = Set.of(invoices.map(invoice => invoice.lot.key()))
   for key, row in @rows {
     lot = row.lot.str()
-    if recorded.has_lot(row.lot) { fail row.bad_line("lot {lot} is already recorded") }
-    if not listed.has(key) { fail row.bad_line("lot {lot} isn't among the invoices") }
+    if recorded.has_lot(row.lot) { fail BadLine(row.line, "lot {lot} is already recorded") }
+    if not listed.has(key) { fail BadLine(row.line, "lot {lot} isn't among the invoices") }
   }
 }
 
