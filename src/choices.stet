@@ -24,12 +24,7 @@ pub fn read(text: Str) -> Choices {
       invoice: Label(sheet.filled(invoice)),
     }
 
-    key = row.invoice.key()
-    if rows.get(key) is some(first) {
-      fail BadLine(row.line, "invoice {row.invoice.str()} is already chosen on line {first.line}")
-    }
-
-    rows[key] = row
+    sheet.refuse_repeat(invoice, rows.put(row.invoice.key(), row)?.line, "is already chosen")
   }
 
   Choices { rows }

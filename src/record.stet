@@ -57,8 +57,8 @@ pub fn read(text: Str) -> Record {
       },
     }
 
-    add_once(edit recorded.invoices, "invoice", row.invoice.id, row)
-    add_once(edit recorded.lots, "lot", row.invoice.lot, row)
+    sheet.refuse_repeat(invoice, recorded.invoices.put(row.invoice.id.key(), row)?.line)
+    sheet.refuse_repeat(lot, recorded.lots.put(row.invoice.lot.key(), row)?.line)
     edit receipt = recorded.payments.get_or_insert_by(row.payment.key(), () => {
       Receipt { first: row, received: sheet.amount(received), fee: sheet.fee(fee) }
     })
@@ -70,13 +70,6 @@ pub fn read(text: Str) -> Record {
   for _, receipt in recorded.payments { receipt.check_balance() }
 
   recorded
-}
-
-fn add_once(edit rows: Map<Label, Row>, noun: Str, name: Label, row: Row) {
-  first = rows.get_or_insert(name.key(), row)
-  if first.line != row.line {
-    fail BadLine(row.line, "{noun} {name.str()} is already on line {first.line}")
-  }
 }
 
 fn Receipt.add(edit self, row: Row, has_money: Bool) {

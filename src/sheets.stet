@@ -74,16 +74,24 @@ pub fn Sheet.filled(self, column: Column) -> Str {
   cell
 }
 
+// Fails if this row's cell was also on an earlier line. A reader learns that as it files the row
+// under the cell's key.
+pub fn Sheet.refuse_repeat(self, column: Column, earlier_line: Size?, wording: Str = "is already") {
+  claim if succeeds { earlier_line is none }
+
+  line = earlier_line else return
+  fail @bad_line("{column.name} {@cell(column)} {wording} on line {line}")
+}
+
+// Reads a cell that no other row may have, for a reader that doesn't keep its rows by their keys.
 pub fn Sheet.unique(self, column: Column, edit seen: Seen) -> Label {
   claim if succeeds {
     seen.keys == old seen.keys + [result.key()] and not (old seen.keys).has(result.key())
   }
 
   name = Label(@filled(column))
-  if seen.add(name.key()) is some(row) {
-    fail @bad_line("{column.name} {name.str()} is already on line {@line_of(row)}")
-  }
-
+  earlier_row = seen.add(name.key())
+  @refuse_repeat(column, earlier_row.map(row => @line_of(row)))
   name
 }
 
