@@ -126,17 +126,18 @@ fn max_rows(text: Str) -> Size { text.count("\n") }
 // The buyers so far, by their names as written.
 pub type Buyers = Map<Text, Frozen<Buyer>>
 
+// Returns the Buyer that all the rows with this name share.
 pub fn shared_buyer(name: Str, edit buyers: Buyers) -> Frozen<Buyer> {
   buyers.get_or_insert_by(name, () => Buyer.named(name))
 }
 
-// Like `shared_buyer`, but refuses a name such as a ditto mark, which would part a buyer's lots.
+// Refuses a name such as a ditto mark, which would part a buyer's lots. Each is checked only once.
 fn checked_buyer(sheet: Sheet, name: Str, edit buyers: Buyers) -> Frozen<Buyer> {
-  buyers.get_or_insert_by(name, () => {
-    if not names.has_letter_or_digit(name) {
-      fail sheet.bad_line("the buyer has no letter or digit")
-    }
+  already_checked = buyers.size
+  buyer = shared_buyer(name, edit buyers)
+  if buyers.size > already_checked and not names.has_letter_or_digit(name) {
+    fail sheet.bad_line("the buyer has no letter or digit")
+  }
 
-    Buyer.named(name)
-  })
+  buyer
 }

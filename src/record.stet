@@ -51,6 +51,8 @@ pub fn read(text: Str) -> Record {
       payment: Label(sheet.filled(payment)),
       invoice: Invoice {
         id: Label(sheet.filled(invoice)),
+        // This isn't `checked_buyer`. Older versions saved ditto marks as buyers, and a recorded
+        // row is never changed, so refusing one would stop every later run.
         buyer: ledger.shared_buyer(sheet.filled(buyer), edit buyers),
         lot: Label(sheet.filled(lot)),
         amount: sheet.amount(amount),
