@@ -1,7 +1,7 @@
 // The clerk's choices of which invoices a payment is for.
 part proofs/choices
 
-import ./label { Label }
+import ./label { Label, LabelKey }
 import ./ledger { Invoice, Ledger, Payment }
 import ./money { Amount, Money }
 import ./record { Record }
@@ -11,10 +11,10 @@ import ./sheets { BadLine, Sheet }
 data Row { line: Size, payment: Label, invoice: Label }
 
 // The file's rows, by their invoices' keys.
-pub type Choices { rows: Map<Label, Row> }
+pub type Choices { rows: Map<LabelKey, Row> }
 
 pub fn read(text: Str) -> Choices {
-  var sheet = Sheet(text), rows = Map<Label, Row>()
+  var sheet = Sheet(text), rows = Map<LabelKey, Row>()
   payment = sheet.required("payment")
   invoice = sheet.required("invoice")
   while sheet.next_row() {
@@ -89,7 +89,7 @@ pub fn Choices.apply(self, books: Ledger, recorded: Record) -> (List<Settlement>
 }
 
 // Invoices, by the key of the payment that they're chosen for, if any.
-type Groups = Map<Label?, List<Invoice>>
+type Groups = Map<LabelKey?, List<Invoice>>
 
 fn Choices.by_payment(self, invoices: [Invoice]) -> Groups {
   proved require ledger.are_distinct(invoices)
@@ -144,7 +144,7 @@ fn Choices.unchosen(self, groups: Groups, take books: Ledger) -> Ledger {
 }
 
 // Returns the key of the payment that this invoice is chosen for.
-pub fn Choices.payment_for(self, invoice: Invoice) -> Label? {
+pub fn Choices.payment_for(self, invoice: Invoice) -> LabelKey? {
   row = try @rows.get(invoice.id.key())
   row.payment.key()
 }

@@ -4,31 +4,51 @@ import ./names
 const max_short = 14
 type ShortSize = u8 where it <= max_short
 
-// The characters past a short label's size are all spaces, so equal texts have equal labels.
-pub type Label = short([Ascii; max_short], ShortSize) | long(Box<Text>)
+pub type Packed = short([Ascii; max_short], ShortSize) | long(Box<Text>)
+
+pub type Label { packed: Packed }
+  claim is_standard(@packed)
+
+// What labels are compared by. It isn't a Label, so that one can't be used in its place.
+pub type LabelKey = Packed
+
+// A text is packed in just one way. It's short if it can be, and then it's padded with spaces.
+spec fn is_standard(packed: Packed) -> Bool {
+  opaque
+  match packed {
+    :short(chars, size) => every at in size..max_short { chars[at] == ' ' }
+    :long(text) => text.value.size > max_short or not text.value.bytes.is_ascii()
+  }
+}
+
+pub proof fn equal_texts_have_equal_labels(a: Label, b: Label) {
+  claim if a.str() == b.str() { a == b }
+}
 
 pub fn Label.new(text: Str) -> Label {
   claim result.str() == text
 
-  if text.size > max_short { return :long(Box.of(copy text)) }
-  ascii = text.bytes.ascii() else return :long(Box.of(copy text))
+  if text.size > max_short { return Label { packed: :long(Box.of(copy text)) } }
+  ascii = text.bytes.ascii() else return Label { packed: :long(Box.of(copy text)) }
   var chars: [Ascii; max_short] = [' '; max_short]
   chars[..ascii.size].copy_from(ascii)
-  :short(chars, ShortSize(u8(ascii.size)))
+  Label { packed: :short(chars, ShortSize(u8(ascii.size))) }
 }
 
-pub inline fn Label.str(self) -> Str {
+pub inline fn Label.str(self) -> Str { @packed.str() }
+
+inline fn Packed.str(self) -> Str {
   match self {
     :short(chars, size) => chars[..size].as_str()
     :long(text) => text.value[..]
   }
 }
 
-// Returns what labels are compared by, which is `names.key`, without allocating for a short one.
-pub fn Label.key(self) -> Label {
+// Returns `names.key` of the text, without allocating for a short one.
+pub fn Label.key(self) -> LabelKey {
   text = names.unpadded(@str())
-  :short(chars, size) = Label(text) else return Label(names.key(text))
-  if not names.is_tidy_ascii(text) { return Label(names.key(text)) }
+  :short(chars, size) = Label(text).packed else return Label(names.key(text)).packed
+  if not names.is_tidy_ascii(text) { return Label(names.key(text)).packed }
 
   var lower = chars
   for edit char in lower {
@@ -38,7 +58,7 @@ pub fn Label.key(self) -> Label {
   :short(lower, size)
 }
 
-fn Label.fingerprint(self) -> u64 {
+fn Packed.fingerprint(self) -> u64 {
   bytes = @str().bytes
   var hash = u64(bytes.size)
   for at in 0..bytes.size by 8 {
@@ -51,7 +71,7 @@ fn Label.fingerprint(self) -> u64 {
 
 // The keys that have been seen, in order, with a hash table to find them by. A slot has a key's
 // position plus 1, or else 0. A key is in the first slot that was free, from its home on.
-pub type Seen { pub readonly keys: List<Label>, slots: List<u32>, homes: Size }
+pub type Seen { pub readonly keys: List<LabelKey>, slots: List<u32>, homes: Size }
   claim every position in 0..@keys.size {
     any slot in @slots { slot == position + 1 }
   }
@@ -65,19 +85,19 @@ spec fn is_full(slots: [u32], start: Int, end: Int) -> Bool {
   }
 }
 
-fn home_of(key: Label, homes: Size) -> u64 { key.fingerprint().mul_high(u64(homes)) }
+fn home_of(key: LabelKey, homes: Size) -> u64 { key.fingerprint().mul_high(u64(homes)) }
 
 // The slots go on past the last home, far enough for every key to start there.
 pub fn Seen.new(max_keys: Size) -> Seen {
   claim result.keys.is_empty()
 
-  var keys = List<Label>()
+  var keys = List<LabelKey>()
   keys.reserve_exact(max_keys)
   Seen { keys, slots: List.filled(3 * max_keys, 0), homes: 2 * max_keys }
 }
 
 // Adds a key if it's new. Otherwise it returns how many had been added before that one.
-pub fn Seen.add(edit self, take key: Label) -> Size? {
+pub fn Seen.add(edit self, take key: LabelKey) -> Size? {
   claim if result is some(position) {
     @keys == old @keys and @keys.get(position) == old key
   } else {

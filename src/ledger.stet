@@ -27,11 +27,15 @@ pub spec fn are_distinct(invoices: [Invoice]) -> Bool {
   }
 }
 
-// No invoice, lot or payment is listed twice.
-pub spec fn Ledger.has_no_repeats(self) -> Bool {
-  are_distinct(@invoices) and every j in 0..@payments.size {
-    every i in 0..j { @payments[i].id.key() != @payments[j].id.key() }
+// No payment is listed twice.
+pub spec fn payments_are_distinct(payments: [Payment]) -> Bool {
+  every j in 0..payments.size {
+    every i in 0..j { payments[i].id.key() != payments[j].id.key() }
   }
+}
+
+pub spec fn Ledger.has_no_repeats(self) -> Bool {
+  are_distinct(@invoices) and payments_are_distinct(@payments)
 }
 
 // These books have the same fees as `whole`, and some of its invoices and payments.
@@ -73,11 +77,7 @@ pub fn read_invoices(text: Str) -> List<Invoice> {
 }
 
 pub fn read_payments(text: Str) -> List<Payment> {
-  claim if succeeds {
-    every j in 0..result.size {
-      every i in 0..j { result[i].id.key() != result[j].id.key() }
-    }
-  }
+  claim if succeeds { payments_are_distinct(result) }
 
   var sheet = Sheet.new(text)
   id = sheet.required("payment")
@@ -89,13 +89,8 @@ pub fn read_payments(text: Str) -> List<Payment> {
   var payments = List<Payment>(), buyers = Buyers(), ids = Seen(rows)
   payments.reserve_exact(rows)
   while sheet.next_row() {
-    invariant ids.keys.size == payments.size
-      and every at, payment in payments { ids.keys[at] == payment.id.key() }
-
-    // A key is added only if it's new.
-    invariant every j in 0..payments.size {
-      every i in 0..j { ids.keys[i] != ids.keys[j] }
-    }
+    invariant ids.keys.size == payments.size and payments_are_distinct(payments)
+    invariant every at, payment in payments { ids.keys[at] == payment.id.key() }
 
     name = sheet.cell(buyer)
     payments.push(Payment {

@@ -1,6 +1,6 @@
 // The record of settlements, which has a row for each lot that an earlier run released.
 import csv
-import ./label { Label }
+import ./label { Label, LabelKey }
 import ./ledger { Buyers, Invoice, Ledger, Payment }
 import ./money { Amount, Money }
 import ./names
@@ -18,9 +18,9 @@ data Receipt { first: Row, received: Amount, fee: Money, lots: Size = 0, cents: 
 pub type Record {
   pub readonly text: Text = "",
   columns: List<Text> = [],
-  invoices: Map<Label, Row> = Map(),
-  lots: Map<Label, Row> = Map(),
-  payments: Map<Label, Receipt> = Map(),
+  invoices: Map<LabelKey, Row> = Map(),
+  lots: Map<LabelKey, Row> = Map(),
+  payments: Map<LabelKey, Receipt> = Map(),
 }
 
 pub fn Record.new() -> Record { Record {} }

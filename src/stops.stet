@@ -1,5 +1,5 @@
 // The lots that mustn't leave the warehouse, even if they're paid for.
-import ./label { Label }
+import ./label { Label, LabelKey }
 import ./ledger { Invoice }
 import ./record { Record }
 import ./settlements { Settlement }
@@ -8,7 +8,7 @@ import ./sheets { BadLine, Sheet }
 data Row { line: Size, lot: Label }
 
 // Each lot's first row in the file, by the lot's key.
-pub type Stops { rows: Map<Label, Row> }
+pub type Stops { rows: Map<LabelKey, Row> }
   claim every key, row in @rows { key == row.lot.key() }
 
 pub fn Stops.new() -> Stops { Stops { rows: Map() } }
@@ -19,7 +19,7 @@ pub fn read(text: Str) -> Stops {
     every Sheet.filled(_, _) returned cell { result.has(Label(cell)) }
   }
 
-  var sheet = Sheet(text), rows = Map<Label, Row>()
+  var sheet = Sheet(text), rows = Map<LabelKey, Row>()
   column = sheet.required("lot")
   while sheet.next_row() {
     lot = Label(sheet.filled(column))

@@ -14,13 +14,17 @@ pub spec fn are_safe(books: Ledger, decided: [Verdict]) -> Bool {
     and (every at, verdict in decided {
       if verdict is :released(accepted) { may_release(books, books.payments[at], accepted) }
     })
-    and every a in 0..decided.size {
-      every b in 0..decided.size {
-        if a != b and decided[a] is :released(first) and decided[b] is :released(second) {
-          every invoice in first.invoices() { not second.invoices().has(invoice) }
-        }
+    and settle_no_invoice_twice(decided)
+}
+
+pub spec fn settle_no_invoice_twice(decided: [Verdict]) -> Bool {
+  every a in 0..decided.size {
+    every b in 0..decided.size {
+      if a != b and decided[a] is :released(first) and decided[b] is :released(second) {
+        every invoice in first.invoices() { not second.invoices().has(invoice) }
       }
     }
+  }
 }
 
 // The match balances, and a plain search would find no other, with or without swapped digits.
@@ -40,14 +44,7 @@ pub fn decide(books: Ledger, all: [Candidates]) -> List<Verdict> {
     if verdict is :released(accepted) { pays_exactly(books, books.payments[at], accepted) }
   }
 
-  // No invoice is settled twice.
-  claim every a in 0..result.size {
-    every b in 0..result.size {
-      if a != b and result[a] is :released(first) and result[b] is :released(second) {
-        every invoice in first.invoices() { not second.invoices().has(invoice) }
-      }
-    }
-  }
+  claim settle_no_invoice_twice(result)
 
   // A payment with several explanations or a suspected typing error never releases tea.
   claim every at, verdict in result {

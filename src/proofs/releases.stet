@@ -39,6 +39,12 @@ proof fn rows_differ(
   require is_row_for(row, entry, released), is_row_for(later_row, later, released)
   require entry.is_before(later.release, later.place)
   claim row.get(1) != later_row.get(1) and row.get(2) != later_row.get(2)
+
+  // Two cells with one text would be one label, and so would have one key.
+  first = released[entry.release].invoices[entry.place]
+  second = released[later.release].invoices[later.place]
+  label.equal_texts_have_equal_labels(first.id, second.id)
+  label.equal_texts_have_equal_labels(first.lot, second.lot)
 }
 
 proof fn releases_are_apart(
