@@ -77,3 +77,26 @@ test "a set that doesn't add up is never listed" {
   expect account.explanation([1], reading).invoices() == [1]
   expect tasks.isolated(() => account.explanation([0], reading)) fails _
 }
+
+// The limit for a buyer whose lots cost 5,000.00, and whose payments are all of one amount.
+fn table_limit(lots: Size, payments: Size, received: Amount, fee_count: Size) -> u32 {
+  invoices: List<Size> = List.filled_by(lots, at => at)
+  amounts = List.filled(lots, Amount(5000))
+  fees = List.filled_by(fee_count + 1, n => Money.units(250 * n))
+  account = Account { invoices, amounts, fees, limit: 10 }
+  account.max_table_size(List.filled(payments, Request { received, kinds }))
+}
+
+test "a cheap table grows with the pairs and the first payments, as far as its memory allows" {
+  expect table_limit(lots: 10, payments: 1, received: 5000, fee_count: 0) == 6125
+  expect table_limit(lots: 10, payments: each(16, 17), received: 5000, fee_count: 0) == 98_000
+  expect table_limit(lots: 200, payments: 16, received: 5000, fee_count: 0) == 4_194_304
+  expect table_limit(lots: 2000, payments: 1, received: 5000, fee_count: 0) == 7_996_000
+  expect table_limit(lots: 20_000, payments: 1, received: 5000, fee_count: 0) == 268_435_456
+}
+
+test "a longer table has to save steps, on payments that four lots could make" {
+  expect table_limit(lots: 200, payments: 100, received: 20_000, fee_count: 9) == 11_705_696
+  expect table_limit(lots: 200, payments: 100, received: 20_000.01, fee_count: 9) == 4_194_304
+  expect table_limit(lots: 200, payments: 1000, received: 20_000, fee_count: 9) == 33_554_432
+}
