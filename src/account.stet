@@ -62,25 +62,45 @@ pub fn Account.explain(self, requests: [Request]) -> List<Candidates> {
 
 pub fn pair_count(invoices: Size) -> Int { invoices * (invoices - 1) / 2 }
 
-// A table this long has room for a lot of 167,772.15 in cents, and takes over 100 MB.
-const long_table = 1 << 25
+// About 11,600 lots make this many pairs. More don't get a longer table, so none is over 2^28 sums.
+const max_counted_pairs = 1 << 26
 
-// A longer table would take more time than the lists, or else far more memory.
+// The most sums that this buyer's table may have. A longer one would take more time than the lists,
+// or else far more memory. This only chooses the search, so a poor estimate changes no answer.
 fn Account.max_table_size(self, requests: [Request]) -> u32 {
-  pairs = min(pair_count(@amounts.size), 1 << 26)
-  cheap = min(25 * min(requests.size, 16) * (pairs + 200), max(4 * pairs, 1 << 22))
+  pairs = min(pair_count(@amounts.size), max_counted_pairs)
+  u32(max(i128(cheap_table_size(pairs, requests.size)), @worthwhile_table_size(pairs, requests)))
+}
 
-  // Beyond that, it has to save a step for each of its sums, and some more, so that a close call
-  // keeps the lists. For each fee and each payment that's in reach, those take a step for each
-  // pair. A table was timed at one for every 500 cents paid.
+const sums_per_pair_searched = 25  // the sums that take as long as one payment spends on a pair
+const overhead_in_pairs = 200      // what the lists spend on a payment, apart from their pairs
+const max_counted_payments = 16    // beyond this many, payments don't justify a longer table
+const sums_per_pair_stored = 4     // the sums that may take the place of a pair in memory
+const small_table_size = 1 << 22   // a table of this many sums is small enough for any buyer
+
+// A table is cheap if it's roughly as quick as the lists, and roughly as small.
+fn cheap_table_size(pairs: Int, payments: Size) -> Int {
+  pairs_searched = min(payments, max_counted_payments) * (pairs + overhead_in_pairs)
+  as_quick = sums_per_pair_searched * pairs_searched
+  as_small = max(sums_per_pair_stored * pairs, small_table_size)
+  min(as_quick, as_small)
+}
+
+const cents_per_table_step = 500  // a table was timed at one step for every this many cents paid
+const margin_in_steps = 1 << 22   // it has to save this many more, so a close call keeps the lists
+const long_table_size = 1 << 25   // this has room for a lot of 167,772.15, and takes over 100 MB
+
+// A table that isn't cheap has to save a step for each of its sums. For each fee, and each payment
+// that the buyer's lots could reach, the lists take a step for each pair.
+fn Account.worthwhile_table_size(self, pairs: Int, requests: [Request]) -> i128 {
   reach = max_lots * (@amounts.max()?.units else 0)
-  var saved: i128 = 0
+  var saved_per_fee: i128 = 0
   for request in requests {
-    if request.received.units <= reach { saved += pairs - request.received.units / 500 }
+    cents = request.received.units
+    if cents <= reach { saved_per_fee += pairs - cents / cents_per_table_step }
   }
 
-  worthwhile = min(saved * @fees.size - (1 << 22), long_table)
-  u32(max(i128(cheap), worthwhile))
+  min(saved_per_fee * @fees.size - margin_in_steps, long_table_size)
 }
 
 fn Account.explain_by_table(self, take table: PairTable, requests: [Request]) -> List<Candidates> {
