@@ -1,12 +1,12 @@
-// paidlots INVOICES PAYMENTS [--fees FILE] [--show N] [--record FILE [--save]] [--choices FILE]
-//   [--stop FILE]
+// The command. It reads the files, settles the payments, saves the record and prints the report.
 import cli
 import file_changes { Snapshot }
 import file_details
 import io
 import parallel
-import system
 import ./choices { Choices }
+import ./command_line { Options }
+import ./failures { bad_line, not_saved, unreadable }
 import ./ledger { Ledger }
 import ./record { Record }
 import ./releases
@@ -29,41 +29,6 @@ claim before Snapshot.replace_if_unchanged(_, path, _) {
   last file_details.metadata(asked, true) returned found
     and identical(asked, path)
     and if found is some(details) { details.links <= 1 }
-}
-
-// Matches tea buyers' payments to their unpaid lots, and lists the tea that can be released.
-data Options {
-  invoices: cli.File,  // CSV of unpaid lots: invoice, buyer, lot, amount
-  payments: cli.File,  // CSV of money received: payment, buyer, amount, and perhaps reference
-  fees: cli.File?,  // CSV of transfer fees that a bank may have kept: amount
-  show: search.ListLimit = 10,  // list up to N explanations for each held payment
-  record: cli.File?,  // CSV of the lots that are already settled, or an empty file to start one
-  save: Bool,  // add the released lots to the record
-  choices: cli.File?,  // CSV of the invoices that the clerk says a payment is for: payment, invoice
-  stop: cli.File?,  // CSV of the lots that mustn't leave, even if they're paid for: lot
-} where not save or record is not none, "--save needs --record"
-
-Options is cli.Cli { invoices as "INVOICES", payments as "PAYMENTS" }
-
-table Trouble | exit_code: u8 {
-  bad_line    | 1
-  unreadable  | 2
-  lost_output | 3
-  not_saved   | 3
-}
-
-data Failure { trouble: Trouble, message: Text }
-
-fn unreadable(error: io.Error) -> Failure {
-  Failure { trouble: :unreadable, message: error.unquoted() }
-}
-
-fn not_saved(reason: Str) -> Failure {
-  Failure { trouble: :not_saved, message: "the record couldn't be saved: {reason}" }
-}
-
-fn bad_line(file: cli.File, error: BadLine) -> Failure {
-  Failure { trouble: :bad_line, message: "{file}: line {error.line}: {error.problem}" }
 }
 
 fn read_file(file: cli.File) -> Text {
@@ -338,8 +303,7 @@ fn settle(options: Options, listed: Ledger, picked: ChoiceFile?, stopped: StopFi
     print_releases(released, last_lines)
     print_others(books, candidates, decided, ending)
   } catch e {
-    note = if options.save { ". Any lots that it released are the record's last rows" } else { "" }
-    fail Failure { trouble: :lost_output, message: "the report is incomplete: {e.text()}{note}" }
+    fail failures.lost_output(e, options.save)
   }
 
   true
@@ -364,20 +328,9 @@ fn print_others(books: Ledger, candidates: [Candidates], decided: [Verdict], end
   })
 }
 
-// The library's message leaves out the limit if the number is too large for an Int.
-fn with_limit(take error: cli.Error) -> cli.Error {
-  if error.reason is not :invalid or not "{error.name}".starts_with("--show") { return error }
-  cli.invalid("paidlots", "--show must be 1 to {search.max_listed}")
-}
-
 fn main() -> u8 {
-  options = cli.read<Options>("paidlots", reject_repeats: true) catch e {
-    return cli.report(with_limit(e))
-  }
-
-  run(options) catch e {
-    return io.report(e.trouble.exit_code, "paidlots: {system.unquoted_line(e.message)}")
-  }
+  options = command_line.read() catch e { return cli.report(e) }
+  run(options) catch e { return e.report() }
 
   0
 }
