@@ -3,17 +3,17 @@ import cli
 import file_changes { Snapshot }
 import file_details
 import io
-import parallel
 import ./choices { Choices }
 import ./command_line { Options }
-import ./failures { bad_line, not_saved, unreadable }
+import ./failures { bad_line }
+import ./inputs
 import ./ledger { Ledger }
 import ./record { Record }
+import ./record_files { RecordFile }
 import ./releases
 import ./report
 import ./search { Candidates }
 import ./settlements { Settlement }
-import ./sheets { BadLine }
 import ./stops { Stops }
 import ./verdicts { Verdict }
 
@@ -29,93 +29,6 @@ claim before Snapshot.replace_if_unchanged(_, path, _) {
   last file_details.metadata(asked, true) returned found
     and identical(asked, path)
     and if found is some(details) { details.links <= 1 }
-}
-
-fn read_file(file: cli.File) -> Text {
-  io.read_text(file.path()) catch e { fail unreadable(e) }
-}
-
-fn parse_file<T: Owned>(file: cli.File, text: Str, parse: fn(Str) -> T fails BadLine) -> T {
-  parse(text) catch e { fail bad_line(file, e) }
-}
-
-// The two long files are parsed side by side, but any trouble with the invoices is reported first.
-fn read_books(options: Options) -> Ledger {
-  claim if succeeds { result.has_no_repeats() }
-
-  invoice_text = read_file(options.invoices)
-  payment_text = read_file(options.payments) catch e {
-    _ = parse_file(options.invoices, invoice_text, ledger.read_invoices)
-    fail e
-  }
-
-  (invoices, payments) = parallel.both_complete(
-    () => parse_file(options.invoices, invoice_text, ledger.read_invoices),
-    () => parse_file(options.payments, payment_text, ledger.read_payments),
-  )
-
-  fees = if options.fees is some(file) {
-    parse_file(file, read_file(file), ledger.read_fees)
-  } else {
-    []
-  }
-
-  Ledger { invoices, payments, fees }
-}
-
-// The record, and its file as this run found it.
-type RecordFile { file: cli.File, seen: Snapshot, recorded: Record }
-  claim @seen.bytes is some(bytes) and bytes == @recorded.text.bytes
-
-fn read_record(file: cli.File) -> RecordFile {
-  seen = file_changes.snapshot(file.path()) catch e { fail unreadable(e) }
-  bytes = seen.bytes else fail unreadable(io.error(file.path(), :missing))
-  text = bytes.utf8() else fail unreadable(io.error(file.path(), :not_utf8))
-  recorded = parse_file(file, text, record.read)
-  RecordFile { file, seen, recorded }
-}
-
-// Returns false, and saves nothing, if the file has changed since it was read.
-fn RecordFile.save(self, released: [Settlement]) -> Bool {
-  claim if succeeds and result {
-    last Record.text_with(base, added) returned text
-      and identical(base, @recorded)
-      and identical(added, released)
-      and last Snapshot.replace_if_unchanged(_, _, written) returned _
-      and written == text.bytes
-  }
-
-  (path, contents) = (@file.path(), @recorded.text_with(released))
-  details = file_details.metadata(path, follow: true) catch e { fail not_saved(e.unquoted()) }
-  if details is some(found) and found.links > 1 {
-    fail not_saved("{@file} has several hard links, and a save would leave the others out of date")
-  }
-
-  @seen.replace_if_unchanged(path, contents) catch e {
-    if e.reason is :changed { return false }
-
-    // A disk can fail after the new file is in place, and then no later run would list these lots.
-    note = if @may_have_grown() {
-      ". Check its last rows for lots that weren't printed"
-    } else {
-      ""
-    }
-
-    fail not_saved("{e.unquoted()}{note}")
-  }
-
-  true
-}
-
-fn RecordFile.may_have_grown(self) -> Bool {
-  now = io.stat(@file.path()) catch _ { return true }
-  now is some(found) and found.size > @recorded.text.size
-}
-
-fn record_summary(recorded: Record, released: [Settlement], is_saved: Bool) -> Text {
-  added = released.sum(release => release.invoices.size)
-  outcome = if is_saved { "{added.with_commas()} added" } else { "not saved" }
-  "\nRECORD: {recorded.lot_count().with_noun("lot", "lots")} before, {outcome}\n"
 }
 
 data ChoiceFile { file: cli.File, choices: Choices }
@@ -197,7 +110,10 @@ fn checked_stops(stopped: StopFile?, listed: Ledger, kept: RecordFile?) -> Stops
 fn run(options: Options) {
   // There's one release list, and it's for the books that were read.
   claim if succeeds { print_releases.calls.size == 1 }
-  claim before settle(_, given, _, _) { last read_books returned books and identical(given, books) }
+  claim before settle(_, given, _, _) {
+    last inputs.read_books returned books and identical(given, books)
+  }
+
   claim before settle(_, _, given, _) { (given is none) == (options.choices is none) }
   claim before settle(_, _, _, given) {
     if given is some(found) {
@@ -211,15 +127,15 @@ fn run(options: Options) {
 
   claim never uses Stdout except [print_releases, print_others]
 
-  listed = read_books(options)
+  listed = inputs.read_books(options)
   picked: ChoiceFile? = if options.choices is some(file) {
-    ChoiceFile { file, choices: parse_file(file, read_file(file), choices.read) }
+    ChoiceFile { file, choices: inputs.parse_file(file, inputs.read_file(file), choices.read) }
   } else {
     none
   }
 
   stopped: StopFile? = if options.stop is some(file) {
-    StopFile { file, stops: parse_file(file, read_file(file), stops.read) }
+    StopFile { file, stops: inputs.parse_file(file, inputs.read_file(file), stops.read) }
   } else {
     none
   }
@@ -268,7 +184,7 @@ fn settle(options: Options, listed: Ledger, picked: ChoiceFile?, stopped: StopFi
     every release in shown {
       release.is_from(listed)
         and (options.record is none
-          or (last read_record returned found and found.recorded.has_none_of(release)))
+          or (last record_files.read returned found and found.recorded.has_none_of(release)))
     }
   }
 
@@ -283,7 +199,7 @@ fn settle(options: Options, listed: Ledger, picked: ChoiceFile?, stopped: StopFi
 
   claim options.save or Snapshot.replace_if_unchanged never called
 
-  kept: RecordFile? = if options.record is some(file) { read_record(file) } else { none }
+  kept: RecordFile? = if options.record is some(file) { record_files.read(file) } else { none }
   (chosen, books) = set_aside(listed, kept, picked)
   in_force = checked_stops(stopped, listed, kept)
   candidates = search.find_candidates(books, options.show)
@@ -296,7 +212,7 @@ fn settle(options: Options, listed: Ledger, picked: ChoiceFile?, stopped: StopFi
   var ending = ""
   if kept is some(found) {
     if options.save and not found.save(released) { return false }
-    ending = record_summary(found.recorded, released, options.save)
+    ending = report.record_summary(found.recorded, released, options.save)
   }
 
   {

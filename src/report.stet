@@ -1,9 +1,12 @@
-// What follows the release list: the payments that are held, and those still unexplained.
+// What follows the release list: the payments that are held, those still unexplained, and a line on
+// the record.
 import parallel
 import printf
 import ./ledger { Ledger, Payment }
 import ./money { Amount, Money }
+import ./record { Record }
 import ./search { Candidates, Explanation }
+import ./settlements { Settlement }
 import ./verdicts { Doubt, Verdict }
 
 // Passes both lists to `add`, a piece at a time. `all` and `decided` have an item for each of the
@@ -176,4 +179,11 @@ inline fn add_line(edit out: Text, fill: fn(edit Text)) {
   }
 
   out.push('\n')
+}
+
+// The report's last line, if there's a record.
+pub fn record_summary(recorded: Record, released: [Settlement], is_saved: Bool) -> Text {
+  added = released.sum(release => release.invoices.size)
+  outcome = if is_saved { "{added.with_commas()} added" } else { "not saved" }
+  "\nRECORD: {recorded.lot_count().with_noun("lot", "lots")} before, {outcome}\n"
 }
