@@ -6,7 +6,7 @@ import io
 import ./choices { Choices }
 import ./command_line { Options }
 import ./failures { bad_line }
-import ./inputs
+import ./inputs { Inputs, Parsed }
 import ./ledger { Ledger }
 import ./record { Record }
 import ./record_files { RecordFile }
@@ -31,13 +31,11 @@ claim before Snapshot.replace_if_unchanged(_, path, _) {
     and if found is some(details) { details.links <= 1 }
 }
 
-data ChoiceFile { file: cli.File, choices: Choices }
-
 // Returns what's newly chosen, and the books without anything that's recorded or chosen.
 fn set_aside(
   take books: Ledger,
-  kept: RecordFile?,
-  picked: ChoiceFile?,
+  record_file: RecordFile?,
+  choice_file: Parsed<Choices>?,
 ) -> (List<Settlement>, Ledger) {
   proved require books.has_no_repeats()
   claim if succeeds {
@@ -48,7 +46,7 @@ fn set_aside(
   }
 
   // Nothing that's recorded is chosen, or left for the search to release.
-  claim if succeeds and kept is some(found) {
+  claim if succeeds and record_file is some(found) {
     every release: Settlement {
       if result.0.has(release) or release.is_from(result.1) { found.recorded.has_none_of(release) }
     }
@@ -58,7 +56,7 @@ fn set_aside(
   claim if succeeds {
     every payment in (old books).payments {
       result.1.payments.has(payment)
-        or (kept is some(found) and found.recorded.has_payment(payment.id))
+        or (record_file is some(found) and found.recorded.has_payment(payment.id))
         or any choice in result.0 { choice.payment == payment }
     }
   }
@@ -66,95 +64,70 @@ fn set_aside(
   claim if succeeds {
     every invoice in (old books).invoices {
       result.1.invoices.has(invoice)
-        or (kept is some(found) and found.recorded.has_invoice(invoice.id))
-        or (picked is some(given) and given.choices.payment_for(invoice) is not none)
+        or (record_file is some(found) and found.recorded.has_invoice(invoice.id))
+        or (choice_file is some(given) and given.contents.payment_for(invoice) is not none)
     }
   }
 
-  claim if succeeds and picked is some(given) {
+  claim if succeeds and choice_file is some(given) {
     last Choices.apply(applied, _, _) returned parts
-      and identical(applied, given.choices)
+      and identical(applied, given.contents)
       and identical(result, parts)
   }
 
-  claim if kept is none and picked is none {
+  claim if record_file is none and choice_file is none {
     succeeds and result.0.is_empty() and identical(result.1, old books)
   }
 
-  if kept is some(found) {
+  if record_file is some(found) {
     books = found.recorded.unsettled(books) catch e { fail bad_line(found.file, e) }
   }
 
-  given = picked else return ([], books)
-  given.choices.apply(books, kept?.recorded else Record()) catch e { fail bad_line(given.file, e) }
-}
-
-data StopFile { file: cli.File, stops: Stops }
-
-spec fn has_no_stopped_lot(released: [Settlement], stopped: StopFile?) -> Bool {
-  given = stopped else return true
-  every release in released {
-    every invoice in release.invoices { not given.stops.has(invoice.lot) }
+  given = choice_file else return ([], books)
+  given.contents.apply(books, record_file?.recorded else Record()) catch e {
+    fail bad_line(given.file, e)
   }
 }
 
-fn checked_stops(stopped: StopFile?, listed: Ledger, kept: RecordFile?) -> Stops {
-  given = stopped else return Stops()
-  given.stops.check(listed.invoices, kept?.recorded else Record()) catch e {
+spec fn has_no_stopped_lot(released: [Settlement], stop_file: Parsed<Stops>?) -> Bool {
+  given = stop_file else return true
+  every release in released {
+    every invoice in release.invoices { not given.contents.has(invoice.lot) }
+  }
+}
+
+fn checked_stops(stop_file: Parsed<Stops>?, books: Ledger, record_file: RecordFile?) -> Stops {
+  given = stop_file else return Stops()
+  given.contents.check(books.invoices, record_file?.recorded else Record()) catch e {
     fail bad_line(given.file, e)
   }
 
-  given.stops
+  given.contents
 }
 
 fn run(options: Options) {
-  // There's one release list, and it's for the books that were read.
+  // There's one release list, and it's for the files that were read.
   claim if succeeds { print_releases.calls.size == 1 }
-  claim before settle(_, given, _, _) {
-    last inputs.read_books returned books and identical(given, books)
-  }
-
-  claim before settle(_, _, given, _) { (given is none) == (options.choices is none) }
-  claim before settle(_, _, _, given) {
-    if given is some(found) {
-      options.stop is not none
-        and last stops.read returned parsed
-        and identical(found.stops, parsed)
-    } else {
-      options.stop is none
-    }
-  }
-
+  claim before settle(_, passed) { last inputs.read returned found and identical(passed, found) }
   claim never uses Stdout except [print_releases, print_others]
 
-  listed = inputs.read_books(options)
-  picked: ChoiceFile? = if options.choices is some(file) {
-    ChoiceFile { file, choices: inputs.parse_file(file, inputs.read_file(file), choices.read) }
-  } else {
-    none
-  }
-
-  stopped: StopFile? = if options.stop is some(file) {
-    StopFile { file, stops: inputs.parse_file(file, inputs.read_file(file), stops.read) }
-  } else {
-    none
-  }
+  given = inputs.read(options)
 
   // If another run saves first, this one starts again from the record that it left.
-  while not settle(options, listed, picked, stopped) {}
+  while not settle(options, given) {}
 }
 
 // Returns false, having saved and printed nothing, if the record changed meanwhile.
-fn settle(options: Options, listed: Ledger, picked: ChoiceFile?, stopped: StopFile?) -> Bool {
-  proved require listed.has_no_repeats()
+fn settle(options: Options, given: Inputs) -> Bool {
+  proved require given.books.has_no_repeats()
 
   // The release list comes first. It has what's chosen, and what the rest of the books release,
   // less just the payments that cover a stopped lot.
   claim if succeeds { print_releases.calls.size == Int(result) }
   claim before print_releases(shown, _) {
     last releases.merged returned paid
-      and if stopped is some(given) {
-        shown == paid.filter(settlement => given.stops.has_none_of(settlement))
+      and if given.stops is some(stop_file) {
+        shown == paid.filter(settlement => stop_file.contents.has_none_of(settlement))
       } else {
         identical(shown, paid)
       }
@@ -168,7 +141,10 @@ fn settle(options: Options, listed: Ledger, picked: ChoiceFile?, stopped: StopFi
       and identical(second, found)
   }
 
-  claim before set_aside(whole, _, given) { identical(whole, listed) and identical(given, picked) }
+  claim before set_aside(whole, _, choice_file) {
+    identical(whole, given.books) and identical(choice_file, given.choices)
+  }
+
   claim before print_others(_, _, _, _) { print_releases returned _ }
 
   // It has the verdicts that a plain search's counts give, so no release is withheld.
@@ -182,15 +158,15 @@ fn settle(options: Options, listed: Ledger, picked: ChoiceFile?, stopped: StopFi
   // All that's released is in the books, and none of it was in the record.
   claim before print_releases(shown, _) {
     every release in shown {
-      release.is_from(listed)
+      release.is_from(given.books)
         and (options.record is none
           or (last record_files.read returned found and found.recorded.has_none_of(release)))
     }
   }
 
   // A stopped lot is never released or saved.
-  claim before print_releases(shown, _) { has_no_stopped_lot(shown, stopped) }
-  claim before RecordFile.save(_, saved) { has_no_stopped_lot(saved, stopped) }
+  claim before print_releases(shown, _) { has_no_stopped_lot(shown, given.stops) }
+  claim before RecordFile.save(_, saved) { has_no_stopped_lot(saved, given.stops) }
 
   // With --save it's saved before it's printed, and without that nothing is written.
   claim before print_releases(shown, _) {
@@ -199,25 +175,31 @@ fn settle(options: Options, listed: Ledger, picked: ChoiceFile?, stopped: StopFi
 
   claim options.save or Snapshot.replace_if_unchanged never called
 
-  kept: RecordFile? = if options.record is some(file) { record_files.read(file) } else { none }
-  (chosen, books) = set_aside(listed, kept, picked)
-  in_force = checked_stops(stopped, listed, kept)
-  candidates = search.find_candidates(books, options.show)
-  decided = verdicts.decide(books, candidates)
-  paid = releases.merged(chosen, releases.automatic(books, decided), listed.payments)
+  record_file: RecordFile? = if options.record is some(file) {
+    record_files.read(file)
+  } else {
+    none
+  }
+
+  (chosen, rest) = set_aside(given.books, record_file, given.choices)
+  stopped_lots = checked_stops(given.stops, given.books, record_file)
+  candidates = search.find_candidates(rest, options.show)
+  decided = verdicts.decide(rest, candidates)
+  paid = releases.merged(chosen, releases.automatic(rest, decided), given.books.payments)
 
   // Stops come after the search, since leaving a stopped lot out of it could release a rival.
-  (released, kept_back) = in_force.split(paid)
-  last_lines = releases.chosen_line(in_force.split(chosen).0) + releases.kept_back_line(kept_back)
+  (released, kept_back) = stopped_lots.split(paid)
+  last_lines =
+    releases.chosen_line(stopped_lots.split(chosen).0) + releases.kept_back_line(kept_back)
   var ending = ""
-  if kept is some(found) {
+  if record_file is some(found) {
     if options.save and not found.save(released) { return false }
     ending = report.record_summary(found.recorded, released, options.save)
   }
 
   {
     print_releases(released, last_lines)
-    print_others(books, candidates, decided, ending)
+    print_others(rest, candidates, decided, ending)
   } catch e {
     fail failures.lost_output(e, options.save)
   }
