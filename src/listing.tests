@@ -12,7 +12,7 @@ table Spread | values: Int | unit: Int {
   largest    | 99          | 1_000_000_000_000_000
 }
 
-test "lists what the merging search does, in the same order" (size: FewInvoices, spread: Spread) {
+test "lists what the sorted lists do, in the same order" (size: FewInvoices, spread: Spread) {
   cents = List.filled_by(size, _ => (1 + Sim.below(spread.values)) * spread.unit)
   amounts: List<Amount> = cents.map(amount => Amount(Money.units(amount)))
   lister = Lister.new(PairTable.of(amounts, 1 << 20) else panic("it fits"))

@@ -4,13 +4,13 @@ against a plain model. Unlike a test in src/, this has real threads and vector i
 
 An argument, if any, is how many sales to try.
 """
-import os
 import random
 import re
-import subprocess
 import sys
 from collections import Counter, namedtuple
 from itertools import combinations
+
+from sale_files import number, quoted, report, write_sale, written
 
 Invoice = namedtuple("Invoice", "id buyer cents")
 Payment = namedtuple("Payment", "id buyer cents")
@@ -25,14 +25,6 @@ TRADES = [
     (24, range(1, 10**16)),
 ]
 SMALL_TRADE = (9, range(160_000, 900_000, 20))
-
-
-def written(cents):
-    return f"{cents // 100:,}.{cents % 100:02}"
-
-
-def number(text):
-    return int(re.sub("[,.]", "", text or "0"))
 
 
 def swaps(cents):
@@ -61,18 +53,8 @@ def make_sale(rng):
 
 
 def run_program(invoices, payments, fees, *options):
-    for name, header, rows in [
-        ("invoices", "invoice,buyer,lot,amount",
-         [f'{i.id},{i.buyer},L{i.id},"{written(i.cents)}"' for i in invoices]),
-        ("payments", "payment,buyer,amount",
-         [f'{p.id},{p.buyer},"{written(p.cents)}"' for p in payments]),
-        ("fees", "amount", map(written, fees)),
-    ]:
-        with open(name, "w") as file:
-            file.write("\n".join([header, *rows]))
-
-    command = [os.environ["PROGRAM"], "invoices", "payments", "--fees", "fees", *options]
-    return subprocess.check_output(command, text=True)
+    write_sale([(i.id, i.buyer, f"L{i.id}", i.cents) for i in invoices], payments, fees, quoted)
+    return report(*options)
 
 
 def tally(owed):

@@ -10,14 +10,15 @@ from pathlib import Path
 
 import audit
 from audit import Invoice, Payment
+from sale_files import write_csv
 
 
 def check_day(invoices, payments, fees, choices, settled, stopped=()):
     """`choices` and `settled` map payments to their lots. Returns what's released today."""
-    Path("stop").write_text("\n".join(["reason,lot", *(f"wet, l{i.id}" for i in stopped)]))
-    rows = [f"{i.id},{p.id.lower()}" for p, lots in choices.items() for i in lots]
+    write_csv("stop", "reason,lot", (("wet", f" l{i.id}") for i in stopped))
+    rows = [(i.id, p.id.lower()) for p, lots in choices.items() for i in lots]
     random.Random(len(rows)).shuffle(rows)
-    Path("choices").write_text("\n".join(["invoice,payment", *rows]))
+    write_csv("choices", "invoice,payment", rows)
     before = Path("record").read_text()
     report = audit.run_program(invoices, payments, fees, *(["--stop", "stop"] if stopped else []),
                                "--record", "record", "--choices", "choices", "--save")

@@ -11,7 +11,7 @@ import subprocess
 import sys
 from pathlib import Path
 
-from audit import written
+from sale_files import command, quoted, write_sale
 
 
 def any_weight(rng):
@@ -22,22 +22,20 @@ def twenties_of_bags(rng):
     return rng.choice([20, 40, 60]) * rng.randint(52, 80)
 
 
-def write_sale(sizes, weight, fee_count, dear):
-    """Each buyer has one of `sizes` lots, among which are the `dear` ones. A payment is for three
-    lots, and one in ten names no buyer.
+def draw_sale(sizes, weight, fee_count, dear):
+    """Writes a sale. Each buyer has one of `sizes` lots, among which are the `dear` ones. A payment
+    is for three lots, and one in ten names no buyer.
     """
     rng, fees = random.Random(1), [250 * n for n in range(1, fee_count + 1)]
-    invoices, payments = ["invoice,buyer,lot,amount"], ["payment,buyer,amount"]
+    invoices, payments = [], []
     for b, size in enumerate(sizes):
         owed = [weight(rng) * rng.randint(150, 380) for _ in range(size - len(dear))] + dear
-        invoices += [f'A{b}-{n},B{b},{b}/{n},"{written(cents)}"' for n, cents in enumerate(owed)]
+        invoices += [(f"A{b}-{n}", f"B{b}", f"{b}/{n}", cents) for n, cents in enumerate(owed)]
         for n in range(0, size - 2, 3):
             paid = sum(owed[n:n + 3]) - rng.choice(fees or [0])
-            payments.append(f'P{b}-{n},{f"B{b}" if n % 30 else ""},"{written(paid)}"')
+            payments.append((f"P{b}-{n}", f"B{b}" if n % 30 else "", paid))
 
-    Path("invoices").write_text("\n".join(invoices))
-    Path("payments").write_text("\n".join(payments))
-    Path("fees").write_text("\n".join(["amount", *map(written, fees)]))
+    write_sale(invoices, payments, fees, quoted)
 
 
 def timed_run(max_seconds):
@@ -47,8 +45,7 @@ def timed_run(max_seconds):
         resource.setrlimit(resource.RLIMIT_CPU, (max_seconds, max_seconds + 1))
 
     before = os.times()
-    run = subprocess.run([os.environ["PROGRAM"], "invoices", "payments", "--fees", "fees"],
-                         stdout=subprocess.PIPE, preexec_fn=set_limits)
+    run = subprocess.run(command(), stdout=subprocess.PIPE, preexec_fn=set_limits)
     after = os.times()
     assert run.returncode != -signal.SIGXCPU, f"it took over {max_seconds} s of processor time"
     assert run.returncode == 0 and run.stdout.endswith(b"\nUNEXPLAINED: 0 payments\n")
@@ -59,9 +56,9 @@ def timed_run(max_seconds):
 def check_sale(sizes, weight, fee_count, dear):
     """Times the sale without its dear lots and with them, and returns its report's digest."""
     print(f"{len(sizes)} buyers, {weight.__name__}, {fee_count} fees, dear lots {dear}", flush=True)
-    write_sale(sizes, weight, fee_count, [])
+    draw_sale(sizes, weight, fee_count, [])
     _, usual = timed_run(120)
-    write_sale(sizes, weight, fee_count, dear)
+    draw_sale(sizes, weight, fee_count, dear)
     report, _ = timed_run(round(3 * usual) + 20)
     return hashlib.sha256(report).hexdigest()[:32]
 
@@ -70,13 +67,13 @@ def check_sale(sizes, weight, fee_count, dear):
 UNEVEN = [2137 // rank for rank in range(1, 61)]
 
 # This sale takes 0.1 s. Without --thorough or --optimized, the ones below would take half an hour.
-write_sale(UNEVEN, twenties_of_bags, 5, [])
+draw_sale(UNEVEN, twenties_of_bags, 5, [])
 if "SKIP_FILE" in os.environ and (seconds := timed_run(120)[1]) > 1.5:
     Path(os.environ["SKIP_FILE"]).write_text(
         f"an ordinary sale took {seconds:.1f} s, so this build isn't optimized: use --thorough")
     sys.exit()
 
-# These reports are from the merging search of src/combinations.stet, which takes minutes.
+# These reports are from the sorted lists of src/combinations.stet, which take minutes.
 for sale, expected in [
     (([1000] * 10, any_weight, 20, [2_097_163]), "fb4bea9548eb8701c74cd72f2c16c584"),
     ((UNEVEN, twenties_of_bags, 5, [5_000_001]), "765f7bc765cd89d6953b3ab5f0776a04"),

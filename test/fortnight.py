@@ -4,25 +4,16 @@
 It leaves the files invoices, payments and fees in the working folder, for timing.
 """
 import hashlib
-import os
 import random
-import subprocess
 import time
 
-# The report from the merging search of src/combinations.stet, when that was the only one.
+from sale_files import report, write_sale
+
+# The report from the sorted lists of src/combinations.stet, when they were the only search.
 EXPECTED = "dc53f1bc3cac70b728841361b86b4bc3d661001462fe11893f3cf97d45c64e47"
 
 FEES = [1000, 1500, 2500, 3000, 4000]
 rng = random.Random(1)
-
-
-def written(cents):
-    return f"{cents // 100}.{cents % 100:02}"
-
-
-def write_csv(name, header, rows):
-    with open(name, "w") as file:
-        file.write("\n".join([header, *rows]))
 
 
 def swapped(cents):
@@ -51,18 +42,14 @@ for rank, share in enumerate(shares, 1):
 
 rng.shuffle(invoices)
 rng.shuffle(payments)
-write_csv("invoices", "invoice,buyer,lot,amount",
-          (f"INV{n:05},{buyer},02/{4000 + n},{written(cents)}"
-           for n, (buyer, cents) in enumerate(invoices)))
-write_csv("payments", "payment,buyer,amount,reference",
-          (f"P{n},{buyer},{written(cents)},{reference}"
-           for n, (buyer, cents, reference) in enumerate(payments)))
-write_csv("fees", "amount", map(written, FEES))
+write_sale([(f"INV{n:05}", buyer, f"02/{4000 + n}", cents)
+            for n, (buyer, cents) in enumerate(invoices)],
+           [(f"P{n}", *payment) for n, payment in enumerate(payments)], FEES, has_references=True)
 
 start = time.monotonic()
-report = subprocess.check_output([os.environ["PROGRAM"], "invoices", "payments", "--fees", "fees"])
+text = report()
 seconds = time.monotonic() - start
 
-digest = hashlib.sha256(report).hexdigest()
+digest = hashlib.sha256(text.encode()).hexdigest()
 assert digest == EXPECTED, f"the report has changed, and its digest is {digest}"
 print(f"{len(invoices)} lots, {len(payments)} payments, {seconds:.3f} s")

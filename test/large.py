@@ -3,31 +3,17 @@
 
 Arguments, if any, are how many lots each buyer owes.
 """
-import os
 import random
 import re
-import subprocess
 import sys
 import time
 from collections import Counter
 
+from sale_files import number, report, write_sale
+
 FEES = [0, 1000, 2500, 4000]
 sizes = [int(n) for n in sys.argv[1:]] or [1000, 1000] + [300] * 10 + [60] * 20 + [12] * 50
 rng = random.Random(1)
-
-
-def written(cents):
-    return f"{cents // 100}.{cents % 100:02}"
-
-
-def number(text):
-    return int(re.sub("[,.]", "", text))
-
-
-def write_csv(name, header, rows):
-    with open(name, "w") as file:
-        file.write("\n".join([header, *rows]))
-
 
 # Every lot is paid for once, in a payment for one to four lots.
 invoices, payments, paid_by = {}, {}, {}
@@ -41,15 +27,11 @@ for b, size in enumerate(sizes):
         payments[payment] = (f"B{b}", sum(invoices[i][1] for i in lots) - rng.choice(FEES))
         paid_by.update((invoice, payment) for invoice in lots)
 
-write_csv("invoices", "invoice,buyer,lot,amount",
-          (f"{i},{buyer},L{i},{written(cents)}" for i, (buyer, cents) in invoices.items()))
-write_csv("payments", "payment,buyer,amount",
-          (f"{p},{buyer},{written(cents)}" for p, (buyer, cents) in payments.items()))
-write_csv("fees", "amount", map(written, FEES))
+write_sale([(i, buyer, f"L{i}", cents) for i, (buyer, cents) in invoices.items()],
+           [(p, buyer, cents) for p, (buyer, cents) in payments.items()], FEES)
 
 start = time.monotonic()
-command = [os.environ["PROGRAM"], "invoices", "payments", "--fees", "fees"]
-release, hold, unexplained = subprocess.check_output(command, text=True).split("\n\n")
+release, hold, unexplained = report().split("\n\n")
 seconds = time.monotonic() - start
 
 # The true explanation is always among the candidates, so no other can be the only one.
