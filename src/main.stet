@@ -95,25 +95,23 @@ spec fn has_no_stopped_lot(released: [Settlement], stop_file: Parsed<Stops>?) ->
 fn print_report(outcome: Reconciliation, record_file: RecordFile?, is_saved: Bool) fails io.Error {
   proved require settlements.are_sound(outcome.released)
 
-  last_lines = releases.chosen_line(outcome.chosen) + releases.kept_back_line(outcome.kept_back)
-  print_releases(outcome.released, last_lines)
-
   ending = if record_file is some(found) {
     report.record_summary(found.recorded, outcome.released, is_saved)
   } else {
     ""
   }
 
+  print_releases(outcome.released, outcome.footnotes)
   print_others(outcome, ending)
 }
 
-fn print_releases(released: [Settlement], last_lines: Str) fails io.Error {
+fn print_releases(released: [Settlement], footnotes: Str) fails io.Error {
   proved require settlements.are_sound(released)
   claim if succeeds {
-    io.printed() == releases.laid_out(releases.rows_of(released)).bytes + last_lines.bytes
+    io.printed() == releases.laid_out(releases.rows_of(released)).bytes + footnotes.bytes
   }
 
-  list = releases.laid_out(releases.rows_of(released)) + last_lines
+  list = releases.laid_out(releases.rows_of(released)) + footnotes
   io.with_stdout(add => add(list))
 }
 

@@ -13,8 +13,7 @@ import ./verdicts { Verdict }
 
 pub data Reconciliation {
   released: List<Settlement>,    // the release list
-  chosen: List<Settlement>,      // those on that list that the clerk chose
-  kept_back: List<Settlement>,   // those that are paid for, but cover a stopped lot
+  footnotes: Text,               // its last lines, on what was chosen and what's kept back
   searched: Ledger,              // the books without what's recorded or chosen
   candidates: List<Candidates>,  // for each payment that was searched
   decided: List<Verdict>,        // likewise
@@ -63,8 +62,9 @@ pub fn of(given: Inputs, record_file: RecordFile?, limit: ListLimit) -> Reconcil
 
   // Stops come after the search, since leaving a stopped lot out of it could release a rival.
   (released, kept_back) = stopped_lots.split(paid)
-  (chosen_and_released, _) = stopped_lots.split(chosen)
-  Reconciliation { released, chosen: chosen_and_released, kept_back, searched, candidates, decided }
+  footnotes =
+    releases.chosen_line(stopped_lots.split(chosen).0) + releases.kept_back_line(kept_back)
+  Reconciliation { released, footnotes, searched, candidates, decided }
 }
 
 // Returns what's newly chosen, and the books without anything that's recorded or chosen.
