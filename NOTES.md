@@ -33,7 +33,6 @@
 - A payment has several explanations if it balances in one way and swapped digits would explain it in
   another. The same lots count twice if the fee differs, as when a shortfall of 9.00 could be a listed
   fee or a swap.
-- A payment with no buyer's name is held unless it's chosen, even if just one set of lots fits it.
 - A payment isn't released because others in the run rule out all its explanations but one. HOLD just
   marks their invoices as settled. A later run judges it afresh, and may release it once those
   invoices are recorded, chosen or taken out.
@@ -61,7 +60,6 @@
 - An option that takes a value can be given only once, so all the fees go in one file.
 
 ### Reporting a mistake
-- A mistake in any file stops the run with no report, since the bad line might hold a rival explanation.
 - A line break in a cell is an LF or a CR. It's reported as a stray quote, on its row's first line,
   even if the row has another mistake further down.
 - A recorded payment or a choice that doesn't balance is reported on its first row's line.
