@@ -82,6 +82,7 @@ pub fn Choices.apply(self, books: Ledger, recorded: Record) -> (List<Settlement>
   chosen = @settle_each(by_payment, books)
   rest = @unchosen(by_payment, books)
   prove every choice in chosen { choice.is_outside(rest) } by {
+    // Both have only invoices of the books, and none of those share an id or a lot.
     no_lot_is_shared(choice.invoices, rest.invoices, books.invoices)
   }
 

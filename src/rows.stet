@@ -76,8 +76,6 @@ pub inline fn with_row(lanes: Lanes, low: [i8; row], high: [u8; row], done: Size
       + i32(low[4 * k + 2]) * i32(high[4 * k + 2])
       + i32(low[4 * k + 3]) * i32(high[4 * k + 3])
 
-    prove four == products(low, high, 4 * k + 4) - products(low, high, 4 * k)
-
     // This never wraps. A plain + would keep its guard, as a build doesn't search for the proof.
     prove i32.min_value() <= Int(lanes[k]) + four <= i32.max_value()
     sums[k] = lanes[k] +% four

@@ -40,11 +40,12 @@ proof fn rows_differ(
   require entry.is_before(later.release, later.place)
   claim row.get(1) != later_row.get(1) and row.get(2) != later_row.get(2)
 
-  // Two cells with one text would be one label, and so would have one key.
   first = released[entry.release].invoices[entry.place]
   second = released[later.release].invoices[later.place]
+
+  // Two ids with one text would be one label, and so would have one key.
   label.equal_texts_have_equal_labels(first.id, second.id)
-  label.equal_texts_have_equal_labels(first.lot, second.lot)
+  label.equal_texts_have_equal_labels(first.lot, second.lot)  // So would two lots.
 }
 
 proof fn releases_are_apart(

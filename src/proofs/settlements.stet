@@ -11,6 +11,7 @@ pub proof fn order_is_ignored(sorted: [Settlement], unsorted: [Settlement]) {
   require is_permutation(sorted, unsorted), are_sound(unsorted)
   claim are_sound(sorted)
 
+  // Being apart is about pairs, and a sort keeps the same pairs.
   permutation_all_pairs(sorted, unsorted, (a, b) => are_apart(a, b))
 }
 
